@@ -1,0 +1,75 @@
+import ./samples { gable }
+
+fn portal() -> Survey {
+  Survey {
+    ..gable(),
+    inner: [(0, 0), (0, 2), (4, 2), (4, 0)],
+    outer: [(-1, 0), (-1, 3), (5, 3), (5, 0)],
+    joints: [(1, 1), (2, 2), (3, 3), (4, 4)],
+  }
+}
+
+fn areas(masonry: Masonry) -> List<i128> {
+  List.filled_by(masonry.block_count(), block => measure(masonry.corners(block)).twice_area / 2)
+}
+
+test "joints cut the arch into blocks, which may have more than four corners" {
+  expect areas(Masonry(portal())) == [2_500_000, 5_000_000, 2_500_000]
+  expect areas(Masonry(Survey { ..portal(), joints: [(1, 1), (3, 3), (4, 4)] }))
+    == [7_500_000, 2_500_000]
+}
+
+fn jointed(take joints: List<(Int, Int)>) -> Masonry { Masonry(Survey { ..portal(), joints }) }
+
+test "joints out of order on either outline are refused" {
+  expect jointed([(1, 1), (3, 3), (2, 2), (4, 4)]) fails :joint_out_of_order(3)
+  expect jointed([(1, 1), (2, 3), (3, 2), (4, 4)]) fails :joint_out_of_order(3)
+  expect jointed([(1, 1), (2, 2), (2, 3), (4, 4)]) fails :joint_out_of_order(3)
+  expect jointed([(4, 4), (1, 1)]) fails :joint_out_of_order(2)
+}
+
+test "joints must name real points, and close both ends" {
+  expect jointed([]) fails :too_few_joints
+  expect jointed([(0, 0), (4, 4)]) fails :no_such_point(1)
+  expect jointed([(1, 1), (4, 5)]) fails :no_such_point(2)
+  expect jointed([(1, 1), (3, 3)]) fails :springing_without_joint
+  expect jointed([(1, 2), (4, 4)]) fails :springing_without_joint
+}
+
+test "outlines that cross or touch are refused" {
+  expect Masonry(Survey { ..portal(), inner: [(0, 0), (0, 4), (4, 2), (4, 0)] }) fails :crossing(
+    Line { feature: :inner_outline, .. },
+    Line { feature: :outer_outline, .. },
+  )
+  expect Masonry(Survey { ..portal(), inner: [(0, 0), (0, 3), (4, 2), (4, 0)] }) fails :crossing(
+    Line { feature: :inner_outline, .. },
+    Line { feature: :outer_outline, .. },
+  )
+  expect Masonry(Survey { ..portal(), inner: [(0, 0), (4, 2), (0, 2), (4, 0)] }) fails :crossing(
+    Line { feature: :inner_outline, .. },
+    Line { feature: :inner_outline, .. },
+  )
+  expect Masonry(Survey { ..gable(), inner: [(0, 0), (2, 3), (4, 0)] }) fails :repeated_point(
+    Point { x: 2000, y: 3000 }
+  )
+}
+
+test "a joint that leaves the stone is refused" {
+  survey = Survey {
+    ..portal(),
+    inner: [(0, 0), (0, 1), (0, 2), (4, 2), (4, 0)],
+    joints: [(1, 1), (2, 3), (5, 4)],
+  }
+
+  expect Masonry(survey) fails :crossing(_, Line { feature: :joint, .. })
+}
+
+test "outlines that are swapped or backwards are refused" {
+  Survey { inner, outer, .. } = portal()
+  expect Masonry(Survey { ..portal(), inner: outer, outer: inner }) fails :inside_out(_)
+  expect Masonry(Survey {
+    ..portal(),
+    inner: outer.reversed(),
+    outer: inner.reversed(),
+  }) fails :not_left_to_right
+}

@@ -1,0 +1,39 @@
+// The reasons why a survey doesn't describe an arch.
+import ./geometry { Point, Segment }
+import ./survey { point_text }
+
+pub table Feature | title: Str {
+  inner_outline   | "the inner outline"
+  outer_outline   | "the outer outline"
+  joint           | "the joint"
+}
+
+pub data Line { feature: Feature, segment: Segment }
+
+pub type Refusal =
+  | too_few_joints
+  | no_such_point(joint: Int)
+  | joint_out_of_order(joint: Int)
+  | springing_without_joint
+  | not_left_to_right
+  | repeated_point(Point)
+  | crossing(Line, Line)
+  | inside_out(block: Text)
+
+pub fn Refusal.message(self) -> Text {
+  match self {
+    :too_few_joints => "an arch needs at least two joints, one at each springing"
+    :no_such_point(joint) => "joint {joint} names a point that its outline doesn't have"
+    :joint_out_of_order(joint) =>
+      "joint {joint} is out of order: it must come after joint {joint - 1} on both outlines"
+    :springing_without_joint => "the first and last joints must join the ends of the outlines"
+    :not_left_to_right => "each outline must run from the left springing to the right"
+    :repeated_point(point) => "the outlines pass through {point_text(point)} twice"
+    :crossing(one, other) => "{one.text()} crosses or touches {other.text()}"
+    :inside_out(block) => "{block} is inside out: are inner and outer swapped?"
+  }
+}
+
+fn Line.text(self) -> Text {
+  "{@feature.title} from {point_text(@segment.from)} to {point_text(@segment.to)}"
+}

@@ -1,0 +1,25 @@
+// The survey file, as the surveyor writes it. Each number's range is checked here as it's read. The
+// ranges are far beyond any building's, and are there to keep the arithmetic exact.
+import json { Json }
+import ./geometry { Coordinate, Point }
+
+pub type Metres = Decimal(3)
+pub type Position = Metres where -10_000 <= it <= 10_000
+
+pub data Survey is Json {
+  // Both outlines run from the left springing to the right.
+  inner: List<(Position, Position)>,
+  outer: List<(Position, Position)>,
+
+  // Each joint names a point of the inner outline and one of the outer, counting from 1.
+  joints: List<(Int, Int)>,
+}
+
+pub fn parse(source: [u8]) -> Survey { json.decode_strict<Survey>(source) }
+
+pub fn millimetres(position: Position) -> Coordinate { position.units }
+
+pub fn point(x: Position, y: Position) -> Point { Point { x: millimetres(x), y: millimetres(y) } }
+
+// A point as the surveyor would write it.
+pub fn point_text(at: Point) -> Text { "({Metres.units(at.x)}, {Metres.units(at.y)})" }
