@@ -2,11 +2,23 @@
 // n + 1.
 import ./geometry { Point, Segment, find_crossing, measure, path }
 import ./refusal { Line, Refusal }
-import ./survey { Survey, point }
+import ./survey { Bed, Survey, millimetres, point }
 
-// The positions of a joint's ends in the two outlines.
-pub data Joint { inner: Size, outer: Size }
+pub table Part | title: Str {
+  left_pier    | "left pier"
+  arch         | "arch"
+  right_pier   | "right pier"
+}
 
+// `inner` and `outer` are the positions of its ends in the outlines. `number` is its place in the
+// survey's list for that part, counting from 1.
+pub data Joint { inner: Size, outer: Size, part: Part, number: Int }
+
+pub fn Joint.name(self) -> Text { @part.joint_name(@number) }
+
+fn Part.joint_name(self, number: Int) -> Text { "{@title} joint {number}" }
+
+// The outlines run up the left pier, over the arch and down the right pier.
 pub type Masonry {
   pub readonly inner: List<Point>,
   pub readonly outer: List<Point>,
@@ -21,14 +33,14 @@ pub fn Masonry.new(survey: Survey) -> Masonry {
     }
   }
 
+  claim if succeeds { rises(survey.left_pier) and rises(survey.right_pier) }
+
   check_joints(survey)
   check_direction(survey)
-  masonry = Masonry {
-    inner: survey.inner.map(((x, y)) => point(x, y)),
-    outer: survey.outer.map(((x, y)) => point(x, y)),
-    joints: survey.joints.map(((inner, outer)) => Joint { inner: inner - 1, outer: outer - 1 }),
-  }
+  check_beds_rise(:left_pier, survey.left_pier)
+  check_beds_rise(:right_pier, survey.right_pier)
 
+  masonry = assemble(survey)
   masonry.check_points_differ()
   masonry.check_nothing_crosses()
   masonry.check_blocks()
@@ -50,7 +62,83 @@ pub fn Masonry.corners(self, block: Size) -> List<Point> {
   @inner[before.inner..after.inner + 1] + @outer[before.outer..after.outer + 1].reversed()
 }
 
-pub fn Masonry.block_name(self, block: Size) -> Text { "arch block {block + 1}" }
+// A block takes its number from the joint on its left in the arch, and the one under it in a pier.
+pub fn Masonry.block_name(self, block: Size) -> Text {
+  joint = @joints[if @joints[block + 1].part is :right_pier { block + 1 } else { block }]
+  "{joint.part.title} block {joint.number}"
+}
+
+// The points that a pier adds to each outline, from its foot up.
+type Pier { inner: List<Point>, outer: List<Point> }
+
+fn Pier.new(part: Part, beds: [Bed], springing: Segment) -> Pier {
+  var inner = beds.map(bed => point(bed.inner, bed.level))
+  var outer = beds.map(bed => point(bed.outer, bed.level))
+  top = beds.last() else return Pier { inner, outer }
+  if millimetres(top.level) > springing.from.y or millimetres(top.level) >= springing.to.y {
+    fail Refusal.bed_above_springing(part.joint_name(beds.size))
+  }
+
+  // Under a sloping springing, the top bed may share its inner end.
+  if inner.last() == springing.from { inner.truncate(inner.size - 1) }
+
+  // A pier that's thicker than the arch rises plumb to a level shoulder behind it.
+  shoulder = Point { x: millimetres(top.outer), y: springing.to.y }
+  outward = if part is :left_pier { -1 } else { 1 }
+  if (shoulder.x - springing.to.x) * outward > 0 { outer.push(shoulder) }
+
+  Pier { inner, outer }
+}
+
+fn assemble(survey: Survey) -> Masonry {
+  arch_inner = survey.inner.map(((x, y)) => point(x, y))
+  arch_outer = survey.outer.map(((x, y)) => point(x, y))
+  left_springing = Segment { from: arch_inner[0], to: arch_outer[0] }
+  right_springing = Segment {
+    from: arch_inner[arch_inner.size - 1],
+    to: arch_outer[arch_outer.size - 1],
+  }
+
+  left = Pier(:left_pier, survey.left_pier, left_springing)
+  right = Pier(:right_pier, survey.right_pier, right_springing)
+  inner = left.inner + arch_inner + right.inner.reversed()
+  outer = left.outer + arch_outer + right.outer.reversed()
+
+  var joints = List<Joint>()
+  for i in 0..survey.left_pier.size {
+    joints.push(Joint { inner: i, outer: i, part: :left_pier, number: i + 1 })
+  }
+
+  for i, (inner_number, outer_number) in survey.joints {
+    joints.push(Joint {
+      inner: left.inner.size + inner_number - 1,
+      outer: left.outer.size + outer_number - 1,
+      part: :arch,
+      number: i + 1,
+    })
+  }
+
+  for number in reverse 1..survey.right_pier.size + 1 {
+    joints.push(Joint {
+      inner: inner.size - number,
+      outer: outer.size - number,
+      part: :right_pier,
+      number,
+    })
+  }
+
+  Masonry { inner, outer, joints }
+}
+
+spec fn rises(beds: [Bed]) -> Bool {
+  every i in 1..beds.size { beds[i - 1].level < beds[i].level }
+}
+
+fn check_beds_rise(part: Part, beds: [Bed]) {
+  for i in 1..beds.size {
+    if beds[i].level <= beds[i - 1].level { fail Refusal.bed_out_of_order(part.joint_name(i + 1)) }
+  }
+}
 
 fn check_joints(survey: Survey) {
   joints = survey.joints

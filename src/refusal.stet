@@ -15,6 +15,8 @@ pub type Refusal =
   | no_such_point(joint: Int)
   | joint_out_of_order(joint: Int)
   | springing_without_joint
+  | bed_out_of_order(joint: Text)
+  | bed_above_springing(joint: Text)
   | not_left_to_right
   | repeated_point(Point)
   | crossing(Line, Line)
@@ -27,6 +29,8 @@ pub fn Refusal.message(self) -> Text {
     :joint_out_of_order(joint) =>
       "joint {joint} is out of order: it must come after joint {joint - 1} on both outlines"
     :springing_without_joint => "the first and last joints must join the ends of the outlines"
+    :bed_out_of_order(joint) => "{joint} is out of order: it must be above the one before"
+    :bed_above_springing(joint) => "{joint} is out of order: it must be below the springing"
     :not_left_to_right => "each outline must run from the left springing to the right"
     :repeated_point(point) => "the outlines pass through {point_text(point)} twice"
     :crossing(one, other) => "{one.text()} crosses or touches {other.text()}"

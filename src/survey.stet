@@ -13,7 +13,14 @@ pub data Survey is Json {
 
   // Each joint names a point of the inner outline and one of the outer, counting from 1.
   joints: List<(Int, Int)>,
+
+  // A pier's bed joints, from its foot up. With none, that side springs from solid ground.
+  left_pier: List<Bed> = [],
+  right_pier: List<Bed> = [],
 }
+
+// A level joint across a pier. `inner` and `outer` are the x of its two ends.
+pub data Bed { level: Position, inner: Position, outer: Position }
 
 pub fn parse(source: [u8]) -> Survey { json.decode_strict<Survey>(source) }
 
