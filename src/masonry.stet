@@ -23,6 +23,10 @@ pub type Masonry {
   pub readonly inner: List<Point>,
   pub readonly outer: List<Point>,
   pub readonly joints: List<Joint>,
+
+  // The stretch of the outer outline that loads can rest on: the arch and the piers' shoulders.
+  back_first: Size,
+  back_last: Size,
 }
 
 pub fn Masonry.new(survey: Survey) -> Masonry {
@@ -60,6 +64,18 @@ pub fn Masonry.faces(self) -> List<Segment> { @joints.map(joint => @face(joint))
 pub fn Masonry.corners(self, block: Size) -> List<Point> {
   (before, after) = (@joints[block], @joints[block + 1])
   @inner[before.inner..after.inner + 1] + @outer[before.outer..after.outer + 1].reversed()
+}
+
+// Each edge that loads can rest on, after the block that it belongs to.
+pub fn Masonry.back_edges(self) -> List<(Size, Segment)> {
+  var edges = List<(Size, Segment)>()
+  for block in 0..@block_count() {
+    for at in max(@joints[block].outer, @back_first)..min(@joints[block + 1].outer, @back_last) {
+      edges.push((block, Segment { from: @outer[at], to: @outer[at + 1] }))
+    }
+  }
+
+  edges
 }
 
 // A block takes its number from the joint on its left in the arch, and the one under it in a pier.
@@ -127,7 +143,13 @@ fn assemble(survey: Survey) -> Masonry {
     })
   }
 
-  Masonry { inner, outer, joints }
+  Masonry {
+    inner,
+    outer,
+    joints,
+    back_first: survey.left_pier.size,
+    back_last: outer.size - 1 - survey.right_pier.size,
+  }
 }
 
 spec fn rises(beds: [Bed]) -> Bool {

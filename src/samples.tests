@@ -1,11 +1,23 @@
 // Surveys that the tests share.
-import ./survey { Survey }
+import ./survey { Stone, Survey }
 
 // Two blocks that lean together over a 4 m span, simple enough to work by hand.
 pub fn gable() -> Survey {
   Survey {
+    width: 1,
+    stone: Stone { unit_weight: 20 },
     inner: [(0, 0), (2, 2), (4, 0)],
     outer: [(-1, 0), (2, 3), (5, 0)],
     joints: [(1, 1), (2, 2), (3, 3)],
+  }
+}
+
+// An arch that bulges out beyond its springings.
+pub fn horseshoe() -> Survey {
+  Survey {
+    ..gable(),
+    inner: [(0, 0), (-1, 2), (2, 3), (5, 2), (4, 0)],
+    outer: [(-1, 0), (-2, 2), (2, 4), (6, 2), (5, 0)],
+    joints: [(1, 1), (2, 2), (3, 3), (4, 4), (5, 5)],
   }
 }

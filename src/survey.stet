@@ -5,8 +5,14 @@ import ./geometry { Coordinate, Point }
 
 pub type Metres = Decimal(3)
 pub type Position = Metres where -10_000 <= it <= 10_000
+pub type Width = Metres where 0 < it <= 1000
+pub type KilonewtonsPerCubicMetre = Decimal(3)
+pub type UnitWeight = KilonewtonsPerCubicMetre where 0 < it <= 1000
 
 pub data Survey is Json {
+  width: Width,  // how much of the passage's length is analysed
+  stone: Stone,
+
   // Both outlines run from the left springing to the right.
   inner: List<(Position, Position)>,
   outer: List<(Position, Position)>,
@@ -17,7 +23,14 @@ pub data Survey is Json {
   // A pier's bed joints, from its foot up. With none, that side springs from solid ground.
   left_pier: List<Bed> = [],
   right_pier: List<Bed> = [],
+
+  fill: Fill? = none,
 }
+
+pub data Stone { unit_weight: UnitWeight }
+
+// Rubble over the arch and the tops of its piers, up to a level.
+pub data Fill { level: Position, unit_weight: UnitWeight }
 
 // A level joint across a pier. `inner` and `outer` are the x of its two ends.
 pub data Bed { level: Position, inner: Position, outer: Position }
