@@ -1,6 +1,6 @@
 // The reasons why a survey doesn't describe an arch.
 import ./geometry { Point, Segment }
-import ./survey { point_text }
+import ./survey { Metres, point_text }
 
 pub table Feature | title: Str {
   inner_outline   | "the inner outline"
@@ -21,6 +21,7 @@ pub type Refusal =
   | repeated_point(Point)
   | crossing(Line, Line)
   | inside_out(block: Text)
+  | load_off_masonry(name: Text, left: Int, right: Int)
 
 pub fn Refusal.message(self) -> Text {
   match self {
@@ -35,6 +36,8 @@ pub fn Refusal.message(self) -> Text {
     :repeated_point(point) => "the outlines pass through {point_text(point)} twice"
     :crossing(one, other) => "{one.text()} crosses or touches {other.text()}"
     :inside_out(block) => "{block} is inside out: are inner and outer swapped?"
+    :load_off_masonry(name, left, right) => "the load \"{name}\" must lie over the masonry, "
+      + "which runs from x = {Metres.units(left)} to {Metres.units(right)}"
   }
 }
 

@@ -1,5 +1,5 @@
 // Surveys that the tests share.
-import ./survey { Stone, Survey }
+import ./survey { Force, Load, PointLoad, Position, Pressure, SpreadLoad, Stone, Survey }
 
 // Two blocks that lean together over a 4 m span, simple enough to work by hand.
 pub fn gable() -> Survey {
@@ -20,4 +20,10 @@ pub fn horseshoe() -> Survey {
     outer: [(-1, 0), (-2, 2), (2, 4), (6, 2), (5, 0)],
     joints: [(1, 1), (2, 2), (3, 3), (4, 4), (5, 5)],
   }
+}
+
+pub fn post(x: Position, force: Force) -> Load { :point(PointLoad { name: "post", x, force }) }
+
+pub fn floor(from: Position, to: Position, pressure: Pressure) -> Load {
+  :spread(SpreadLoad { name: "floor", from, to, pressure })
 }

@@ -8,6 +8,10 @@ pub type Position = Metres where -10_000 <= it <= 10_000
 pub type Width = Metres where 0 < it <= 1000
 pub type KilonewtonsPerCubicMetre = Decimal(3)
 pub type UnitWeight = KilonewtonsPerCubicMetre where 0 < it <= 1000
+pub type Kilonewtons = Decimal(3)
+pub type Force = Kilonewtons where 0 < it <= 1_000_000
+pub type Kilopascals = Decimal(3)
+pub type Pressure = Kilopascals where 0 < it <= 1_000_000
 
 pub data Survey is Json {
   width: Width,  // how much of the passage's length is analysed
@@ -25,6 +29,8 @@ pub data Survey is Json {
   right_pier: List<Bed> = [],
 
   fill: Fill? = none,
+  existing_loads: List<Load> = [],
+  proposed_loads: List<Load> = [],
 }
 
 pub data Stone { unit_weight: UnitWeight }
@@ -34,6 +40,21 @@ pub data Fill { level: Position, unit_weight: UnitWeight }
 
 // A level joint across a pier. `inner` and `outer` are the x of its two ends.
 pub data Bed { level: Position, inner: Position, outer: Position }
+
+pub type Load = point(PointLoad) | spread(SpreadLoad)
+pub Load is Json { tag = :member("kind") }
+
+pub data PointLoad { name: Text, x: Position, force: Force }
+
+pub data SpreadLoad { name: Text, from: Position, to: Position, pressure: Pressure }
+  where from < to, "must have from less than to"
+
+pub fn Load.title(self) -> Str {
+  match self {
+    :point(load) => load.name
+    :spread(load) => load.name
+  }
+}
 
 pub fn parse(source: [u8]) -> Survey { json.decode_strict<Survey>(source) }
 
