@@ -1,0 +1,142 @@
+// Exact linear inequalities in four unknowns, and evidence about their solutions.
+import big { Integer }
+
+// As a point, a Vector is the four fractions a / scale to d / scale. As a row, it's the rule that
+// its dot product with the point isn't negative, so `scale` is the rule's constant term.
+pub data Vector { a: Integer, b: Integer, c: Integer, d: Integer, scale: Integer }
+
+pub fn Vector.new(a: i128, b: i128, c: i128, d: i128, scale: i128) -> Vector {
+  Vector {
+    a: Integer.from_i128(a),
+    b: Integer.from_i128(b),
+    c: Integer.from_i128(c),
+    d: Integer.from_i128(d),
+    scale: Integer.from_i128(scale),
+  }
+}
+
+pub spec fn product(row: Vector, point: Vector) -> Int {
+  row.a.value() * point.a.value()
+    + row.b.value() * point.b.value()
+    + row.c.value() * point.c.value()
+    + row.d.value() * point.d.value()
+    + row.scale.value() * point.scale.value()
+}
+
+pub spec fn is_solution(rows: [Vector], point: Vector) -> Bool {
+  point.scale.value() > 0 and every row in rows { product(row, point) >= 0 }
+}
+
+// Whether `point` does at least as well at the goal as `other` does.
+pub spec fn is_as_good(goal: Vector, point: Vector, other: Vector) -> Bool {
+  product(goal, point) * other.scale.value() >= product(goal, other) * point.scale.value()
+}
+
+pub fn Vector.dot(self, other: Vector) -> Integer {
+  claim result.value() == product(self, other)
+
+  @a.mul(other.a)
+    .add(@b.mul(other.b))
+    .add(@c.mul(other.c))
+    .add(@d.mul(other.d))
+    .add(@scale.mul(other.scale))
+}
+
+// Returns m times u, plus n times v.
+pub fn mix(m: Integer, u: Vector, n: Integer, v: Vector) -> Vector {
+  claim every point: Vector {
+    product(result, point) == m.value() * product(u, point) + n.value() * product(v, point)
+  }
+
+  Vector {
+    a: m.mul(u.a).add(n.mul(v.a)),
+    b: m.mul(u.b).add(n.mul(v.b)),
+    c: m.mul(u.c).add(n.mul(v.c)),
+    d: m.mul(u.d).add(n.mul(v.d)),
+    scale: m.mul(u.scale).add(n.mul(v.scale)),
+  }
+}
+
+// Whether this row's rule holds at the point.
+pub fn Vector.allows(self, point: Vector) -> Bool {
+  claim result == (product(self, point) >= 0)
+
+  @dot(point).sign() >= 0
+}
+
+pub fn Vector.negated(self) -> Vector {
+  Vector { a: @a.neg(), b: @b.neg(), c: @c.neg(), d: @d.neg(), scale: @scale.neg() }
+}
+
+// The row which says that a point does no better at the goal than `best` does.
+pub fn no_better_than(best: Vector, goal: Vector) -> Vector {
+  claim every other: Vector {
+    (product(result, other) >= 0) == is_as_good(goal, best, other)
+  }
+
+  mix(goal.dot(best), Vector(0, 0, 0, 0, 1), best.scale.neg(), goal)
+}
+
+// A multiple of one of the rows. Whatever satisfies the rows satisfies a sum of such terms, so a
+// few terms can be evidence about every solution.
+pub data Term { row: Size, times: Integer } where not times.negative
+
+fn add_up(rows: [Vector], terms: [Term]) -> Vector {
+  claim every point: Vector {
+    if is_solution(rows, point) { product(result, point) >= 0 }
+  }
+
+  var sum = Vector(0, 0, 0, 0, 0)
+  for term in terms {
+    invariant every point: Vector {
+      if is_solution(rows, point) { product(sum, point) >= 0 }
+    }
+
+    sum = mix(Integer.from_int(1), sum, term.times, rows[term.row])
+  }
+
+  sum
+}
+
+pub fn satisfies(rows: [Vector], point: Vector) -> Bool {
+  claim result == is_solution(rows, point)
+
+  point.scale.sign() > 0 and rows.all(row => row.allows(point))
+}
+
+// Whether the terms add up to a rule that's plainly false, such as -3 >= 0.
+pub fn shows_impossible(rows: [Vector], terms: [Term]) -> Bool {
+  claim if result {
+    every point: Vector { not is_solution(rows, point) }
+  }
+
+  add_up(rows, terms).is_absurd()
+}
+
+fn Vector.is_absurd(self) -> Bool {
+  claim if result {
+    every point: Vector {
+      if point.scale.value() > 0 { product(self, point) < 0 }
+    }
+  }
+
+  @a.is_zero() and @b.is_zero() and @c.is_zero() and @d.is_zero() and @scale.sign() < 0
+}
+
+// Whether the terms add up to the rule that nothing does better than `best`.
+pub fn shows_best(rows: [Vector], terms: [Term], goal: Vector, best: Vector) -> Bool {
+  claim if result {
+    every other: Vector {
+      if is_solution(rows, other) { is_as_good(goal, best, other) }
+    }
+  }
+
+  add_up(rows, terms) == no_better_than(best, goal)
+}
+
+// Whether a solution can move along `direction` for ever, and do better all the way.
+pub fn shows_unlimited(rows: [Vector], direction: Vector, goal: Vector) -> Bool {
+  direction.scale.is_zero()
+    and goal.dot(direction).sign() > 0
+    and rows.all(row => row.allows(direction))
+}
