@@ -32,6 +32,11 @@ pub fn Loading.new(survey: Survey, masonry: Masonry, skyline: Skyline) -> Loadin
   }
 }
 
+// All that a block brings to the arch today.
+pub fn Loading.permanent(self, block: Size) -> Weight {
+  @stone[block].plus(@fill[block]).plus(@existing[block])
+}
+
 fn weigh_fill(survey: Survey, skyline: Skyline, block_count: Size) -> List<Weight> {
   var weights = List.filled(block_count, Weight {})
   fill = survey.fill else return weights

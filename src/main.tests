@@ -4,7 +4,7 @@ import server/scenarios { CommandResult, run_command }
 const gable = """
   \{
     "width": 1,
-    "stone": \{ "unit_weight": 20 },
+    "stone": \{ "unit_weight": 20, "friction": 1 },
     "inner": [[0, 0], [2, 2], [4, 0]],
     "outer": [[-1, 0], [2, 3], [5, 0]],
     "joints": [[1, 1], [2, 2], [3, 3]]

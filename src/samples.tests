@@ -1,11 +1,15 @@
 // Surveys that the tests share.
+import ./loading { Loading }
+import ./masonry { Masonry }
+import ./skyline { Skyline }
+import ./statics { Structure }
 import ./survey { Force, Load, PointLoad, Position, Pressure, SpreadLoad, Stone, Survey }
 
 // Two blocks that lean together over a 4 m span, simple enough to work by hand.
 pub fn gable() -> Survey {
   Survey {
     width: 1,
-    stone: Stone { unit_weight: 20 },
+    stone: Stone { unit_weight: 20, friction: 1 },
     inner: [(0, 0), (2, 2), (4, 0)],
     outer: [(-1, 0), (2, 3), (5, 0)],
     joints: [(1, 1), (2, 2), (3, 3)],
@@ -26,4 +30,9 @@ pub fn post(x: Position, force: Force) -> Load { :point(PointLoad { name: "post"
 
 pub fn floor(from: Position, to: Position, pressure: Pressure) -> Load {
   :spread(SpreadLoad { name: "floor", from, to, pressure })
+}
+
+pub fn structure_of(survey: Survey) -> Structure {
+  masonry = Masonry(survey)
+  Structure(masonry.faces(), Loading(survey, masonry, Skyline(masonry)), survey.stone.friction)
 }

@@ -12,6 +12,8 @@ pub type Kilonewtons = Decimal(3)
 pub type Force = Kilonewtons where 0 < it <= 1_000_000
 pub type Kilopascals = Decimal(3)
 pub type Pressure = Kilopascals where 0 < it <= 1_000_000
+pub type Ratio = Decimal(3)
+pub type Friction = Ratio where 0 < it <= 1000
 
 pub data Survey is Json {
   width: Width,  // how much of the passage's length is analysed
@@ -33,7 +35,8 @@ pub data Survey is Json {
   proposed_loads: List<Load> = [],
 }
 
-pub data Stone { unit_weight: UnitWeight }
+// `friction` is the most shear that a joint can carry, for each unit of compression.
+pub data Stone { unit_weight: UnitWeight, friction: Friction }
 
 // Rubble over the arch and the tops of its piers, up to a level.
 pub data Fill { level: Position, unit_weight: UnitWeight }

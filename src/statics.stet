@@ -1,0 +1,147 @@
+// What it means for a thrust line to be safe, and the same thing as linear inequalities.
+//
+// A thrust line is a Vector. `a` and `b` are the force with which the ground pushes on the left
+// foot, rightward and upward, and `c` is that force's anticlockwise moment about the origin. `d` is
+// the multiple of the proposed loads that's carried. Balancing the blocks one by one gives the
+// rest.
+import big { Integer }
+import ./geometry { Point, Segment }
+import ./linear { Vector, is_solution, mix, product }
+import ./loading { Loading }
+import ./survey { Friction }
+import ./weight { Weight }
+
+// A joint, from its inner end to its outer, and the totals for all the blocks on its left.
+pub data Section { face: Segment, permanent: Weight, proposed: Weight }
+
+pub data Structure { sections: List<Section>, friction: Friction }
+
+pub fn Structure.new(faces: [Segment], loading: Loading, friction: Friction) -> Structure {
+  var sections = List<Section>(), permanent = Weight {}, proposed = Weight {}
+  for joint, face in faces {
+    if joint > 0 {
+      permanent = permanent.plus(loading.permanent(joint - 1))
+      proposed = proposed.plus(loading.proposed[joint - 1])
+    }
+
+    sections.push(Section { face, permanent, proposed })
+  }
+
+  Structure { sections, friction }
+}
+
+// The line passes within every joint, and no joint exceeds its friction limit.
+pub spec fn Structure.is_safe(self, line: Vector) -> Bool {
+  line.scale.value() > 0 and every section in @sections { section.is_safe(line, @friction) }
+}
+
+spec fn Section.is_safe(self, line: Vector, friction: Friction) -> Bool {
+  @turning(line, @face.from) <= 0 <= @turning(line, @face.to)
+    and -friction.units * @pressing(line)
+      <= 1000 * @shearing(line)
+      <= friction.units * @pressing(line)
+}
+
+// The upward part of the force that crosses this joint from left to right.
+spec fn Section.lift(self, line: Vector) -> Int {
+  line.b.value() - @permanent.force * line.scale.value() - @proposed.force * line.d.value()
+}
+
+// That force's anticlockwise moment about a point, which is zero for a point on its line of action.
+spec fn Section.turning(self, line: Vector, about: Point) -> Int {
+  line.c.value()
+    - @permanent.moment * line.scale.value()
+    - @proposed.moment * line.d.value()
+    - about.x * @lift(line)
+    + about.y * line.a.value()
+}
+
+// Its parts square to the joint and along it, each times the joint's length.
+spec fn Section.pressing(self, line: Vector) -> Int {
+  (@face.to.y - @face.from.y) * line.a.value() - (@face.to.x - @face.from.x) * @lift(line)
+}
+
+spec fn Section.shearing(self, line: Vector) -> Int {
+  (@face.to.x - @face.from.x) * line.a.value() + (@face.to.y - @face.from.y) * @lift(line)
+}
+
+// Old mortar holds nothing together, so a safe line must never pull on a joint.
+pub proof fn no_joint_is_in_tension(structure: Structure, line: Vector) {
+  require structure.is_safe(line)
+  claim every section in structure.sections { section.pressing(line) >= 0 }
+}
+
+const rows_per_joint = 4
+
+pub fn Structure.rows(self) -> List<Vector> {
+  claim every line: Vector { is_solution(result, line) == @is_safe(line) }
+
+  var rows = List<Vector>()
+  for done, section in @sections {
+    invariant every line: Vector {
+      (every row in rows { product(row, line) >= 0 })
+        == every each in @sections[..done] { each.is_safe(line, @friction) }
+    }
+
+    rows.append(section.rows(@friction))
+  }
+
+  rows
+}
+
+// The limits at the inner edge and the outer edge, and then on sliding each way.
+fn Section.rows(self, friction: Friction) -> List<Vector> {
+  claim result.size == rows_per_joint
+  claim every line: Vector {
+    (every row in result { product(row, line) >= 0 }) == @is_safe(line, friction)
+  }
+
+  [
+    @turning_row(@face.from).negated(),
+    @turning_row(@face.to),
+    @friction_row(friction, 1),
+    @friction_row(friction, -1),
+  ]
+}
+
+fn Section.turning_row(self, about: Point) -> Vector {
+  claim every line: Vector { product(result, line) == @turning(line, about) }
+
+  Vector(
+    about.y,
+    -about.x,
+    1,
+    about.x * @proposed.force - @proposed.moment,
+    about.x * @permanent.force - @permanent.moment,
+  )
+}
+
+fn Section.friction_row(self, friction: Friction, sense: Int) -> Vector {
+  claim every line: Vector {
+    product(result, line) == friction.units * @pressing(line) + sense * 1000 * @shearing(line)
+  }
+
+  mix(
+    Integer.from_int(friction.units),
+    @pressing_row(),
+    Integer.from_int(sense * 1000),
+    @shearing_row(),
+  )
+}
+
+fn Section.pressing_row(self) -> Vector {
+  @force_row(@face.to.y - @face.from.y, @face.from.x - @face.to.x)
+}
+
+fn Section.shearing_row(self) -> Vector {
+  @force_row(@face.to.x - @face.from.x, @face.to.y - @face.from.y)
+}
+
+// The dot product of the force across the joint with (x, y).
+fn Section.force_row(self, x: Int, y: Int) -> Vector {
+  claim every line: Vector {
+    product(result, line) == x * line.a.value() + y * @lift(line)
+  }
+
+  Vector(x, y, 0, -y * @proposed.force, -y * @permanent.force)
+}
