@@ -1,9 +1,10 @@
 // Surveys that the tests share.
+import math { pi }
 import ./loading { Loading }
 import ./masonry { Masonry }
 import ./skyline { Skyline }
 import ./statics { Structure }
-import ./survey { Force, Load, PointLoad, Position, Pressure, SpreadLoad, Stone, Survey }
+import ./survey { Force, Load, Metres, PointLoad, Position, Pressure, SpreadLoad, Stone, Survey }
 
 // Two blocks that lean together over a 4 m span, simple enough to work by hand.
 pub fn gable() -> Survey {
@@ -35,4 +36,30 @@ pub fn floor(from: Position, to: Position, pressure: Pressure) -> Load {
 pub fn structure_of(survey: Survey) -> Structure {
   masonry = Masonry(survey)
   Structure(masonry.faces(), Loading(survey, masonry, Skyline(masonry)), survey.stone.friction)
+}
+
+// Two level blocks, wedged between upright abutments.
+pub fn flat() -> Survey {
+  Survey { ..gable(), inner: [(0, 0), (2, 0), (4, 0)], outer: [(0, 1), (2, 1), (4, 1)] }
+}
+
+// A round arch about the origin. `radius` is to the middle of the ring.
+pub fn semicircle(radius: F64, thickness: F64, blocks: Size) -> Survey {
+  Survey {
+    ..gable(),
+    inner: arc(radius - thickness / 2, blocks),
+    outer: arc(radius + thickness / 2, blocks),
+    joints: List.filled_by(blocks + 1, i => (i + 1, i + 1)),
+  }
+}
+
+fn arc(radius: F64, steps: Size) -> List<(Position, Position)> {
+  List.filled_by(steps + 1, step => {
+    angle = pi * F64(step) / F64(steps)
+    (position(-radius * angle.cos()), position(radius * angle.sin()))
+  })
+}
+
+fn position(metres: F64) -> Position {
+  Metres.from_float(metres, :half_even) else panic("it's finite")
 }

@@ -104,6 +104,31 @@ fn Section.rows(self, friction: Friction) -> List<Vector> {
   ]
 }
 
+pub type Mode = hinges_inner | hinges_outer | slides | opens
+pub data Failure { joint: Size, mode: Mode }
+
+// Says how the joints give way, from the positions in `rows()` of the limits that they've reached.
+pub fn Structure.failures(self, reached: [Size]) -> List<Failure> {
+  var failures = List<Failure>()
+  for joint in 0..@sections.size {
+    first = joint * rows_per_joint
+    (inner, outer) = (reached.has(first), reached.has(first + 1))
+    (one_way, other_way) = (reached.has(first + 2), reached.has(first + 3))
+
+    // Opposite limits can only be reached together when nothing presses the joint shut.
+    if (inner and outer) or (one_way and other_way) {
+      failures.push(Failure { joint, mode: :opens })
+      continue
+    }
+
+    if inner { failures.push(Failure { joint, mode: :hinges_inner }) }
+    if outer { failures.push(Failure { joint, mode: :hinges_outer }) }
+    if one_way or other_way { failures.push(Failure { joint, mode: :slides }) }
+  }
+
+  failures
+}
+
 fn Section.turning_row(self, about: Point) -> Vector {
   claim every line: Vector { product(result, line) == @turning(line, about) }
 

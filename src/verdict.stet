@@ -1,0 +1,69 @@
+// Whether the arch stands under a given load, and how hard it can push.
+import ./linear { Vector, is_solution }
+import ./simplex { maximize }
+import ./statics { Failure, Structure }
+
+pub table Stage | load_factor: Int {
+  today         | 0
+  proposed      | 1
+}
+
+// A line with the least or the greatest push. If the push has no limit, it's just some safe line.
+pub data Extreme { line: Vector, is_limit: Bool }
+
+pub type Verdict = stands(least: Extreme, greatest: Extreme) | falls(List<Failure>)
+
+// The line is safe, and carries exactly this stage's loads.
+pub spec fn holds_up(structure: Structure, stage: Stage, line: Vector) -> Bool {
+  structure.is_safe(line) and line.d.value() == stage.load_factor * line.scale.value()
+}
+
+spec fn pushes_no_more(line: Vector, than: Vector) -> Bool {
+  line.a.value() * than.scale.value() <= than.a.value() * line.scale.value()
+}
+
+pub fn judge(structure: Structure, stage: Stage) -> Verdict {
+  claim if result is :stands(least, greatest) {
+    holds_up(structure, stage, least.line) and holds_up(structure, stage, greatest.line)
+  }
+
+  claim if result is :falls(_) {
+    every line: Vector { not holds_up(structure, stage, line) }
+  }
+
+  claim if result is :stands(least, _) and least.is_limit {
+    every line: Vector {
+      if holds_up(structure, stage, line) { pushes_no_more(least.line, line) }
+    }
+  }
+
+  claim if result is :stands(_, greatest) and greatest.is_limit {
+    every line: Vector {
+      if holds_up(structure, stage, line) { pushes_no_more(line, greatest.line) }
+    }
+  }
+
+  rows = stage_rows(structure, stage)
+  least = match maximize(rows, Vector(-1, 0, 0, 0, 0)) {
+    :best(line) => Extreme { line, is_limit: true }
+    :unlimited(line) => Extreme { line, is_limit: false }
+    :impossible(conflict) => return :falls(structure.failures(conflict))
+  }
+
+  greatest = match maximize(rows, Vector(1, 0, 0, 0, 0)) {
+    :best(line) => Extreme { line, is_limit: true }
+    :unlimited(line) => Extreme { line, is_limit: false }
+    :impossible(_) => panic("the line of least push is a solution")
+  }
+
+  :stands(least, greatest)
+}
+
+fn stage_rows(structure: Structure, stage: Stage) -> List<Vector> {
+  claim every line: Vector {
+    is_solution(result, line) == holds_up(structure, stage, line)
+  }
+
+  structure.rows()
+    + [Vector(0, 0, 0, 1, -stage.load_factor), Vector(0, 0, 0, -1, stage.load_factor)]
+}
