@@ -1,6 +1,6 @@
 // The arch and its piers as seen from above: which block is uppermost at each x. Where an outline
 // overhangs, as a horseshoe's does, the blocks beneath it are hidden and carry nothing directly.
-import ./geometry { Coordinate, Point, Segment }
+import ./geometry { Coordinate, Point, Segment, nearest }
 import ./masonry { Masonry }
 
 // A stretch of x where one straight `edge` of one block is on top.
@@ -47,10 +47,8 @@ fn Strip.scaled_height(self, x: Coordinate) -> i128 {
 
 fn Strip.scaled_middle_height(self) -> i128 { @scaled_height(@from) + @scaled_height(@to) }
 
-fn Strip.top_at(self, x: Coordinate) -> Point { Point { x, y: nearest(@scaled_height(x), @run()) } }
-
-fn nearest(numerator: i128, denominator: Int) -> Coordinate {
-  Coordinate(numerator.div_round(denominator, :half_even) else panic("the denominator isn't zero"))
+fn Strip.top_at(self, x: Coordinate) -> Point {
+  Point { x, y: Coordinate(nearest(@scaled_height(x), @run())) }
 }
 
 // The corners of the space between the stone and `level`, anticlockwise. There are none if the
@@ -64,6 +62,6 @@ pub fn Strip.space_below(self, level: Coordinate) -> List<Point> {
 
   // The stone comes up through the level partway across.
   x = nearest(@from * (right.y - level) + @to * (level - left.y), right.y - left.y)
-  shore = Point { x, y: level }
+  shore = Point { x: Coordinate(x), y: level }
   if left.y < level { [left, shore, top_left] } else { [shore, right, top_right] }
 }

@@ -1,5 +1,5 @@
 // Downward forces, in whole micronewtons, so that they can be split and added without loss.
-import ./geometry { Point, measure }
+import ./geometry { Point, measure, nearest }
 import ./survey { UnitWeight, Width }
 
 // `moment` is the force times the x at which it acts, in millimetres.
@@ -14,7 +14,7 @@ pub fn Weight.of_slab(corners: [Point], width: Width, unit_weight: UnitWeight) -
   face = measure(corners)
   nanonewtons_per_square_mm = width.units * unit_weight.units
   Weight {
-    force: face.twice_area * nanonewtons_per_square_mm / 2000,
-    moment: face.six_times_moment * nanonewtons_per_square_mm / 6000,
+    force: nearest(face.twice_area * nanonewtons_per_square_mm, 2000),
+    moment: nearest(face.six_times_moment * nanonewtons_per_square_mm, 6000),
   }
 }
