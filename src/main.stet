@@ -3,24 +3,31 @@ import cli
 import io
 import json
 import system
-import ./masonry { Masonry }
+import ./assessment { Assessment }
 import ./refusal { Refusal }
+import ./report
 import ./survey
 
 // Finds whether a line of thrust fits inside a stone arch and its piers, and what added load would
-// make it collapse.
+// make it collapse. Exits with 0 if the arch stands both today and with the proposed loads, 1 if it
+// doesn't, 2 if the survey is refused, and 3 if the output can't be written.
 data Options {
   survey: cli.FileOrDash,  // the survey, in JSON, or - for standard input
 }
 
 Options is cli.Cli { survey as "SURVEY" }
 
+const exit_stands: u8 = 0
+const exit_falls: u8 = 1
 const exit_refused: u8 = 2
+const exit_output_lost: u8 = 3
 
 fn run(options: Options) -> u8 {
   surveyed = survey.parse(io.reader_or_stdin(options.survey.path()).read_all())
-  Console.print(Masonry(surveyed).block_count().with_noun("block", "blocks"))
-  0
+  found = Assessment(surveyed)
+  io.write_stdout(report.text(found)) catch e { return complain(exit_output_lost, "{e}") }
+
+  if found.stands() { exit_stands } else { exit_falls }
 }
 
 fn complain(exit_code: u8, message: Str) -> u8 {

@@ -7,6 +7,7 @@ const gable = """
     "stone": \{ "unit_weight": 20, "friction": 1 },
     "inner": [[0, 0], [2, 2], [4, 0]],
     "outer": [[-1, 0], [2, 3], [5, 0]],
+    "proposed_loads": [\{ "kind": "point", "name": "post", "x": 1, "force": 10 }],
     "joints": [[1, 1], [2, 2], [3, 3]]
   }
   """
@@ -26,7 +27,8 @@ fn refused(message: Str) -> CommandResult {
 
 test "a survey is read from a file or standard input" with scenarios {
   with_tool(() => {
-    expect run_command("gable.json") == CommandResult { stdout: "2 blocks\n" }
+    expect run_command("gable.json")
+      == CommandResult { stdout: report.text(Assessment(survey.parse(gable))) }
     expect run_command("-", input: gable) == run_command("gable.json")
     expect run_command("x") == refused(`"x": no such file or folder`)
   })
@@ -41,4 +43,38 @@ test "a bad survey is refused with its reason" with scenarios {
         + "the outer outline from (-1.000, 0.000) to (2.000, 1.000)"
     )
   })
+}
+
+test "bad numbers, unknown names and misplaced loads are refused" with scenarios {
+  with_tool(() => {
+    expect run_changed(`"x": 1`, `"x": 6`)
+      == refused(`the load "post" must lie over the masonry, which runs from x = -1.000 to 5.000`)
+    expect run_changed(`"force": 10`, `"force": -10`)
+      == refused(`"proposed_loads[0].force": must be more than 0 and at most 1000000`)
+    expect run_changed("proposed_loads", "proposed_load")
+      == refused("line 6: proposed_load isn't allowed here. Did you mean proposed_loads?")
+  })
+}
+
+test "an arch that falls, today or under the new loads, exits with 1" with scenarios {
+  with_tool(() => {
+    expect run_changed(`"friction": 1`, `"friction": 0.2`).exit_code == 1
+    expect run_changed(`"friction": 1`, `"friction": 0.245`).exit_code == 1
+  })
+}
+
+test "a damaged survey is refused or assessed, and never panics" (
+  at: u16,
+  byte: u8,
+  is_digit: Bool,
+) {
+  var source = copy gable.bytes
+  digits = List.filled_by(source.size, i => i).filter(i => source[i].is_digit())
+  if is_digit {
+    source[digits[at % digits.size]] = '0' + byte % 10
+  } else {
+    source[at % source.size] = byte
+  }
+
+  _ = report.text(Assessment(survey.parse(source))) catch _ { return }
 }

@@ -20,3 +20,12 @@ has out usage
 
 run 2 missing.json
 has err 'no such file or folder'
+
+passage=$(dirname "$0")/../examples/passage.json
+run 0 "$passage"
+has out 'With the proposed 19.20 kN, the arch STANDS.'
+
+sed 's/"force": 6/"force": 60/' "$passage" > heavy.json
+run 1 heavy.json
+has out 'Today, the arch STANDS.'
+has out 'With the proposed 73.20 kN, the arch FALLS.'

@@ -1,0 +1,77 @@
+// The findings, in words.
+import unicode
+import ./assessment { Assessment }
+import ./figures
+import ./statics { Failure }
+import ./survey { point_text }
+import ./verdict { Extreme, Verdict }
+
+pub fn text(found: Assessment) -> Text {
+  var paragraphs: List<Text> = [verdict_paragraph(found, "Today", found.today)]
+  if found.has_proposal() {
+    when = "With the proposed {figures.kilonewtons(found.proposed_force())} kN"
+    paragraphs.push(verdict_paragraph(found, when, found.proposed))
+    paragraphs.push(collapse_paragraph(found))
+  } else {
+    paragraphs.push("No loads are proposed, so there is no collapse load.\n")
+  }
+
+  paragraphs.push(assumptions(found))
+  paragraphs.join("\n")
+}
+
+fn verdict_paragraph(found: Assessment, when: Str, verdict: Verdict) -> Text {
+  match verdict {
+    :stands(least, greatest) => "{when}, the arch STANDS.\n"
+      + "  Least outward push:    {push_text(least)}\n"
+      + "  Greatest outward push: {push_text(greatest)}\n"
+    :falls(failures) =>
+      "{when}, the arch FALLS. One way that it can give:\n" + failure_list(found, failures)
+  }
+}
+
+pub fn push_text(extreme: Extreme) -> Text {
+  if extreme.is_limit { "{figures.push(extreme.line)} kN" } else { "no limit short of crushing" }
+}
+
+fn collapse_paragraph(found: Assessment) -> Text {
+  match found.collapse {
+    :already => "Collapse load: none can be given, since the arch falls with nothing added.\n"
+    :out_of_reach =>
+      "Collapse load: no multiple of the proposed loads makes the arch hinge or slide.\n"
+        + "  The strength of the stone and the ground would set the limit.\n"
+    :at(line, failures) =>
+      "Collapse load: {figures.carried_load(line, found.proposed_force())} kN, "
+        + "which is {figures.carried_factor(line)} times the proposed loads.\n"
+        + failure_list(found, failures)
+        + sliding_caution(failures)
+  }
+}
+
+// With friction, finding a safe line doesn't show that the stones will settle on that one.
+fn sliding_caution(failures: [Failure]) -> Text {
+  if not failures.any(failure => failure.mode is :slides) { return "" }
+  "  Caution: an arch that fails by sliding may give way under less than this.\n"
+}
+
+fn failure_list(found: Assessment, failures: [Failure]) -> Text {
+  unicode.format_table(failures.map(failure => failure_row(found, failure)), [])
+}
+
+fn failure_row(found: Assessment, failure: Failure) -> List<Text> {
+  joint = found.masonry.joints[failure.joint]
+  face = found.masonry.face(joint)
+  what: Text = match failure.mode {
+    :hinges_inner => "hinges on its inner edge, at {point_text(face.from)}"
+    :hinges_outer => "hinges on its outer edge, at {point_text(face.to)}"
+    :slides => "slides"
+    :opens => "comes apart"
+  }
+
+  ["  {joint.name()}", what]
+}
+
+fn assumptions(found: Assessment) -> Text {
+  "Forces are for a width of {found.survey.width} m. No margin of safety is applied,\n"
+    + "and neither crushing nor the ground is checked.\n"
+}
