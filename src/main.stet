@@ -4,6 +4,7 @@ import io
 import json
 import system
 import ./assessment { Assessment }
+import ./details
 import ./refusal { Refusal }
 import ./report
 import ./survey
@@ -13,6 +14,7 @@ import ./survey
 // doesn't, 2 if the survey is refused, and 3 if the output can't be written.
 data Options {
   survey: cli.FileOrDash,  // the survey, in JSON, or - for standard input
+  details: Bool,           // also list each block's loads, and where the lines cross each joint
 }
 
 Options is cli.Cli { survey as "SURVEY" }
@@ -25,7 +27,9 @@ const exit_output_lost: u8 = 3
 fn run(options: Options) -> u8 {
   surveyed = survey.parse(io.reader_or_stdin(options.survey.path()).read_all())
   found = Assessment(surveyed)
-  io.write_stdout(report.text(found)) catch e { return complain(exit_output_lost, "{e}") }
+  var output = report.text(found)
+  if options.details { output.add("\n{details.text(found)}") }
+  io.write_stdout(output) catch e { return complain(exit_output_lost, "{e}") }
 
   if found.stands() { exit_stands } else { exit_falls }
 }

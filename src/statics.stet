@@ -129,6 +129,19 @@ pub fn Structure.failures(self, reached: [Size]) -> List<Failure> {
   failures
 }
 
+// Where a line crosses a joint, from 0 at the inner end to 1 at the outer, and its shear there for
+// each unit of compression. These are only for showing, and decide nothing.
+pub data Crossing { place: F64, slant: F64 }
+
+// Returns none if no force crosses the joint.
+pub fn Section.crossing(self, line: Vector) -> Crossing? {
+  pressing = @pressing_row().dot(line)
+  Crossing {
+    place: try @turning_row(@face.from).dot(line).neg().divide_to_float(pressing),
+    slant: try @shearing_row().dot(line).abs().divide_to_float(pressing),
+  }
+}
+
 fn Section.turning_row(self, about: Point) -> Vector {
   claim every line: Vector { product(result, line) == @turning(line, about) }
 

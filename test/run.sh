@@ -29,3 +29,6 @@ sed 's/"force": 6/"force": 60/' "$passage" > heavy.json
 run 1 heavy.json
 has out 'Today, the arch STANDS.'
 has out 'With the proposed 73.20 kN, the arch FALLS.'
+
+run 0 "$passage" --details
+has out 'right pier block 1'
