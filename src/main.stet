@@ -7,6 +7,7 @@ import ./assessment { Assessment }
 import ./details
 import ./refusal { Refusal }
 import ./report
+import ./sketch
 import ./survey
 
 // Finds whether a line of thrust fits inside a stone arch and its piers, and what added load would
@@ -27,7 +28,7 @@ const exit_output_lost: u8 = 3
 fn run(options: Options) -> u8 {
   surveyed = survey.parse(io.reader_or_stdin(options.survey.path()).read_all())
   found = Assessment(surveyed)
-  var output = report.text(found)
+  var output = "{report.text(found)}\n{sketch.text(found)}"
   if options.details { output.add("\n{details.text(found)}") }
   io.write_stdout(output) catch e { return complain(exit_output_lost, "{e}") }
 

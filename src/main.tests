@@ -27,8 +27,9 @@ fn refused(message: Str) -> CommandResult {
 
 test "a survey is read from a file or standard input" with scenarios {
   with_tool(() => {
+    found = Assessment(survey.parse(gable))
     expect run_command("gable.json")
-      == CommandResult { stdout: report.text(Assessment(survey.parse(gable))) }
+      == CommandResult { stdout: "{report.text(found)}\n{sketch.text(found)}" }
     expect run_command("-", input: gable) == run_command("gable.json")
     expect run_command("x") == refused(`"x": no such file or folder`)
   })
@@ -76,5 +77,6 @@ test "a damaged survey is refused or assessed, and never panics" (
     source[at % source.size] = byte
   }
 
-  _ = report.text(Assessment(survey.parse(source))) catch _ { return }
+  found = Assessment(survey.parse(source)) catch _ { return }
+  _ = [report.text(found), sketch.text(found), details.text(found)]
 }

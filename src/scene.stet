@@ -1,0 +1,95 @@
+// What a picture of the findings shows, whether it's drawn in a terminal or a file.
+import ./assessment { Assessment }
+import ./figures
+import ./geometry { Point, Segment }
+import ./linear { Vector }
+import ./report { push_text }
+import ./statics { Failure, Mode }
+import ./verdict { Verdict }
+
+// A place in a picture. In a Scene, it's in the survey's millimetres.
+pub data Spot { x: F64, y: F64 }
+pub Spot is vector
+
+pub fn Spot.at(point: Point) -> Spot { Spot { x: F64(point.x), y: F64(point.y) } }
+
+pub data Bounds { low: Spot, high: Spot }
+
+pub fn Bounds.around(points: [Point]) -> Bounds {
+  var low = Spot.at(points[0]), high = low
+  for spot in points.map(point => Spot.at(point)) {
+    low = Spot { x: min(low.x, spot.x), y: min(low.y, spot.y) }
+    high = Spot { x: max(high.x, spot.x), y: max(high.y, spot.y) }
+  }
+
+  Bounds { low, high }
+}
+
+pub type Role = least | greatest | collapse
+
+// A thrust line, by the spots where it crosses the joints.
+pub data Trace { role: Role, caption: Text, spots: List<Spot> }
+
+pub data Mark { mode: Mode, joint_name: Text, spot: Spot }
+pub data Scene { title: Text, traces: List<Trace> = [], marks: List<Mark> = [] }
+
+// Today's scene comes first, and then those under more load.
+pub fn scenes(found: Assessment) -> List<Scene> {
+  var all: List<Scene> = [verdict_scene(found, "Today", found.today)]
+  if found.has_proposal() {
+    all.push(verdict_scene(found, "With the proposed loads", found.proposed))
+  }
+
+  if found.collapse is :at(line, failures) {
+    all.push(Scene {
+      title: "At collapse: {figures.carried_factor(line)} times the proposed loads",
+      traces: [follow(found, line, :collapse, "push: {figures.push(line)} kN")],
+      marks: failures.map(failure => mark(found, failure)),
+    })
+  }
+
+  all
+}
+
+fn verdict_scene(found: Assessment, when: Str, verdict: Verdict) -> Scene {
+  match verdict {
+    :falls(failures) => Scene {
+      title: "{when}: falls",
+      marks: failures.map(failure => mark(found, failure)),
+    }
+    :stands(least, greatest) => Scene {
+      title: "{when}: stands",
+      traces: [
+        follow(found, least.line, :least, "least push: {push_text(least)}"),
+        follow(found, greatest.line, :greatest, "greatest push: {push_text(greatest)}"),
+      ],
+    }
+  }
+}
+
+fn follow(found: Assessment, line: Vector, role: Role, caption: Str) -> Trace {
+  spots = found.structure.sections.filter_map(section => {
+    section.crossing(line).map(crossing => along(section.face, crossing.place))
+  })
+
+  Trace { role, caption, spots }
+}
+
+fn mark(found: Assessment, failure: Failure) -> Mark {
+  joint = found.masonry.joints[failure.joint]
+  place = match failure.mode {
+    :hinges_inner => 0.0
+    :hinges_outer => 1.0
+    :slides | :opens => 0.5
+  }
+
+  Mark {
+    mode: failure.mode,
+    joint_name: joint.name(),
+    spot: along(found.masonry.face(joint), place),
+  }
+}
+
+fn along(face: Segment, place: F64) -> Spot {
+  Spot.at(face.from) * (1 - place) + Spot.at(face.to) * place
+}

@@ -1,0 +1,28 @@
+import ./samples { gable, post, semicircle }
+import ./survey { Survey }
+
+fn picture(survey: Survey) -> Text { text(Assessment(survey)).cut_text("  * thrust line").0 }
+
+test "the sketch shows the line and its four hinges at collapse" {
+  drawn = picture(Survey { ..semicircle(2, 0.3, 12), proposed_loads: [post(-1, 1)] })
+  expect drawn.starts_with("At collapse")
+  expect drawn.count("O") == 4 and drawn.contains("*")
+
+  // The last hinge is at the outside of the right foot.
+  expect drawn.trim_end().ends_with("O")
+}
+
+test "an arch that falls today is shown with hinges, and no line" {
+  thin = Survey { ..semicircle(2, 0.1, 12), proposed_loads: [post(-1, 1)] }
+  :falls(hinges) = Assessment(thin).today else panic("it's too thin to stand")
+  drawn = picture(thin)
+  expect drawn.starts_with("Today: falls")
+  expect drawn.count("O") == hinges.size and not drawn.contains("*")
+}
+
+test "the sketch fits a terminal, whatever the arch's size" {
+  lines = text(Assessment(each(gable(), semicircle(0.05, 0.01, 4), semicircle(5000, 1, 50))))
+    .lines()
+    .map(line => line.size)
+  expect lines.size <= 35 and lines.all(width => width <= 80)
+}
