@@ -5,6 +5,7 @@ import json
 import system
 import ./assessment { Assessment }
 import ./details
+import ./drawing
 import ./refusal { Refusal }
 import ./report
 import ./sketch
@@ -16,9 +17,10 @@ import ./survey
 data Options {
   survey: cli.FileOrDash,  // the survey, in JSON, or - for standard input
   details: Bool,           // also list each block's loads, and where the lines cross each joint
+  drawing: cli.File?,      // also save a scale drawing, as SVG
 }
 
-Options is cli.Cli { survey as "SURVEY" }
+Options is cli.Cli { survey as "SURVEY", drawing as "--drawing FILE" }
 
 const exit_stands: u8 = 0
 const exit_falls: u8 = 1
@@ -28,6 +30,14 @@ const exit_output_lost: u8 = 3
 fn run(options: Options) -> u8 {
   surveyed = survey.parse(io.reader_or_stdin(options.survey.path()).read_all())
   found = Assessment(surveyed)
+  if options.drawing is some(file) {
+    if options.survey.path() is some(source) and io.is_same_file(source, file.path()) {
+      return complain(exit_refused, "the drawing would overwrite the survey")
+    }
+
+    io.save(file.path(), drawing.svg(found)) catch e { return complain(exit_output_lost, "{e}") }
+  }
+
   var output = "{report.text(found)}\n{sketch.text(found)}"
   if options.details { output.add("\n{details.text(found)}") }
   io.write_stdout(output) catch e { return complain(exit_output_lost, "{e}") }

@@ -1,5 +1,5 @@
 // These tests run the real main on a simulated machine.
-import server/scenarios { CommandResult, run_command }
+import server/scenarios { CommandResult, read_file, run_command }
 
 const gable = """
   \{
@@ -78,5 +78,16 @@ test "a damaged survey is refused or assessed, and never panics" (
   }
 
   found = Assessment(survey.parse(source)) catch _ { return }
-  _ = [report.text(found), sketch.text(found), details.text(found)]
+  _ = [report.text(found), sketch.text(found), details.text(found), drawing.svg(found)]
+}
+
+test "the drawing is saved, but never over the survey" with scenarios {
+  with_tool(() => {
+    expect run_command("gable.json --drawing gable.svg") == run_command("gable.json")
+    expect read_file("gable.svg") == drawing.svg(Assessment(survey.parse(gable)))
+    expect run_command("gable.json --drawing ./gable.json")
+      == refused("the drawing would overwrite the survey")
+    expect read_file("gable.json") == gable
+    expect run_command("gable.json --drawing missing/gable.svg").exit_code == 3
+  })
 }

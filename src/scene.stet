@@ -5,7 +5,8 @@ import ./geometry { Point, Segment }
 import ./linear { Vector }
 import ./report { push_text }
 import ./statics { Failure, Mode }
-import ./verdict { Verdict }
+import ./survey { Load }
+import ./verdict { Extreme, Verdict }
 
 // A place in a picture. In a Scene, it's in the survey's millimetres.
 pub data Spot { x: F64, y: F64 }
@@ -30,19 +31,23 @@ pub type Role = least | greatest | collapse
 // A thrust line, by the spots where it crosses the joints.
 pub data Trace { role: Role, caption: Text, spots: List<Spot> }
 
-pub data Mark { mode: Mode, joint_name: Text, spot: Spot }
-pub data Scene { title: Text, traces: List<Trace> = [], marks: List<Mark> = [] }
+// `away` is a unit step out of the stone from a hinge, and zero for a mark in the middle of a
+// joint.
+pub data Mark { mode: Mode, joint_name: Text, spot: Spot, away: Spot }
+pub data Scene { title: Text, loads: List<Load>, traces: List<Trace> = [], marks: List<Mark> = [] }
 
 // Today's scene comes first, and then those under more load.
 pub fn scenes(found: Assessment) -> List<Scene> {
-  var all: List<Scene> = [verdict_scene(found, "Today", found.today)]
+  var all: List<Scene> = [verdict_scene(found, "Today", found.survey.existing_loads, found.today)]
+  loads = found.survey.existing_loads + found.survey.proposed_loads
   if found.has_proposal() {
-    all.push(verdict_scene(found, "With the proposed loads", found.proposed))
+    all.push(verdict_scene(found, "With the proposed loads", loads, found.proposed))
   }
 
   if found.collapse is :at(line, failures) {
     all.push(Scene {
       title: "At collapse: {figures.carried_factor(line)} times the proposed loads",
+      loads,
       traces: [follow(found, line, :collapse, "push: {figures.push(line)} kN")],
       marks: failures.map(failure => mark(found, failure)),
     })
@@ -51,19 +56,28 @@ pub fn scenes(found: Assessment) -> List<Scene> {
   all
 }
 
-fn verdict_scene(found: Assessment, when: Str, verdict: Verdict) -> Scene {
+fn verdict_scene(found: Assessment, when: Str, loads: [Load], verdict: Verdict) -> Scene {
   match verdict {
     :falls(failures) => Scene {
       title: "{when}: falls",
+      loads,
       marks: failures.map(failure => mark(found, failure)),
     }
     :stands(least, greatest) => Scene {
       title: "{when}: stands",
-      traces: [
-        follow(found, least.line, :least, "least push: {push_text(least)}"),
-        follow(found, greatest.line, :greatest, "greatest push: {push_text(greatest)}"),
-      ],
+      loads,
+      traces: [follow_extreme(found, least, :least), follow_extreme(found, greatest, :greatest)],
     }
+  }
+}
+
+// A push that has no limit has no line to draw.
+fn follow_extreme(found: Assessment, extreme: Extreme, role: Role) -> Trace {
+  caption = "{role.name} push: {push_text(extreme)}"
+  if extreme.is_limit {
+    follow(found, extreme.line, role, caption)
+  } else {
+    Trace { role, caption, spots: [] }
   }
 }
 
@@ -83,11 +97,10 @@ fn mark(found: Assessment, failure: Failure) -> Mark {
     :slides | :opens => 0.5
   }
 
-  Mark {
-    mode: failure.mode,
-    joint_name: joint.name(),
-    spot: along(found.masonry.face(joint), place),
-  }
+  face = found.masonry.face(joint)
+  outward = Spot.at(face.to) - Spot.at(face.from)
+  away = outward * ((2 * place - 1) / outward.x.hypot(outward.y))
+  Mark { mode: failure.mode, joint_name: joint.name(), spot: along(face, place), away }
 }
 
 fn along(face: Segment, place: F64) -> Spot {

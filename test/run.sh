@@ -32,3 +32,6 @@ has out 'With the proposed 73.20 kN, the arch FALLS.'
 
 run 0 "$passage" --details
 has out 'right pier block 1'
+
+run 0 "$passage" --drawing passage.svg
+has passage.svg '>hinge<'
