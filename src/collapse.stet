@@ -2,7 +2,7 @@
 import ./linear { Vector, no_better_than }
 import ./simplex { maximize }
 import ./statics { Failure, Structure }
-import ./verdict { judge }
+import ./verdict { holds_up, judge }
 
 pub type Collapse =
   | already  // It doesn't stand today, so there's no load that it's safe up to.
@@ -11,6 +11,10 @@ pub type Collapse =
 
 pub fn Collapse.find(structure: Structure) -> Collapse {
   claim if result is :at(line, _) { structure.is_safe(line) and line.d.value() >= 0 }
+
+  claim if result is :already {
+    every line: Vector { not holds_up(structure, :today, line) }
+  }
 
   // No safe line carries more.
   claim if result is :at(line, _) {

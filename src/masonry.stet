@@ -39,6 +39,9 @@ pub fn Masonry.new(survey: Survey) -> Masonry {
 
   claim if succeeds { rises(survey.left_pier) and rises(survey.right_pier) }
 
+  // Outlines that cross are refused.
+  claim if succeeds { stay_apart(result.inner, result.outer) }
+
   check_joints(survey)
   check_direction(survey)
   check_beds_rise(:left_pier, survey.left_pier)
@@ -198,13 +201,27 @@ fn Masonry.check_points_differ(self) {
   }
 }
 
+spec fn edge(outline: [Point], at: Int) -> Segment {
+  Segment { from: outline[at], to: outline[at + 1] }
+}
+
+spec fn stay_apart(inner: [Point], outer: [Point]) -> Bool {
+  every i in 0..inner.size - 1 {
+    every j in 0..outer.size - 1 { not edge(inner, i).crosses(edge(outer, j)) }
+  }
+}
+
 fn Masonry.check_nothing_crosses(self) {
+  claim if succeeds { stay_apart(@inner, @outer) }
+
   lines = path(@inner).map(segment => Line { feature: :inner_outline, segment })
     + path(@outer).map(segment => Line { feature: :outer_outline, segment })
     + @faces().map(segment => Line { feature: :joint, segment })
-  if find_crossing(lines.map(line => line.segment)) is some((i, j)) {
-    fail Refusal.crossing(lines[i], lines[j])
-  }
+  segments = lines.map(line => line.segment)
+  if find_crossing(segments) is some((i, j)) { fail Refusal.crossing(lines[i], lines[j]) }
+
+  prove every i in 0..@inner.size - 1 { segments[i] == edge(@inner, i) }
+  prove every j in 0..@outer.size - 1 { segments[@inner.size - 1 + j] == edge(@outer, j) }
 }
 
 // When nothing crosses and every block runs anticlockwise, no two blocks overlap.
