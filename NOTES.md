@@ -13,3 +13,16 @@
 4. Each load is assigned to exactly one block, so no weight is lost or counted twice.
 5. Outlines that cross are refused.
 6. Joints given out of order are refused.
+
+## Other rules
+- Only the joints in the survey can hinge or slide, and a line is tested only there. What lies between two joints is one rigid block, so list a pier's real bed joints.
+- Each arch joint comes strictly after the one before on both outlines. Outlines that touch, repeat a point or run right to left are refused, and so is a joint that leaves the stone or crosses another.
+- A pier's top bed is below the springing's outer end, and no higher than its inner end.
+- A pier that's thicker than the arch rises plumb from its top bed to a shoulder, level with the springing's outer end. A thinner one slopes straight to that end.
+- Fill and loads rest on the topmost block under them, over the arch and the shoulders. Nothing rests under an overhang or on a pier's battered back, and a load that reaches past the shoulders is refused.
+- A point load that's exactly over a joint goes to the block on its right.
+- The collapse load is the whole added load at collapse, and not what's spare beyond the proposal. An arch that falls today has none, even if the proposed loads would steady it.
+- At collapse, every joint that has to be at its limit is listed, so a symmetric arch may show five hinges. For an arch that falls, one of the ways that it can give is listed.
+- Pushes are rounded to the nearest 0.01 kN, and a negative one is inward. The collapse load and its factor are rounded down.
+- Coordinates are within 10,000 m of the origin. The width, unit weights and friction are above 0 and at most 1,000, and forces and pressures are above 0 and at most 1,000,000.
+- The drawing replaces a file of its name, unless that's the survey named on the command line.
