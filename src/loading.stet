@@ -63,9 +63,7 @@ fn assign_all(loads: [Load], width: Width, skyline: Skyline, block_count: Size) 
   claim if succeeds { total(result) == loads.sum(load => whole_force(load, width)) }
 
   var weights = List.filled(block_count, Weight {})
-  for done, load in loads {
-    invariant total(weights) == loads[..done].sum(each => whole_force(each, width))
-
+  for load in loads {
     is_placed = match load {
       :point(point) => assign_point(point, skyline, edit weights)
       :spread(spread) => assign_spread(spread, width, skyline, edit weights)
