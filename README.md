@@ -56,4 +56,4 @@ An answer of "no limit" is checked too, but that check is only tested.
 - In an accepted survey, no edge of the inner outline crosses an edge of the outer. Telling whether two edges cross is only tested.
 - Rounding never overstates the collapse load.
 
-**Only tested.** That the search always finds an answer; the weights of stone and fill; which block is under a load, and where the load acts; adding the weights up to each joint; the piers' shapes and the other refusals; which joints hinge; and the printed report and the drawings. The tests compare with hand calculations, the known least thickness of a semicircular arch, and a search of all four-hinge mechanisms by virtual work.
+**Only tested.** That a sound survey is accepted, and that the search always finds an answer; the weights of stone and fill; which block is under a load, and where the load acts; adding the weights up to each joint; the piers' shapes and the other refusals; which joints hinge; and the printed report and the drawings. The tests compare with hand calculations, the known least thickness of a semicircular arch, and a search of all four-hinge mechanisms by virtual work.
