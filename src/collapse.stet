@@ -1,5 +1,5 @@
 // How far the proposed loads can grow, and how the arch then gives way.
-import ./linear { Vector, no_better_than }
+import ./linear { Values, Vector, no_better_than }
 import ./simplex { maximize }
 import ./statics { Failure, Structure }
 import ./verdict { holds_up, judge }
@@ -10,18 +10,16 @@ pub type Collapse =
   | out_of_reach  // No multiple of the loads makes it hinge or slide.
 
 pub fn Collapse.find(structure: Structure) -> Collapse {
-  claim if result is :at(line, _) { structure.is_safe(line) and line.d.value() >= 0 }
+  claim if result is :at(line, _) { structure.is_safe(line.values()) and line.d.value() >= 0 }
 
   claim if result is :already {
-    every line: Vector { not holds_up(structure, :today, line) }
+    every line: Values { not holds_up(structure, :today, line) }
   }
 
   // No safe line carries more.
   claim if result is :at(line, _) {
-    every other: Vector {
-      if structure.is_safe(other) {
-        other.d.value() * line.scale.value() <= line.d.value() * other.scale.value()
-      }
+    every other: Values {
+      if structure.is_safe(other) { other.d * line.scale.value() <= line.d.value() * other.scale }
     }
   }
 

@@ -15,25 +15,32 @@ pub fn Vector.new(a: i128, b: i128, c: i128, d: i128, scale: i128) -> Vector {
   }
 }
 
-pub spec fn product(row: Vector, point: Vector) -> Int {
-  row.a.value() * point.a.value()
-    + row.b.value() * point.b.value()
-    + row.c.value() * point.c.value()
-    + row.d.value() * point.d.value()
-    + row.scale.value() * point.scale.value()
+// A point as claims see it. Its numbers needn't fit in memory, so a claim can say that one exists.
+pub spec data Values { a: Int, b: Int, c: Int, d: Int, scale: Int }
+
+pub spec fn Vector.values(self) -> Values {
+  Values { a: @a.value(), b: @b.value(), c: @c.value(), d: @d.value(), scale: @scale.value() }
 }
 
-pub spec fn is_solution(rows: [Vector], point: Vector) -> Bool {
-  point.scale.value() > 0 and every row in rows { product(row, point) >= 0 }
+pub spec fn product(row: Vector, point: Values) -> Int {
+  row.a.value() * point.a
+    + row.b.value() * point.b
+    + row.c.value() * point.c
+    + row.d.value() * point.d
+    + row.scale.value() * point.scale
+}
+
+pub spec fn is_solution(rows: [Vector], point: Values) -> Bool {
+  point.scale > 0 and every row in rows { product(row, point) >= 0 }
 }
 
 // Whether `point` does at least as well at the goal as `other` does.
-pub spec fn is_as_good(goal: Vector, point: Vector, other: Vector) -> Bool {
-  product(goal, point) * other.scale.value() >= product(goal, other) * point.scale.value()
+pub spec fn is_as_good(goal: Vector, point: Values, other: Values) -> Bool {
+  product(goal, point) * other.scale >= product(goal, other) * point.scale
 }
 
 pub fn Vector.dot(self, other: Vector) -> Integer {
-  claim result.value() == product(self, other)
+  claim result.value() == product(self, other.values())
 
   @a.mul(other.a)
     .add(@b.mul(other.b))
@@ -44,7 +51,7 @@ pub fn Vector.dot(self, other: Vector) -> Integer {
 
 // Returns m times u, plus n times v.
 pub fn mix(m: Integer, u: Vector, n: Integer, v: Vector) -> Vector {
-  claim every point: Vector {
+  claim every point: Values {
     product(result, point) == m.value() * product(u, point) + n.value() * product(v, point)
   }
 
@@ -59,7 +66,7 @@ pub fn mix(m: Integer, u: Vector, n: Integer, v: Vector) -> Vector {
 
 // Whether this row's rule holds at the point.
 pub fn Vector.allows(self, point: Vector) -> Bool {
-  claim result == (product(self, point) >= 0)
+  claim result == (product(self, point.values()) >= 0)
 
   @dot(point).sign() >= 0
 }
@@ -70,8 +77,8 @@ pub fn Vector.negated(self) -> Vector {
 
 // The row which says that a point does no better at the goal than `best` does.
 pub fn no_better_than(best: Vector, goal: Vector) -> Vector {
-  claim every other: Vector {
-    (product(result, other) >= 0) == is_as_good(goal, best, other)
+  claim every other: Values {
+    (product(result, other) >= 0) == is_as_good(goal, best.values(), other)
   }
 
   mix(goal.dot(best), Vector(0, 0, 0, 0, 1), best.scale.neg(), goal)
@@ -82,13 +89,13 @@ pub fn no_better_than(best: Vector, goal: Vector) -> Vector {
 pub data Term { row: Size, times: Integer } where not times.negative
 
 fn add_up(rows: [Vector], terms: [Term]) -> Vector {
-  claim every point: Vector {
+  claim every point: Values {
     if is_solution(rows, point) { product(result, point) >= 0 }
   }
 
   var sum = Vector(0, 0, 0, 0, 0)
   for term in terms {
-    invariant every point: Vector {
+    invariant every point: Values {
       if is_solution(rows, point) { product(sum, point) >= 0 }
     }
 
@@ -99,7 +106,7 @@ fn add_up(rows: [Vector], terms: [Term]) -> Vector {
 }
 
 pub fn satisfies(rows: [Vector], point: Vector) -> Bool {
-  claim result == is_solution(rows, point)
+  claim result == is_solution(rows, point.values())
 
   point.scale.sign() > 0 and rows.all(row => row.allows(point))
 }
@@ -107,7 +114,7 @@ pub fn satisfies(rows: [Vector], point: Vector) -> Bool {
 // Whether the terms add up to a rule that's plainly false, such as -3 >= 0.
 pub fn shows_impossible(rows: [Vector], terms: [Term]) -> Bool {
   claim if result {
-    every point: Vector { not is_solution(rows, point) }
+    every point: Values { not is_solution(rows, point) }
   }
 
   add_up(rows, terms).is_absurd()
@@ -115,8 +122,8 @@ pub fn shows_impossible(rows: [Vector], terms: [Term]) -> Bool {
 
 fn Vector.is_absurd(self) -> Bool {
   claim if result {
-    every point: Vector {
-      if point.scale.value() > 0 { product(self, point) < 0 }
+    every point: Values {
+      if point.scale > 0 { product(self, point) < 0 }
     }
   }
 
@@ -126,8 +133,8 @@ fn Vector.is_absurd(self) -> Bool {
 // Whether the terms add up to the rule that nothing does better than `best`.
 pub fn shows_best(rows: [Vector], terms: [Term], goal: Vector, best: Vector) -> Bool {
   claim if result {
-    every other: Vector {
-      if is_solution(rows, other) { is_as_good(goal, best, other) }
+    every other: Values {
+      if is_solution(rows, other) { is_as_good(goal, best.values(), other) }
     }
   }
 

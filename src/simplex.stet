@@ -1,7 +1,7 @@
 // An exact simplex method. The search only proposes an answer, with evidence, and `maximize` has
 // that evidence checked before it's believed.
 import big { Integer }
-import ./linear { Term, Vector, is_as_good, is_solution, mix }
+import ./linear { Term, Values, Vector, is_as_good, is_solution, mix }
 
 pub type Outcome =
   | best(Vector)
@@ -9,15 +9,15 @@ pub type Outcome =
   | impossible(List<Size>)  // The rows at these positions can't all hold.
 
 pub fn maximize(rows: [Vector], goal: Vector) -> Outcome {
-  claim if result is :best(point) | :unlimited(point) { is_solution(rows, point) }
+  claim if result is :best(point) | :unlimited(point) { is_solution(rows, point.values()) }
   claim if result is :best(point) {
-    every other: Vector {
-      if is_solution(rows, other) { is_as_good(goal, point, other) }
+    every other: Values {
+      if is_solution(rows, other) { is_as_good(goal, point.values(), other) }
     }
   }
 
   claim if result is :impossible(_) {
-    every point: Vector { not is_solution(rows, point) }
+    every point: Values { not is_solution(rows, point) }
   }
 
   match search(rows, goal) {

@@ -6,7 +6,7 @@
 // rest.
 import big { Integer }
 import ./geometry { Point, Segment }
-import ./linear { Vector, is_solution, mix, product }
+import ./linear { Values, Vector, is_solution, mix, product }
 import ./loading { Loading }
 import ./survey { Friction }
 import ./weight { Weight }
@@ -31,11 +31,11 @@ pub fn Structure.new(faces: [Segment], loading: Loading, friction: Friction) -> 
 }
 
 // The line passes within every joint, and no joint exceeds its friction limit.
-pub spec fn Structure.is_safe(self, line: Vector) -> Bool {
-  line.scale.value() > 0 and every section in @sections { section.is_safe(line, @friction) }
+pub spec fn Structure.is_safe(self, line: Values) -> Bool {
+  line.scale > 0 and every section in @sections { section.is_safe(line, @friction) }
 }
 
-spec fn Section.is_safe(self, line: Vector, friction: Friction) -> Bool {
+spec fn Section.is_safe(self, line: Values, friction: Friction) -> Bool {
   @turning(line, @face.from) <= 0 <= @turning(line, @face.to)
     and -friction.units * @pressing(line)
       <= 1000 * @shearing(line)
@@ -43,30 +43,30 @@ spec fn Section.is_safe(self, line: Vector, friction: Friction) -> Bool {
 }
 
 // The upward part of the force that crosses this joint from left to right.
-spec fn Section.lift(self, line: Vector) -> Int {
-  line.b.value() - @permanent.force * line.scale.value() - @proposed.force * line.d.value()
+spec fn Section.lift(self, line: Values) -> Int {
+  line.b - @permanent.force * line.scale - @proposed.force * line.d
 }
 
 // That force's anticlockwise moment about a point, which is zero for a point on its line of action.
-spec fn Section.turning(self, line: Vector, about: Point) -> Int {
-  line.c.value()
-    - @permanent.moment * line.scale.value()
-    - @proposed.moment * line.d.value()
+spec fn Section.turning(self, line: Values, about: Point) -> Int {
+  line.c
+    - @permanent.moment * line.scale
+    - @proposed.moment * line.d
     - about.x * @lift(line)
-    + about.y * line.a.value()
+    + about.y * line.a
 }
 
 // Its parts square to the joint and along it, each times the joint's length.
-spec fn Section.pressing(self, line: Vector) -> Int {
-  (@face.to.y - @face.from.y) * line.a.value() - (@face.to.x - @face.from.x) * @lift(line)
+spec fn Section.pressing(self, line: Values) -> Int {
+  (@face.to.y - @face.from.y) * line.a - (@face.to.x - @face.from.x) * @lift(line)
 }
 
-spec fn Section.shearing(self, line: Vector) -> Int {
-  (@face.to.x - @face.from.x) * line.a.value() + (@face.to.y - @face.from.y) * @lift(line)
+spec fn Section.shearing(self, line: Values) -> Int {
+  (@face.to.x - @face.from.x) * line.a + (@face.to.y - @face.from.y) * @lift(line)
 }
 
 // Old mortar holds nothing together, so a safe line must never pull on a joint.
-pub proof fn no_joint_is_in_tension(structure: Structure, line: Vector) {
+pub proof fn no_joint_is_in_tension(structure: Structure, line: Values) {
   require structure.is_safe(line)
   claim every section in structure.sections { section.pressing(line) >= 0 }
 }
@@ -74,11 +74,11 @@ pub proof fn no_joint_is_in_tension(structure: Structure, line: Vector) {
 const rows_per_joint = 4
 
 pub fn Structure.rows(self) -> List<Vector> {
-  claim every line: Vector { is_solution(result, line) == @is_safe(line) }
+  claim every line: Values { is_solution(result, line) == @is_safe(line) }
 
   var rows = List<Vector>()
   for done, section in @sections {
-    invariant every line: Vector {
+    invariant every line: Values {
       (every row in rows { product(row, line) >= 0 })
         == every each in @sections[..done] { each.is_safe(line, @friction) }
     }
@@ -92,7 +92,7 @@ pub fn Structure.rows(self) -> List<Vector> {
 // The limits at the inner edge and the outer edge, and then on sliding each way.
 fn Section.rows(self, friction: Friction) -> List<Vector> {
   claim result.size == rows_per_joint
-  claim every line: Vector {
+  claim every line: Values {
     (every row in result { product(row, line) >= 0 }) == @is_safe(line, friction)
   }
 
@@ -143,7 +143,7 @@ pub fn Section.crossing(self, line: Vector) -> Crossing? {
 }
 
 fn Section.turning_row(self, about: Point) -> Vector {
-  claim every line: Vector { product(result, line) == @turning(line, about) }
+  claim every line: Values { product(result, line) == @turning(line, about) }
 
   Vector(
     about.y,
@@ -155,7 +155,7 @@ fn Section.turning_row(self, about: Point) -> Vector {
 }
 
 fn Section.friction_row(self, friction: Friction, sense: Int) -> Vector {
-  claim every line: Vector {
+  claim every line: Values {
     product(result, line) == friction.units * @pressing(line) + sense * 1000 * @shearing(line)
   }
 
@@ -177,9 +177,7 @@ fn Section.shearing_row(self) -> Vector {
 
 // The dot product of the force across the joint with (x, y).
 fn Section.force_row(self, x: Int, y: Int) -> Vector {
-  claim every line: Vector {
-    product(result, line) == x * line.a.value() + y * @lift(line)
-  }
+  claim every line: Values { product(result, line) == x * line.a + y * @lift(line) }
 
   Vector(x, y, 0, -y * @proposed.force, -y * @permanent.force)
 }

@@ -1,5 +1,5 @@
 // Whether the arch stands under a given load, and how hard it can push.
-import ./linear { Vector, is_solution }
+import ./linear { Values, Vector, is_solution }
 import ./simplex { maximize }
 import ./statics { Failure, Structure }
 
@@ -14,32 +14,33 @@ pub data Extreme { line: Vector, is_limit: Bool }
 pub type Verdict = stands(least: Extreme, greatest: Extreme) | falls(List<Failure>)
 
 // The line is safe, and carries exactly this stage's loads.
-pub spec fn holds_up(structure: Structure, stage: Stage, line: Vector) -> Bool {
-  structure.is_safe(line) and line.d.value() == stage.load_factor * line.scale.value()
+pub spec fn holds_up(structure: Structure, stage: Stage, line: Values) -> Bool {
+  structure.is_safe(line) and line.d == stage.load_factor * line.scale
 }
 
-spec fn pushes_no_more(line: Vector, than: Vector) -> Bool {
-  line.a.value() * than.scale.value() <= than.a.value() * line.scale.value()
+spec fn pushes_no_more(line: Values, than: Values) -> Bool {
+  line.a * than.scale <= than.a * line.scale
 }
 
 pub fn judge(structure: Structure, stage: Stage) -> Verdict {
   claim if result is :stands(least, greatest) {
-    holds_up(structure, stage, least.line) and holds_up(structure, stage, greatest.line)
+    holds_up(structure, stage, least.line.values())
+      and holds_up(structure, stage, greatest.line.values())
   }
 
   claim if result is :falls(_) {
-    every line: Vector { not holds_up(structure, stage, line) }
+    every line: Values { not holds_up(structure, stage, line) }
   }
 
   claim if result is :stands(least, _) and least.is_limit {
-    every line: Vector {
-      if holds_up(structure, stage, line) { pushes_no_more(least.line, line) }
+    every line: Values {
+      if holds_up(structure, stage, line) { pushes_no_more(least.line.values(), line) }
     }
   }
 
   claim if result is :stands(_, greatest) and greatest.is_limit {
-    every line: Vector {
-      if holds_up(structure, stage, line) { pushes_no_more(line, greatest.line) }
+    every line: Values {
+      if holds_up(structure, stage, line) { pushes_no_more(line, greatest.line.values()) }
     }
   }
 
@@ -60,7 +61,7 @@ pub fn judge(structure: Structure, stage: Stage) -> Verdict {
 }
 
 fn stage_rows(structure: Structure, stage: Stage) -> List<Vector> {
-  claim every line: Vector {
+  claim every line: Values {
     is_solution(result, line) == holds_up(structure, stage, line)
   }
 
