@@ -1,5 +1,5 @@
 // How far the proposed loads can grow, and how the arch then gives way.
-import ./linear { Values, Vector, no_better_than }
+import ./linear { Bound, Values, Vector, no_better_than }
 import ./simplex { maximize }
 import ./statics { Failure, Structure }
 import ./verdict { holds_up, judge }
@@ -20,6 +20,15 @@ pub fn Collapse.find(structure: Structure) -> Collapse {
   claim if result is :at(line, _) {
     every other: Values {
       if structure.is_safe(other) { other.d * line.scale.value() <= line.d.value() * other.scale }
+    }
+  }
+
+  // It's only said to have no collapse load if safe lines carry more than any bound.
+  claim if result is :out_of_reach {
+    every bound: Bound {
+      any line: Values {
+        structure.is_safe(line) and line.d > bound.value * line.scale
+      }
     }
   }
 

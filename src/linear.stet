@@ -39,6 +39,31 @@ pub spec fn is_as_good(goal: Vector, point: Values, other: Values) -> Bool {
   product(goal, point) * other.scale >= product(goal, other) * point.scale
 }
 
+// A whole number of any size.
+pub spec data Bound { value: Int }
+
+// Some solution does better at the goal than the bound.
+pub spec fn can_exceed(rows: [Vector], goal: Vector, bound: Bound) -> Bool {
+  any point: Values {
+    is_solution(rows, point) and product(goal, point) > bound.value * point.scale
+  }
+}
+
+// Returns m times u, plus n times v.
+pub spec fn blend(m: Int, u: Values, n: Int, v: Values) -> Values {
+  Values {
+    a: m * u.a + n * v.a,
+    b: m * u.b + n * v.b,
+    c: m * u.c + n * v.c,
+    d: m * u.d + n * v.d,
+    scale: m * u.scale + n * v.scale,
+  }
+}
+
+proof fn product_of_blend(row: Vector, m: Int, u: Values, n: Int, v: Values) {
+  claim product(row, blend(m, u, n, v)) == m * product(row, u) + n * product(row, v)
+}
+
 pub fn Vector.dot(self, other: Vector) -> Integer {
   claim result.value() == product(self, other.values())
 
@@ -141,9 +166,44 @@ pub fn shows_best(rows: [Vector], terms: [Term], goal: Vector, best: Vector) -> 
   add_up(rows, terms) == no_better_than(best, goal)
 }
 
-// Whether a solution can move along `direction` for ever, and do better all the way.
-pub fn shows_unlimited(rows: [Vector], direction: Vector, goal: Vector) -> Bool {
-  direction.scale.is_zero()
+// Whether a solution can move from `start` along `direction` for ever, and do better all the way.
+pub fn shows_unlimited(rows: [Vector], start: Vector, direction: Vector, goal: Vector) -> Bool {
+  claim if result { is_solution(rows, start.values()) }
+  claim if result {
+    every bound: Bound { can_exceed(rows, goal, bound) }
+  }
+
+  is_shown = satisfies(rows, start)
+    and direction.scale.is_zero()
     and goal.dot(direction).sign() > 0
     and rows.all(row => row.allows(direction))
+  if not is_shown { return false }
+
+  prove every bound: Bound { can_exceed(rows, goal, bound) } by {
+    far_enough_along(rows, start.values(), direction.values(), goal, bound)
+  }
+
+  true
+}
+
+proof fn far_enough_along(
+  rows: [Vector],
+  start: Values,
+  direction: Values,
+  goal: Vector,
+  bound: Bound,
+) {
+  require is_solution(rows, start), direction.scale == 0, product(goal, direction) > 0
+  require every row in rows { product(row, direction) >= 0 }
+  claim can_exceed(rows, goal, bound)
+
+  // Each step gains at least 1.
+  steps = max(bound.value * start.scale - product(goal, start) + 1, 0)
+  far = blend(1, start, steps, direction)
+  prove every row in rows { product(row, far) >= 0 } by {
+    product_of_blend(row, 1, start, steps, direction)
+  }
+
+  product_of_blend(goal, 1, start, steps, direction)
+  prove is_solution(rows, far) and product(goal, far) > bound.value * far.scale
 }

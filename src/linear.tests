@@ -25,7 +25,11 @@ test "only true evidence shows that a point is the best" {
 }
 
 test "only a direction that's clear and that gains shows that there's no limit" {
-  expect shows_unlimited(wedge(), Vector(-1, 0, 0, 0, 0), greatest_a().negated())
-  expect not shows_unlimited(wedge(), Vector(1, 1, 0, 0, 0), greatest_a())
-  expect not shows_unlimited(wedge(), Vector(0, 0, 1, 0, 0), greatest_a())
+  origin = Vector(0, 0, 0, 0, 1)
+  expect shows_unlimited(wedge(), origin, Vector(-1, 0, 0, 0, 0), greatest_a().negated())
+  expect not shows_unlimited(wedge(), origin, Vector(1, 1, 0, 0, 0), greatest_a())
+  expect not shows_unlimited(wedge(), origin, Vector(0, 0, 1, 0, 0), greatest_a())
+
+  outside = Vector(1, 0, 0, 0, 1)
+  expect not shows_unlimited(wedge(), outside, Vector(-1, 0, 0, 0, 0), greatest_a().negated())
 }

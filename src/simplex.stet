@@ -1,7 +1,7 @@
 // An exact simplex method. The search only proposes an answer, with evidence, and `maximize` has
 // that evidence checked before it's believed.
 import big { Integer }
-import ./linear { Term, Values, Vector, is_as_good, is_solution, mix }
+import ./linear { Bound, Term, Values, Vector, can_exceed, is_as_good, is_solution, mix }
 
 pub type Outcome =
   | best(Vector)
@@ -16,6 +16,10 @@ pub fn maximize(rows: [Vector], goal: Vector) -> Outcome {
     }
   }
 
+  claim if result is :unlimited(_) {
+    every bound: Bound { can_exceed(rows, goal, bound) }
+  }
+
   claim if result is :impossible(_) {
     every point: Values { not is_solution(rows, point) }
   }
@@ -24,9 +28,8 @@ pub fn maximize(rows: [Vector], goal: Vector) -> Outcome {
     :best(point, terms)
       if linear.satisfies(rows, point) and linear.shows_best(rows, terms, goal, point) =>
         :best(point)
-    :unlimited(point, direction)
-      if linear.satisfies(rows, point) and linear.shows_unlimited(rows, direction, goal) =>
-        :unlimited(point)
+    :unlimited(point, direction) if linear.shows_unlimited(rows, point, direction, goal) =>
+      :unlimited(point)
     :impossible(terms) if linear.shows_impossible(rows, terms) =>
       :impossible(terms.map(term => term.row).sorted())
     else => panic("the search's evidence doesn't support its answer")

@@ -1,5 +1,5 @@
 // Whether the arch stands under a given load, and how hard it can push.
-import ./linear { Values, Vector, is_solution }
+import ./linear { Bound, Values, Vector, is_solution }
 import ./simplex { maximize }
 import ./statics { Failure, Structure }
 
@@ -41,6 +41,23 @@ pub fn judge(structure: Structure, stage: Stage) -> Verdict {
   claim if result is :stands(_, greatest) and greatest.is_limit {
     every line: Values {
       if holds_up(structure, stage, line) { pushes_no_more(line, greatest.line.values()) }
+    }
+  }
+
+  // A push is only said to have no limit if safe lines go beyond any bound.
+  claim if result is :stands(least, _) and not least.is_limit {
+    every bound: Bound {
+      any line: Values {
+        holds_up(structure, stage, line) and -line.a > bound.value * line.scale
+      }
+    }
+  }
+
+  claim if result is :stands(_, greatest) and not greatest.is_limit {
+    every bound: Bound {
+      any line: Values {
+        holds_up(structure, stage, line) and line.a > bound.value * line.scale
+      }
     }
   }
 
