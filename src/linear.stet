@@ -64,6 +64,16 @@ proof fn product_of_blend(row: Vector, m: Int, u: Values, n: Int, v: Values) {
   claim product(row, blend(m, u, n, v)) == m * product(row, u) + n * product(row, v)
 }
 
+// Whatever lies between two solutions is a solution.
+pub proof fn blend_is_solution(rows: [Vector], m: Int, u: Values, n: Int, v: Values) {
+  require is_solution(rows, u), is_solution(rows, v), m >= 0, n >= 0, m + n > 0
+  claim is_solution(rows, blend(m, u, n, v))
+
+  prove every row in rows { product(row, blend(m, u, n, v)) >= 0 } by {
+    product_of_blend(row, m, u, n, v)
+  }
+}
+
 pub fn Vector.dot(self, other: Vector) -> Integer {
   claim result.value() == product(self, other.values())
 
