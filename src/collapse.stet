@@ -1,8 +1,8 @@
 // How far the proposed loads can grow, and how the arch then gives way.
 import ./fraction { Fraction }
-import ./linear { Bound, Values, Vector, blend, is_solution, no_better_than }
+import ./linear { Bound, Values, Vector, blend, is_as_good, is_solution, product, no_better_than }
 import ./simplex { maximize }
-import ./statics { Failure, Structure }
+import ./statics { Failure, Limit, Structure, lists, row_of }
 import ./verdict { holds_up, judge }
 
 pub type Collapse =
@@ -14,6 +14,31 @@ pub type Collapse =
 pub spec fn can_carry(structure: Structure, factor: Fraction) -> Bool {
   any line: Values {
     structure.is_safe(line) and line.d * factor.denominator == factor.numerator * line.scale
+  }
+}
+
+pub spec fn carries_as_much(structure: Structure, line: Values, other: Values) -> Bool {
+  structure.is_safe(line) and line.d * other.scale >= other.d * line.scale
+}
+
+// Each joint that's listed is at that limit, on this line and on any other that carries as much.
+pub spec fn are_reached(structure: Structure, failures: [Failure], line: Values) -> Bool {
+  every other: Values {
+    if carries_as_much(structure, other, line) {
+      every failure in failures { structure.reaches(other, failure) }
+    }
+  }
+}
+
+// If a limit isn't listed, some line carries as much and keeps clear of it.
+pub spec fn are_complete(structure: Structure, failures: [Failure], line: Values) -> Bool {
+  every joint, section in structure.sections {
+    every limit: Limit {
+      lists(failures, joint, limit) or any other: Values {
+        carries_as_much(structure, other, line)
+          and section.margin(other, structure.friction, limit) > 0
+      }
+    }
   }
 }
 
@@ -47,6 +72,12 @@ pub fn Collapse.find(structure: Structure) -> Collapse {
     }
   }
 
+  // The joints that are listed are exactly those that have to be at a limit.
+  claim if result is :at(line, failures) {
+    are_reached(structure, failures, line.values())
+      and are_complete(structure, failures, line.values())
+  }
+
   :stands(today, _) = judge(structure, :today) else return :already
 
   rows = structure.rows()
@@ -61,14 +92,13 @@ pub fn Collapse.find(structure: Structure) -> Collapse {
     carries_less(structure, rows, today.line.values(), heavy, factor)
   }
 
-  load_factor = Vector(0, 0, 0, 1, 0)
-  match maximize(rows, load_factor) {
-    :best(line) => :at(line, structure.failures(unavoidable_limits(rows, load_factor, line)))
+  match maximize(rows, load_factor()) {
+    :best(line) => :at(line, hinges(structure, rows, line))
     :unlimited(_) => {
       prove every factor: Fraction {
         if factor.numerator >= 0 { can_carry(structure, factor) }
       } by {
-        prove linear.can_exceed(rows, load_factor, Bound { value: factor.numerator })
+        prove linear.can_exceed(rows, load_factor(), Bound { value: factor.numerator })
       }
 
       :out_of_reach
@@ -98,18 +128,89 @@ proof fn carries_less(
   }
 }
 
-// The rows that are tight for every line that's as good as `best`. A line may graze a joint's edge
-// by chance, but that's only a hinge if no such line can keep clear of it.
-fn unavoidable_limits(rows: [Vector], goal: Vector, best: Vector) -> List<Size> {
-  as_good = rows + [no_better_than(best, goal).negated()]
-  var limits = List<Size>()
-  for at, row in rows {
-    if row.dot(best).is_zero()
-        and maximize(as_good, row) is :best(clearest)
-        and row.dot(clearest).is_zero() {
-      limits.push(at)
+fn load_factor() -> Vector {
+  claim every line: Values { product(result, line) == line.d }
+
+  Vector(0, 0, 0, 1, 0)
+}
+
+// How the joints give way under the load that `line` carries.
+fn hinges(structure: Structure, rows: [Vector], line: Vector) -> List<Failure> {
+  proved require structure.has_rows(rows) and structure.is_safe(line.values())
+  proved require every other: Values { is_solution(rows, other) == structure.is_safe(other) }
+  claim are_reached(structure, result, line.values())
+  claim are_complete(structure, result, line.values())
+
+  goal = load_factor()
+  prove every other: Values {
+    rivals(rows, goal, line.values(), other) == carries_as_much(structure, other, line.values())
+  }
+
+  reached = unavoidable_limits(rows, goal, line)
+  failures = structure.failures(reached)
+  prove every joint in 0..structure.sections.size {
+    every limit: Limit {
+      lists(failures, joint, limit)
+        or is_avoidable(rows[row_of(joint, limit)], rows, goal, line.values())
     }
   }
 
+  failures
+}
+
+spec fn rivals(rows: [Vector], goal: Vector, best: Values, other: Values) -> Bool {
+  is_solution(rows, other) and is_as_good(goal, other, best)
+}
+
+spec fn is_avoidable(row: Vector, rows: [Vector], goal: Vector, best: Values) -> Bool {
+  any other: Values { rivals(rows, goal, best, other) and product(row, other) > 0 }
+}
+
+// The rows that are tight for every line that's as good as `best`. A line may graze a joint's edge
+// by chance, but that's only a hinge if no such line can keep clear of it.
+fn unavoidable_limits(rows: [Vector], goal: Vector, best: Vector) -> List<Size> {
+  proved require is_solution(rows, best.values())
+  claim every at in result {
+    at < rows.size and not is_avoidable(rows[at], rows, goal, best.values())
+  }
+
+  claim every at, row in rows {
+    result.has(at) or is_avoidable(row, rows, goal, best.values())
+  }
+
+  as_good = rows + [no_better_than(best, goal).negated()]
+  prove every other: Values {
+    is_solution(as_good, other) == rivals(rows, goal, best.values(), other)
+  }
+
+  var limits = List<Size>()
+  for at, row in rows {
+    invariant every done in limits {
+      done < at and not is_avoidable(rows[done], rows, goal, best.values())
+    }
+
+    invariant every done in 0..at {
+      limits.has(done) or is_avoidable(rows[done], rows, goal, best.values())
+    }
+
+    if is_always_tight(row, as_good, best) { limits.push(at) }
+  }
+
   limits
+}
+
+// Whether no solution keeps clear of this row. Trying a known one first saves most searches.
+fn is_always_tight(row: Vector, rows: [Vector], known: Vector) -> Bool {
+  proved require is_solution(rows, known.values()) and rows.has(row)
+  claim result == not any point: Values { is_solution(rows, point) and product(row, point) > 0 }
+
+  if not row.dot(known).is_zero() { return false }
+  match maximize(rows, row) {
+    :best(clearest) => row.dot(clearest).is_zero()
+    :unlimited(_) => {
+      prove linear.can_exceed(rows, row, Bound { value: 0 })
+      false
+    }
+    :impossible(_) => panic("a solution is known")
+  }
 }

@@ -107,6 +107,8 @@ pub fn Vector.allows(self, point: Vector) -> Bool {
 }
 
 pub fn Vector.negated(self) -> Vector {
+  claim every point: Values { product(result, point) == -product(self, point) }
+
   Vector { a: @a.neg(), b: @b.neg(), c: @c.neg(), d: @d.neg(), scale: @scale.neg() }
 }
 
@@ -114,6 +116,7 @@ pub fn Vector.negated(self) -> Vector {
 pub fn no_better_than(best: Vector, goal: Vector) -> Vector {
   claim every other: Values {
     (product(result, other) >= 0) == is_as_good(goal, best.values(), other)
+      and (product(result, other) <= 0) == is_as_good(goal, other, best.values())
   }
 
   mix(goal.dot(best), Vector(0, 0, 0, 0, 1), best.scale.neg(), goal)

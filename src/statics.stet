@@ -71,10 +71,64 @@ pub proof fn no_joint_is_in_tension(structure: Structure, line: Values) {
   claim every section in structure.sections { section.pressing(line) >= 0 }
 }
 
+pub type Mode = hinges_inner | hinges_outer | slides | opens
+pub data Failure { joint: Size, mode: Mode }
+
+// A joint's limits, in the order of its rows, and how it gives way at each.
+pub table Limit | mode: Mode {
+  inner_edge    | :hinges_inner
+  outer_edge    | :hinges_outer
+  inward_slip   | :slides
+  outward_slip  | :slides
+}
+
+// This is zero when the line is at the limit, and negative when it's beyond it.
+pub spec fn Section.margin(self, line: Values, friction: Friction, limit: Limit) -> Int {
+  match limit {
+    :inner_edge => -@turning(line, @face.from)
+    :outer_edge => @turning(line, @face.to)
+    :inward_slip => friction.units * @pressing(line) + 1000 * @shearing(line)
+    :outward_slip => friction.units * @pressing(line) - 1000 * @shearing(line)
+  }
+}
+
+// The line passes through the hinge, uses all of the joint's friction, or puts no force on it.
+pub spec fn Structure.reaches(self, line: Values, failure: Failure) -> Bool {
+  section = @sections.get(failure.joint) else return false
+  grip = @friction.units * section.pressing(line)
+  match failure.mode {
+    :hinges_inner => section.turning(line, section.face.from) == 0
+    :hinges_outer => section.turning(line, section.face.to) == 0
+    :slides => 1000 * section.shearing(line) == grip or 1000 * section.shearing(line) == -grip
+    :opens => section.pressing(line) == 0 and section.shearing(line) == 0
+  }
+}
+
+// A joint that comes apart stands for all of its limits.
+pub spec fn lists(failures: [Failure], joint: Int, limit: Limit) -> Bool {
+  any failure in failures {
+    failure.joint == joint and (failure.mode == limit.mode or failure.mode is :opens)
+  }
+}
+
 const rows_per_joint = 4
+
+pub spec fn row_of(joint: Int, limit: Limit) -> Int { joint * rows_per_joint + Int(limit) }
+
+// The rows begin with one for each limit of each joint.
+pub spec fn Structure.has_rows(self, rows: [Vector]) -> Bool {
+  rows.size >= @sections.size * rows_per_joint and every joint, section in @sections {
+    every limit: Limit {
+      every line: Values {
+        product(rows[row_of(joint, limit)], line) == section.margin(line, @friction, limit)
+      }
+    }
+  }
+}
 
 pub fn Structure.rows(self) -> List<Vector> {
   claim every line: Values { is_solution(result, line) == @is_safe(line) }
+  claim result.size == @sections.size * rows_per_joint and @has_rows(result)
 
   var rows = List<Vector>()
   for done, section in @sections {
@@ -83,15 +137,30 @@ pub fn Structure.rows(self) -> List<Vector> {
         == every each in @sections[..done] { each.is_safe(line, @friction) }
     }
 
+    invariant rows.size == done * rows_per_joint
+    invariant every joint in 0..done {
+      every limit: Limit {
+        every line: Values {
+          product(rows[row_of(joint, limit)], line)
+            == @sections[joint].margin(line, @friction, limit)
+        }
+      }
+    }
+
     rows.append(section.rows(@friction))
   }
 
   rows
 }
 
-// The limits at the inner edge and the outer edge, and then on sliding each way.
 fn Section.rows(self, friction: Friction) -> List<Vector> {
   claim result.size == rows_per_joint
+  claim every limit: Limit {
+    every line: Values {
+      product(result[Int(limit)], line) == @margin(line, friction, limit)
+    }
+  }
+
   claim every line: Values {
     (every row in result { product(row, line) >= 0 }) == @is_safe(line, friction)
   }
@@ -104,13 +173,41 @@ fn Section.rows(self, friction: Friction) -> List<Vector> {
   ]
 }
 
-pub type Mode = hinges_inner | hinges_outer | slides | opens
-pub data Failure { joint: Size, mode: Mode }
+// The limits that this failure takes are among the rows that have been reached.
+spec fn is_backed(failure: Failure, reached: [Size]) -> Bool {
+  inner = any at in reached { at == row_of(failure.joint, :inner_edge) }
+  outer = any at in reached { at == row_of(failure.joint, :outer_edge) }
+  inward = any at in reached { at == row_of(failure.joint, :inward_slip) }
+  outward = any at in reached { at == row_of(failure.joint, :outward_slip) }
+  match failure.mode {
+    :hinges_inner => inner
+    :hinges_outer => outer
+    :slides => inward or outward
+    :opens => (inner and outer) or (inward and outward)
+  }
+}
 
 // Says how the joints give way, from the positions in `rows()` of the limits that they've reached.
 pub fn Structure.failures(self, reached: [Size]) -> List<Failure> {
+  claim every failure in result {
+    failure.joint < @sections.size and is_backed(failure, reached)
+  }
+
+  claim every joint in 0..@sections.size {
+    every limit: Limit {
+      if any at in reached { at == row_of(joint, limit) } { lists(result, joint, limit) }
+    }
+  }
+
   var failures = List<Failure>()
   for joint in 0..@sections.size {
+    invariant every failure in failures { failure.joint < joint and is_backed(failure, reached) }
+    invariant every done in 0..joint {
+      every limit: Limit {
+        if any at in reached { at == row_of(done, limit) } { lists(failures, done, limit) }
+      }
+    }
+
     first = joint * rows_per_joint
     (inner, outer) = (reached.has(first), reached.has(first + 1))
     (one_way, other_way) = (reached.has(first + 2), reached.has(first + 3))
