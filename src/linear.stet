@@ -126,15 +126,20 @@ pub fn no_better_than(best: Vector, goal: Vector) -> Vector {
 // few terms can be evidence about every solution.
 pub data Term { row: Size, times: Integer } where not times.negative
 
+// The point breaks the row at this position.
+pub spec fn breaks_row(point: Values, rows: [Vector], at: Int) -> Bool {
+  0 <= at < rows.size and product(rows[at], point) < 0
+}
+
 fn add_up(rows: [Vector], terms: [Term]) -> Vector {
   claim every point: Values {
-    if is_solution(rows, point) { product(result, point) >= 0 }
+    product(result, point) >= 0 or any term in terms { breaks_row(point, rows, term.row) }
   }
 
   var sum = Vector(0, 0, 0, 0, 0)
-  for term in terms {
+  for done, term in terms {
     invariant every point: Values {
-      if is_solution(rows, point) { product(sum, point) >= 0 }
+      product(sum, point) >= 0 or any each in terms[..done] { breaks_row(point, rows, each.row) }
     }
 
     sum = mix(Integer.from_int(1), sum, term.times, rows[term.row])
@@ -152,7 +157,11 @@ pub fn satisfies(rows: [Vector], point: Vector) -> Bool {
 // Whether the terms add up to a rule that's plainly false, such as -3 >= 0.
 pub fn shows_impossible(rows: [Vector], terms: [Term]) -> Bool {
   claim if result {
-    every point: Values { not is_solution(rows, point) }
+    every point: Values {
+      if point.scale > 0 {
+        any term in terms { breaks_row(point, rows, term.row) }
+      }
+    }
   }
 
   add_up(rows, terms).is_absurd()

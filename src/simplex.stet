@@ -1,7 +1,9 @@
 // An exact simplex method. The search only proposes an answer, with evidence, and `maximize` has
 // that evidence checked before it's believed.
 import big { Integer }
-import ./linear { Bound, Term, Values, Vector, can_exceed, is_as_good, is_solution, mix }
+import ./linear {
+  Bound, Term, Values, Vector, breaks_row, can_exceed, is_as_good, is_solution, mix,
+}
 
 pub type Outcome =
   | best(Vector)
@@ -22,6 +24,14 @@ pub fn maximize(rows: [Vector], goal: Vector) -> Outcome {
 
   claim if result is :impossible(_) {
     every point: Values { not is_solution(rows, point) }
+  }
+
+  claim if result is :impossible(conflict) {
+    every point: Values {
+      if point.scale > 0 {
+        any at in conflict { breaks_row(point, rows, at) }
+      }
+    }
   }
 
   match search(rows, goal) {

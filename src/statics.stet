@@ -104,6 +104,18 @@ pub spec fn Structure.reaches(self, line: Values, failure: Failure) -> Bool {
   }
 }
 
+// The line passes beyond the hinge, or needs more friction than the joint has.
+pub spec fn Structure.oversteps(self, line: Values, failure: Failure) -> Bool {
+  section = @sections.get(failure.joint) else return false
+  grip = @friction.units * section.pressing(line)
+  match failure.mode {
+    :hinges_inner => section.turning(line, section.face.from) > 0
+    :hinges_outer => section.turning(line, section.face.to) < 0
+    :slides => not (-grip <= 1000 * section.shearing(line) <= grip)
+    :opens => not section.is_safe(line, @friction)
+  }
+}
+
 // A joint that comes apart stands for all of its limits.
 pub spec fn lists(failures: [Failure], joint: Int, limit: Limit) -> Bool {
   any failure in failures {
@@ -115,9 +127,11 @@ const rows_per_joint = 4
 
 pub spec fn row_of(joint: Int, limit: Limit) -> Int { joint * rows_per_joint + Int(limit) }
 
+pub spec fn Structure.row_count(self) -> Int { @sections.size * rows_per_joint }
+
 // The rows begin with one for each limit of each joint.
 pub spec fn Structure.has_rows(self, rows: [Vector]) -> Bool {
-  rows.size >= @sections.size * rows_per_joint and every joint, section in @sections {
+  rows.size >= @row_count() and every joint, section in @sections {
     every limit: Limit {
       every line: Values {
         product(rows[row_of(joint, limit)], line) == section.margin(line, @friction, limit)
@@ -128,7 +142,7 @@ pub spec fn Structure.has_rows(self, rows: [Vector]) -> Bool {
 
 pub fn Structure.rows(self) -> List<Vector> {
   claim every line: Values { is_solution(result, line) == @is_safe(line) }
-  claim result.size == @sections.size * rows_per_joint and @has_rows(result)
+  claim result.size == @row_count() and @has_rows(result)
 
   var rows = List<Vector>()
   for done, section in @sections {
@@ -224,6 +238,37 @@ pub fn Structure.failures(self, reached: [Size]) -> List<Failure> {
   }
 
   failures
+}
+
+// A line that breaks one of the joints' rows oversteps the failure that's listed for that row.
+pub proof fn broken_row_is_listed(
+  structure: Structure,
+  rows: [Vector],
+  at: Int,
+  failures: [Failure],
+  line: Values,
+) {
+  require structure.has_rows(rows), at < structure.row_count()
+  require linear.breaks_row(line, rows, at)
+  require every joint in 0..structure.sections.size {
+    every limit: Limit {
+      if at == row_of(joint, limit) { lists(failures, joint, limit) }
+    }
+  }
+
+  claim any failure in failures { structure.oversteps(line, failure) }
+
+  joint = at / rows_per_joint
+  limit: Limit = match at % rows_per_joint {
+    0 => :inner_edge
+    1 => :outer_edge
+    2 => :inward_slip
+    else => :outward_slip
+  }
+
+  prove at == row_of(joint, limit)
+  prove structure.sections[joint].margin(line, structure.friction, limit) < 0
+  prove lists(failures, joint, limit)
 }
 
 // Where a line crosses a joint, from 0 at the inner end to 1 at the outer, and its shear there for

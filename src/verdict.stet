@@ -1,5 +1,5 @@
 // Whether the arch stands under a given load, and how hard it can push.
-import ./linear { Bound, Values, Vector, is_solution }
+import ./linear { Bound, Values, Vector, breaks_row, is_solution }
 import ./simplex { maximize }
 import ./statics { Failure, Structure }
 
@@ -13,13 +13,25 @@ pub data Extreme { line: Vector, is_limit: Bool }
 
 pub type Verdict = stands(least: Extreme, greatest: Extreme) | falls(List<Failure>)
 
+pub spec fn carries(line: Values, stage: Stage) -> Bool {
+  line.scale > 0 and line.d == stage.load_factor * line.scale
+}
+
 // The line is safe, and carries exactly this stage's loads.
 pub spec fn holds_up(structure: Structure, stage: Stage, line: Values) -> Bool {
-  structure.is_safe(line) and line.d == stage.load_factor * line.scale
+  structure.is_safe(line) and carries(line, stage)
 }
 
 spec fn pushes_no_more(line: Values, than: Values) -> Bool {
   line.a * than.scale <= than.a * line.scale
+}
+
+pub spec fn are_fatal(structure: Structure, stage: Stage, failures: [Failure]) -> Bool {
+  every line: Values {
+    if carries(line, stage) {
+      any failure in failures { structure.oversteps(line, failure) }
+    }
+  }
 }
 
 pub fn judge(structure: Structure, stage: Stage) -> Verdict {
@@ -31,6 +43,9 @@ pub fn judge(structure: Structure, stage: Stage) -> Verdict {
   claim if result is :falls(_) {
     every line: Values { not holds_up(structure, stage, line) }
   }
+
+  // The joints that are listed are enough to bring it down, however strong the others were.
+  claim if result is :falls(failures) { are_fatal(structure, stage, failures) }
 
   claim if result is :stands(least, _) and least.is_limit {
     every line: Values {
@@ -65,7 +80,20 @@ pub fn judge(structure: Structure, stage: Stage) -> Verdict {
   least = match maximize(rows, Vector(-1, 0, 0, 0, 0)) {
     :best(line) => Extreme { line, is_limit: true }
     :unlimited(line) => Extreme { line, is_limit: false }
-    :impossible(conflict) => return :falls(structure.failures(conflict))
+    :impossible(conflict) => {
+      failures = structure.failures(conflict)
+      prove every line: Values {
+        every at in conflict {
+          if carries(line, stage) and breaks_row(line, rows, at) {
+            any failure in failures { structure.oversteps(line, failure) }
+          }
+        }
+      } by {
+        statics.broken_row_is_listed(structure, rows, at, failures, line)
+      }
+
+      return :falls(failures)
+    }
   }
 
   greatest = match maximize(rows, Vector(1, 0, 0, 0, 0)) {
@@ -80,6 +108,13 @@ pub fn judge(structure: Structure, stage: Stage) -> Verdict {
 fn stage_rows(structure: Structure, stage: Stage) -> List<Vector> {
   claim every line: Values {
     is_solution(result, line) == holds_up(structure, stage, line)
+  }
+
+  claim structure.has_rows(result)
+  claim every line: Values {
+    every at in structure.row_count()..result.size {
+      if carries(line, stage) { not breaks_row(line, result, at) }
+    }
   }
 
   structure.rows()
