@@ -3,7 +3,7 @@ import ./masonry { Masonry }
 import ./refusal { Refusal }
 import ./skyline { Skyline }
 import ./survey { Load, PointLoad, SpreadLoad, Survey, Width, millimetres }
-import ./weight { Weight }
+import ./weight { Weight, total_force }
 
 // Each list has a weight for every block.
 pub data Loading {
@@ -13,11 +13,21 @@ pub data Loading {
   proposed: List<Weight>,
 }
 
+pub spec fn Loading.covers(self, block_count: Int) -> Bool {
+  @stone.size == block_count
+    and @fill.size == block_count
+    and @existing.size == block_count
+    and @proposed.size == block_count
+}
+
 pub fn Loading.new(survey: Survey, masonry: Masonry, skyline: Skyline) -> Loading {
+  claim if succeeds { result.covers(masonry.block_count()) }
+
   // No load is lost, or counted twice.
   claim if succeeds {
-    total(result.existing) == survey.existing_loads.sum(load => whole_force(load, survey.width))
-      and total(result.proposed)
+    total_force(result.existing)
+        == survey.existing_loads.sum(load => whole_force(load, survey.width))
+      and total_force(result.proposed)
         == survey.proposed_loads.sum(load => whole_force(load, survey.width))
   }
 
@@ -49,8 +59,6 @@ fn weigh_fill(survey: Survey, skyline: Skyline, block_count: Size) -> List<Weigh
   weights
 }
 
-spec fn total(weights: [Weight]) -> Int { weights.sum(weight => weight.force) }
-
 // A load's force as the surveyor gave it, in micronewtons.
 spec fn whole_force(load: Load, width: Width) -> Int {
   match load {
@@ -60,7 +68,9 @@ spec fn whole_force(load: Load, width: Width) -> Int {
 }
 
 fn assign_all(loads: [Load], width: Width, skyline: Skyline, block_count: Size) -> List<Weight> {
-  claim if succeeds { total(result) == loads.sum(load => whole_force(load, width)) }
+  claim if succeeds {
+    total_force(result) == loads.sum(load => whole_force(load, width))
+  }
 
   var weights = List.filled(block_count, Weight {})
   for load in loads {
@@ -94,7 +104,7 @@ fn assign_point(load: PointLoad, skyline: Skyline, edit weights: List<Weight>) -
   }
 
   claim if result {
-    total(weights) == total(old weights) + load.force.units * 1_000_000
+    total_force(weights) == total_force(old weights) + load.force.units * 1_000_000
   }
 
   x = millimetres(load.x)
@@ -113,7 +123,7 @@ fn assign_spread(
   edit weights: List<Weight>,
 ) -> Bool {
   claim if result {
-    total(weights) == total(old weights) + whole_force(:spread(load), width)
+    total_force(weights) == total_force(old weights) + whole_force(:spread(load), width)
   }
 
   (from, to) = (millimetres(load.from), millimetres(load.to))
@@ -123,7 +133,7 @@ fn assign_spread(
   var start = from
   for at, strip in skyline.strips {
     invariant start == if at == 0 { from } else { skyline.strips[at - 1].to.clamp(from, to) }
-    invariant total(weights) == total(old weights) + force_per_mm * (start - from)
+    invariant total_force(weights) == total_force(old weights) + force_per_mm * (start - from)
 
     end = strip.to.clamp(from, to)
     force = force_per_mm * (end - start)

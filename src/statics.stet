@@ -9,16 +9,46 @@ import ./geometry { Point, Segment }
 import ./linear { Values, Vector, is_solution, mix, product }
 import ./loading { Loading }
 import ./survey { Friction }
-import ./weight { Weight }
+import ./weight { Weight, total_force, total_moment }
 
 // A joint, from its inner end to its outer, and the totals for all the blocks on its left.
 pub data Section { face: Segment, permanent: Weight, proposed: Weight }
 
 pub data Structure { sections: List<Section>, friction: Friction }
 
+// Its totals are those of the first `blocks` blocks, each counted once.
+spec fn Section.bears(self, loading: Loading, blocks: Int) -> Bool {
+  if not (loading.covers(loading.stone.size) and 0 <= blocks <= loading.stone.size) { return false }
+  (stone, fill) = (loading.stone[..blocks], loading.fill[..blocks])
+  (existing, proposed) = (loading.existing[..blocks], loading.proposed[..blocks])
+  @permanent.force == total_force(stone) + total_force(fill) + total_force(existing)
+    and @permanent.moment == total_moment(stone) + total_moment(fill) + total_moment(existing)
+    and @proposed.force == total_force(proposed)
+    and @proposed.moment == total_moment(proposed)
+}
+
+// There's a section for each joint, which bears the stone, fill and loads of the blocks on its
+// left.
+pub spec fn Structure.is_built_from(self, faces: [Segment], loading: Loading) -> Bool {
+  @sections.size == faces.size
+    and loading.covers(faces.size - 1)
+    and every joint, section in @sections {
+      section.face == faces[joint] and section.bears(loading, joint)
+    }
+}
+
 pub fn Structure.new(faces: [Segment], loading: Loading, friction: Friction) -> Structure {
+  proved require loading.covers(faces.size - 1)
+  claim result.is_built_from(faces, loading) and result.friction == friction
+
   var sections = List<Section>(), permanent = Weight {}, proposed = Weight {}
   for joint, face in faces {
+    invariant sections.size == joint and every done, section in sections {
+      section.face == faces[done] and section.bears(loading, done)
+    }
+
+    invariant Section { face: faces[0], permanent, proposed }.bears(loading, max(joint - 1, 0))
+
     if joint > 0 {
       permanent = permanent.plus(loading.permanent(joint - 1))
       proposed = proposed.plus(loading.proposed[joint - 1])
@@ -69,6 +99,26 @@ spec fn Section.shearing(self, line: Values) -> Int {
 pub proof fn no_joint_is_in_tension(structure: Structure, line: Values) {
   require structure.is_safe(line)
   claim every section in structure.sections { section.pressing(line) >= 0 }
+}
+
+// The forces across a block's two joints balance its own weight and what rests on it, both upward
+// and in their moments about any point. The push is the same across both.
+pub proof fn every_block_balances(
+  structure: Structure,
+  faces: [Segment],
+  loading: Loading,
+  block: Size,
+  line: Values,
+  about: Point,
+) {
+  require structure.is_built_from(faces, loading), block + 1 < faces.size
+
+  spec (left, right) = (structure.sections[block], structure.sections[block + 1])
+  spec today = [loading.stone[block], loading.fill[block], loading.existing[block]]
+  spec force = total_force(today) * line.scale + loading.proposed[block].force * line.d
+  spec moment = total_moment(today) * line.scale + loading.proposed[block].moment * line.d
+  claim left.lift(line) - right.lift(line) == force
+  claim left.turning(line, about) - right.turning(line, about) == moment - about.x * force
 }
 
 pub type Mode = hinges_inner | hinges_outer | slides | opens

@@ -5,6 +5,9 @@ import ./survey { UnitWeight, Width }
 // `moment` is the force times the x at which it acts, in millimetres.
 pub data Weight { force: i128 = 0, moment: i128 = 0 }
 
+pub spec fn total_force(weights: [Weight]) -> Int { weights.sum(weight => weight.force) }
+pub spec fn total_moment(weights: [Weight]) -> Int { weights.sum(weight => weight.moment) }
+
 pub fn Weight.plus(self, other: Weight) -> Weight {
   Weight { force: @force + other.force, moment: @moment + other.moment }
 }
