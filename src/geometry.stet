@@ -1,4 +1,5 @@
 // Exact plane geometry, in whole millimetres. x runs to the right, and y runs up.
+part proofs/geometry
 
 // Ten kilometres either way, which keeps the product of two lengths well inside an Int.
 pub type Coordinate = Int where -10_000_000 <= it <= 10_000_000
@@ -25,8 +26,43 @@ fn Segment.separates_ends_of(self, other: Segment) -> Bool {
   is_between(0, @side(other.from), @side(other.to))
 }
 
+// A place on each of two segments, as so many of `steps` equal steps along it. Segments whose ends
+// are whole numbers can't meet without meeting at such a place.
+pub spec data Places { steps: Int, first: Int, second: Int }
+  where steps > 0 and 0 <= first <= steps and 0 <= second <= steps
+
+// The two places are the same point.
+pub spec fn Segment.meets(self, other: Segment, at: Places) -> Bool {
+  @from.x * (at.steps - at.first) + @to.x * at.first
+      == other.from.x * (at.steps - at.second) + other.to.x * at.second
+    and @from.y * (at.steps - at.first) + @to.y * at.first
+      == other.from.y * (at.steps - at.second) + other.to.y * at.second
+}
+
+pub spec fn Places.are_ends(self) -> Bool {
+  (@first == 0 or @first == @steps) and (@second == 0 or @second == @steps)
+}
+
+// Any point that they have in common is an end of both.
+pub spec fn Segment.meets_only_at_ends(self, other: Segment) -> Bool {
+  every at: Places {
+    if @meets(other, at) { at.are_ends() }
+  }
+}
+
+// Each has some length, and they don't join the same two points.
+pub spec fn Segment.is_distinct_from(self, other: Segment) -> Bool {
+  @from != @to
+    and other.from != other.to
+    and not (@from == other.from and @to == other.to)
+    and not (@from == other.to and @to == other.from)
+}
+
 // Whether the segments cross, or one ends partway along the other. Sharing an end doesn't count.
 pub fn Segment.crosses(self, other: Segment) -> Bool {
+  claim if @is_distinct_from(other) { result == not @meets_only_at_ends(other) }
+
+  proof crossing_is_meeting(self, other)
   (@separates_ends_of(other) and other.separates_ends_of(self))
     or @runs_through(other.from)
     or @runs_through(other.to)
