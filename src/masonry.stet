@@ -2,7 +2,7 @@
 // n + 1.
 import ./geometry { Point, Segment, find_crossing, measure, path }
 import ./refusal { Line, Refusal }
-import ./survey { Bed, Survey, millimetres, point }
+import ./survey { Bed, Position, Survey, millimetres, point }
 
 pub table Part | title: Str {
   left_pier    | "left pier"
@@ -29,6 +29,65 @@ pub type Masonry {
   back_last: Size,
 }
 
+// The joints run in order from one end of the outlines to the other. Two may share an inner end.
+pub spec fn Masonry.is_chain(self) -> Bool {
+  @joints.size >= 2
+    and every joint in @joints { joint.inner < @inner.size and joint.outer < @outer.size }
+    and every j in 0..@joints.size {
+      every i in 0..j {
+        @joints[i].inner <= @joints[j].inner and @joints[i].outer < @joints[j].outer
+      }
+    }
+    and @joints[0].inner == 0
+    and @joints[0].outer == 0
+    and @joints[@joints.size - 1].inner == @inner.size - 1
+    and @joints[@joints.size - 1].outer == @outer.size - 1
+}
+
+// Each outline includes the survey's. The joints are the left pier's beds going up, the arch's
+// joints, and the right pier's beds going down.
+pub spec fn Masonry.follows(self, survey: Survey) -> Bool {
+  (left, arch, right) = (survey.left_pier.size, survey.joints.size, survey.right_pier.size)
+  @joints.size == left + arch + right
+    and arch > 0
+    and includes(@inner, survey.inner, @joints[left].inner)
+    and includes(@outer, survey.outer, @joints[left].outer)
+    and every at, joint in @joints {
+      @is_surveyed(joint, survey) and match joint.part {
+        :left_pier => at == joint.number - 1
+        :arch => at == left + joint.number - 1
+        :right_pier => at == @joints.size - joint.number
+      }
+    }
+}
+
+spec fn is_at(corner: Point, x: Position, y: Position) -> Bool {
+  corner.x == x.units and corner.y == y.units
+}
+
+spec fn includes(outline: [Point], surveyed: [(Position, Position)], start: Size) -> Bool {
+  start + surveyed.size <= outline.size
+    and every i in 0..surveyed.size { is_at(outline[start + i], surveyed[i].0, surveyed[i].1) }
+}
+
+// The joint's ends are those that the survey gives for its part and number.
+spec fn Masonry.is_surveyed(self, joint: Joint, survey: Survey) -> Bool {
+  inner = @inner.get(joint.inner) else return false
+  outer = @outer.get(joint.outer) else return false
+  if joint.number < 1 { return false }
+  if joint.part is :arch {
+    (i, o) = survey.joints.get(joint.number - 1) else return false
+    return 1 <= i <= survey.inner.size
+      and 1 <= o <= survey.outer.size
+      and is_at(inner, survey.inner[i - 1].0, survey.inner[i - 1].1)
+      and is_at(outer, survey.outer[o - 1].0, survey.outer[o - 1].1)
+  }
+
+  beds = if joint.part is :left_pier { survey.left_pier } else { survey.right_pier }
+  bed = beds.get(joint.number - 1) else return false
+  is_at(inner, bed.inner, bed.level) and is_at(outer, bed.outer, bed.level)
+}
+
 pub fn Masonry.new(survey: Survey) -> Masonry {
   // Joints given out of order are refused.
   claim if succeeds {
@@ -38,6 +97,9 @@ pub fn Masonry.new(survey: Survey) -> Masonry {
   }
 
   claim if succeeds { rises(survey.left_pier) and rises(survey.right_pier) }
+
+  // The masonry is what was surveyed, with no joint left out, moved or misnamed.
+  claim if succeeds { result.is_chain() and result.follows(survey) }
 
   // Outlines that cross are refused.
   claim if succeeds { stay_apart(result.inner, result.outer) }
@@ -90,7 +152,19 @@ pub fn Masonry.block_name(self, block: Size) -> Text {
 // The points that a pier adds to each outline, from its foot up.
 type Pier { inner: List<Point>, outer: List<Point> }
 
+// It has both ends of every bed, unless the top one's inner end is the springing's.
+spec fn Pier.has_beds(self, beds: [Bed], springing: Point) -> Bool {
+  beds.size - 1 <= @inner.size <= beds.size
+    and beds.size <= @outer.size <= 2 * beds.size
+    and every i, bed in beds {
+      is_at(@inner.get(i) else springing, bed.inner, bed.level)
+        and is_at(@outer[i], bed.outer, bed.level)
+    }
+}
+
 fn Pier.new(part: Part, beds: [Bed], springing: Segment) -> Pier {
+  claim if succeeds { result.has_beds(beds, springing.from) }
+
   var inner = beds.map(bed => point(bed.inner, bed.level))
   var outer = beds.map(bed => point(bed.outer, bed.level))
   top = beds.last() else return Pier { inner, outer }
@@ -110,6 +184,9 @@ fn Pier.new(part: Part, beds: [Bed], springing: Segment) -> Pier {
 }
 
 fn assemble(survey: Survey) -> Masonry {
+  proved require has_ordered_joints(survey)
+  claim if succeeds { result.is_chain() and result.follows(survey) }
+
   arch_inner = survey.inner.map(((x, y)) => point(x, y))
   arch_outer = survey.outer.map(((x, y)) => point(x, y))
   left_springing = Segment { from: arch_inner[0], to: arch_outer[0] }
@@ -123,29 +200,23 @@ fn assemble(survey: Survey) -> Masonry {
   inner = left.inner + arch_inner + right.inner.reversed()
   outer = left.outer + arch_outer + right.outer.reversed()
 
-  var joints = List<Joint>()
-  for i in 0..survey.left_pier.size {
-    joints.push(Joint { inner: i, outer: i, part: :left_pier, number: i + 1 })
-  }
+  left_beds = List.filled_by(survey.left_pier.size, i => {
+    Joint { inner: i, outer: i, part: :left_pier, number: i + 1 }
+  })
 
-  for i, (inner_number, outer_number) in survey.joints {
-    joints.push(Joint {
-      inner: left.inner.size + inner_number - 1,
-      outer: left.outer.size + outer_number - 1,
-      part: :arch,
-      number: i + 1,
-    })
-  }
+  arch_joints = List.filled_by(survey.joints.size, i => Joint {
+    inner: left.inner.size + survey.joints[i].0 - 1,
+    outer: left.outer.size + survey.joints[i].1 - 1,
+    part: :arch,
+    number: i + 1,
+  })
 
-  for number in reverse 1..survey.right_pier.size + 1 {
-    joints.push(Joint {
-      inner: inner.size - number,
-      outer: outer.size - number,
-      part: :right_pier,
-      number,
-    })
-  }
+  right_beds = List.filled_by(survey.right_pier.size, i => {
+    number = survey.right_pier.size - i
+    Joint { inner: inner.size - number, outer: outer.size - number, part: :right_pier, number }
+  })
 
+  joints = left_beds + arch_joints + right_beds
   Masonry {
     inner,
     outer,
@@ -160,12 +231,31 @@ spec fn rises(beds: [Bed]) -> Bool {
 }
 
 fn check_beds_rise(part: Part, beds: [Bed]) {
+  claim succeeds == rises(beds)
+
   for i in 1..beds.size {
     if beds[i].level <= beds[i - 1].level { fail Refusal.bed_out_of_order(part.joint_name(i + 1)) }
   }
 }
 
+// The joints name real points, in order from the first of each outline to the last.
+spec fn has_ordered_joints(survey: Survey) -> Bool {
+  joints = survey.joints
+  joints.size >= 2
+    and every (inner, outer) in joints {
+      1 <= inner <= survey.inner.size and 1 <= outer <= survey.outer.size
+    }
+    and every j in 0..joints.size {
+      every i in 0..j { joints[i].0 < joints[j].0 and joints[i].1 < joints[j].1 }
+    }
+    and joints[0] == (1, 1)
+    and joints[joints.size - 1].0 == survey.inner.size
+    and joints[joints.size - 1].1 == survey.outer.size
+}
+
 fn check_joints(survey: Survey) {
+  claim succeeds == has_ordered_joints(survey)
+
   joints = survey.joints
   if joints.size < 2 { fail Refusal.too_few_joints }
 
@@ -176,6 +266,10 @@ fn check_joints(survey: Survey) {
   }
 
   for i in 1..joints.size {
+    invariant every j in 0..i {
+      every k in 0..j { joints[k].0 < joints[j].0 and joints[k].1 < joints[j].1 }
+    }
+
     if joints[i].0 <= joints[i - 1].0 or joints[i].1 <= joints[i - 1].1 {
       fail Refusal.joint_out_of_order(i + 1)
     }
