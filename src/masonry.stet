@@ -1,6 +1,8 @@
 // The stonework as one chain of blocks, from left to right. Block n lies between joints n and
 // n + 1.
-import ./geometry { Point, Segment, find_crossing, measure, path }
+part proofs/masonry
+
+import ./geometry { Places, Point, Segment, find_crossing, measure, path }
 import ./refusal { Line, Refusal }
 import ./survey { Bed, Position, Survey, millimetres, point }
 
@@ -88,6 +90,63 @@ spec fn Masonry.is_surveyed(self, joint: Joint, survey: Survey) -> Bool {
   is_at(inner, bed.inner, bed.level) and is_at(outer, bed.outer, bed.level)
 }
 
+pub spec fn Masonry.is_untangled(self) -> Bool {
+  @is_chain()
+    and stay_apart(@inner, @outer)
+    and is_simple(@inner)
+    and is_simple(@outer)
+    and @joints_stay_apart()
+    and every joint in @joints {
+      is_clear_of(@face(joint), @inner) and is_clear_of(@face(joint), @outer)
+    }
+}
+
+pub spec fn edge(outline: [Point], at: Int) -> Segment {
+  require 0 <= at < outline.size - 1
+
+  Segment { from: outline[at], to: outline[at + 1] }
+}
+
+// The outlines have no point in common.
+spec fn stay_apart(inner: [Point], outer: [Point]) -> Bool {
+  every i in 0..inner.size - 1 {
+    every j in 0..outer.size - 1 {
+      every at: Places { not edge(inner, i).meets(edge(outer, j), at) }
+    }
+  }
+}
+
+// The outline meets itself only where one edge ends and the next begins.
+spec fn is_simple(outline: [Point]) -> Bool {
+  every j in 0..outline.size - 1 {
+    every i in 0..j {
+      every at: Places {
+        if edge(outline, i).meets(edge(outline, j), at) {
+          j == i + 1 and at.first == at.steps and at.second == 0
+        }
+      }
+    }
+  }
+}
+
+// Two joints meet only if they start from the same point of the inner outline, and only there.
+spec fn Masonry.joints_stay_apart(self) -> Bool {
+  @is_chain() and every j, later in @joints {
+    every i in 0..j {
+      every at: Places {
+        if @face(@joints[i]).meets(@face(later), at) {
+          @joints[i].inner == later.inner and at.first == 0 and at.second == 0
+        }
+      }
+    }
+  }
+}
+
+// The joint meets the outline only at one of its own ends.
+spec fn is_clear_of(face: Segment, outline: [Point]) -> Bool {
+  every i in 0..outline.size - 1 { edge(outline, i).meets_only_at_ends(face) }
+}
+
 pub fn Masonry.new(survey: Survey) -> Masonry {
   // Joints given out of order are refused.
   claim if succeeds {
@@ -101,8 +160,8 @@ pub fn Masonry.new(survey: Survey) -> Masonry {
   // The masonry is what was surveyed, with no joint left out, moved or misnamed.
   claim if succeeds { result.is_chain() and result.follows(survey) }
 
-  // Outlines that cross are refused.
-  claim if succeeds { stay_apart(result.inner, result.outer) }
+  // Outlines and joints that cross or touch are refused.
+  claim if succeeds { result.is_untangled() }
 
   check_joints(survey)
   check_direction(survey)
@@ -288,34 +347,43 @@ fn check_direction(survey: Survey) {
 
 // Outlines that pass through each other at a point of both have no segments that cross.
 fn Masonry.check_points_differ(self) {
+  claim if succeeds { @has_distinct_points() }
+
+  corners = @inner + @outer
   var seen = Set<Point>()
-  for corner in @inner + @outer {
+  for done, corner in corners {
+    invariant every i in 0..done { seen.has(corners[i]) }
+    invariant every j in 0..done {
+      every i in 0..j { corners[i] != corners[j] }
+    }
+
     if seen.has(corner) { fail Refusal.repeated_point(corner) }
     seen.add(corner)
   }
+
+  prove every i in 0..@inner.size { corners[i] == @inner[i] }
+  prove every j in 0..@outer.size { corners[@inner.size + j] == @outer[j] }
 }
 
-spec fn edge(outline: [Point], at: Int) -> Segment {
-  Segment { from: outline[at], to: outline[at + 1] }
-}
+// Every edge of the inner outline and the outer, and then every joint.
+pub fn Masonry.lines(self) -> List<Line> {
+  proved require @is_chain()
+  claim @has_segments(result.map(line => line.segment))
 
-spec fn stay_apart(inner: [Point], outer: [Point]) -> Bool {
-  every i in 0..inner.size - 1 {
-    every j in 0..outer.size - 1 { not edge(inner, i).crosses(edge(outer, j)) }
-  }
+  path(@inner).map(segment => Line { feature: :inner_outline, segment })
+    + path(@outer).map(segment => Line { feature: :outer_outline, segment })
+    + @faces().map(segment => Line { feature: :joint, segment })
 }
 
 fn Masonry.check_nothing_crosses(self) {
-  claim if succeeds { stay_apart(@inner, @outer) }
+  proved require @is_chain() and @has_distinct_points()
+  claim if succeeds { @is_untangled() }
 
-  lines = path(@inner).map(segment => Line { feature: :inner_outline, segment })
-    + path(@outer).map(segment => Line { feature: :outer_outline, segment })
-    + @faces().map(segment => Line { feature: :joint, segment })
+  lines = @lines()
   segments = lines.map(line => line.segment)
   if find_crossing(segments) is some((i, j)) { fail Refusal.crossing(lines[i], lines[j]) }
 
-  prove every i in 0..@inner.size - 1 { segments[i] == edge(@inner, i) }
-  prove every j in 0..@outer.size - 1 { segments[@inner.size - 1 + j] == edge(@outer, j) }
+  proof nothing_meets(self, segments)
 }
 
 // When nothing crosses and every block runs anticlockwise, no two blocks overlap.

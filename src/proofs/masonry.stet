@@ -1,0 +1,142 @@
+// Why distinct points, and segments that don't cross, leave nothing tangled.
+part of masonry
+
+spec fn all_differ(outline: [Point]) -> Bool {
+  every i in 0..outline.size {
+    every j in 0..outline.size { i == j or outline[i] != outline[j] }
+  }
+}
+
+spec fn Masonry.has_distinct_points(self) -> Bool {
+  all_differ(@inner) and all_differ(@outer) and every i in 0..@inner.size {
+    every j in 0..@outer.size { @inner[i] != @outer[j] }
+  }
+}
+
+// The outline's edges are among the segments, from `start` on.
+spec fn has_edges(segments: [Segment], start: Int, outline: [Point]) -> Bool {
+  0 <= start
+    and start + outline.size - 1 <= segments.size
+    and every i in 0..outline.size - 1 { segments[start + i] == edge(outline, i) }
+}
+
+spec fn Masonry.edge_count(self) -> Int { @inner.size + @outer.size - 2 }
+
+spec fn Masonry.has_segments(self, segments: [Segment]) -> Bool {
+  @is_chain()
+    and segments.size == @edge_count() + @joints.size
+    and has_edges(segments, 0, @inner)
+    and has_edges(segments, @inner.size - 1, @outer)
+    and every i, joint in @joints { segments[@edge_count() + i] == @face(joint) }
+}
+
+spec fn none_cross(segments: [Segment]) -> Bool {
+  every j in 0..segments.size {
+    every i in 0..j { not segments[i].crosses(segments[j]) }
+  }
+}
+
+// If they meet at all, it's where an end of one is an end of the other.
+proof fn only_share_ends(segments: [Segment], i: Int, j: Int, a: Segment, b: Segment, at: Places) {
+  require none_cross(segments), 0 <= i < j < segments.size, segments[i] == a, segments[j] == b
+  require a.is_distinct_from(b)
+  claim if a.meets(b, at) {
+    at.are_ends()
+      and (if at.first == 0 { a.from } else { a.to })
+        == (if at.second == 0 { b.from } else { b.to })
+  }
+
+  prove not a.crosses(b)
+}
+
+proof fn outline_is_simple(segments: [Segment], start: Int, outline: [Point]) {
+  require none_cross(segments), has_edges(segments, start, outline), all_differ(outline)
+  claim is_simple(outline)
+
+  prove every j in 0..outline.size - 1 {
+    every i in 0..j {
+      every at: Places {
+        if edge(outline, i).meets(edge(outline, j), at) {
+          j == i + 1 and at.first == at.steps and at.second == 0
+        }
+      }
+    }
+  } by {
+    only_share_ends(segments, start + i, start + j, edge(outline, i), edge(outline, j), at)
+  }
+}
+
+proof fn outlines_stay_apart(masonry: Masonry, segments: [Segment]) {
+  require masonry.has_segments(segments), masonry.has_distinct_points(), none_cross(segments)
+  claim stay_apart(masonry.inner, masonry.outer)
+
+  (inner, outer) = (masonry.inner, masonry.outer)
+  prove every i in 0..inner.size - 1 {
+    every j in 0..outer.size - 1 {
+      every at: Places { not edge(inner, i).meets(edge(outer, j), at) }
+    }
+  } by {
+    only_share_ends(segments, i, inner.size - 1 + j, edge(inner, i), edge(outer, j), at)
+  }
+}
+
+proof fn joints_stay_apart(masonry: Masonry, segments: [Segment]) {
+  require masonry.has_segments(segments), masonry.has_distinct_points(), none_cross(segments)
+  claim masonry.joints_stay_apart()
+
+  (joints, start) = (masonry.joints, masonry.edge_count())
+  prove every j in 0..joints.size {
+    every i in 0..j {
+      every at: Places {
+        if masonry.face(joints[i]).meets(masonry.face(joints[j]), at) {
+          joints[i].inner == joints[j].inner and at.first == 0 and at.second == 0
+        }
+      }
+    }
+  } by {
+    only_share_ends(
+      segments,
+      start + i,
+      start + j,
+      masonry.face(joints[i]),
+      masonry.face(joints[j]),
+      at,
+    )
+  }
+}
+
+proof fn joint_is_clear(masonry: Masonry, segments: [Segment], joint: Int) {
+  require masonry.has_segments(segments), masonry.has_distinct_points(), none_cross(segments)
+  require 0 <= joint < masonry.joints.size
+
+  spec face = masonry.face(masonry.joints[joint])
+  claim is_clear_of(face, masonry.inner) and is_clear_of(face, masonry.outer)
+
+  (inner, outer) = (masonry.inner, masonry.outer)
+  prove segments[masonry.edge_count() + joint] == face
+  prove every i in 0..inner.size - 1 { edge(inner, i).meets_only_at_ends(face) } by {
+    prove edge(inner, i).is_distinct_from(face)
+    prove not segments[i].crosses(face)
+  }
+
+  prove every i in 0..outer.size - 1 { edge(outer, i).meets_only_at_ends(face) } by {
+    prove edge(outer, i).is_distinct_from(face)
+    prove not segments[inner.size - 1 + i].crosses(face)
+  }
+}
+
+proof fn nothing_meets(masonry: Masonry, segments: [Segment]) {
+  require masonry.has_segments(segments), masonry.has_distinct_points(), none_cross(segments)
+  claim masonry.is_untangled()
+
+  outlines_stay_apart(masonry, segments)
+  outline_is_simple(segments, 0, masonry.inner)
+  outline_is_simple(segments, masonry.inner.size - 1, masonry.outer)
+  joints_stay_apart(masonry, segments)
+  prove every at, joint in masonry.joints {
+    is_clear_of(masonry.face(joint), masonry.inner)
+      and is_clear_of(masonry.face(joint), masonry.outer)
+  } by {
+    joint_is_clear(masonry, segments, at)
+  }
+}
