@@ -20,6 +20,7 @@
 - A pier's top bed is below the springing's outer end, and no higher than its inner end.
 - A pier that's thicker than the arch rises plumb from its top bed to a shoulder, level with the springing's outer end. A thinner one slopes straight to that end.
 - Fill and loads rest on the topmost block under them, over the arch and the shoulders. Nothing rests under an overhang or on a pier's battered back, and a load that reaches past the shoulders is refused.
+- Masonry that curls over its own back is refused, since a load there wouldn't rest on the outer outline.
 - A point load that's exactly over a joint goes to the block on its right.
 - The collapse load is the whole added load at collapse, and not what's spare beyond the proposal. An arch that falls today has none, even if the proposed loads would steady it.
 - At collapse, every joint that has to be at its limit is listed, so a symmetric arch may show five hinges. For an arch that falls, one of the ways that it can give is listed.

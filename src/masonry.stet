@@ -190,8 +190,18 @@ pub fn Masonry.corners(self, block: Size) -> List<Point> {
   @inner[before.inner..after.inner + 1] + @outer[before.outer..after.outer + 1].reversed()
 }
 
+// The segment is an edge of the outer outline, between this block's two joints.
+pub spec fn Masonry.is_back_of(self, block: Size, segment: Segment) -> Bool {
+  @is_chain()
+    and block + 1 < @joints.size
+    and any at in @joints[block].outer..@joints[block + 1].outer { edge(@outer, at) == segment }
+}
+
 // Each edge that loads can rest on, after the block that it belongs to.
 pub fn Masonry.back_edges(self) -> List<(Size, Segment)> {
+  proved require @is_chain()
+  claim every (block, segment) in result { @is_back_of(block, segment) }
+
   var edges = List<(Size, Segment)>()
   for block in 0..@block_count() {
     for at in max(@joints[block].outer, @back_first)..min(@joints[block + 1].outer, @back_last) {
@@ -363,6 +373,23 @@ fn Masonry.check_points_differ(self) {
 
   prove every i in 0..@inner.size { corners[i] == @inner[i] }
   prove every j in 0..@outer.size { corners[@inner.size + j] == @outer[j] }
+}
+
+// The outline's edges are among the segments, from `start` on.
+spec fn has_edges(segments: [Segment], start: Int, outline: [Point]) -> Bool {
+  0 <= start
+    and start + outline.size - 1 <= segments.size
+    and every i in 0..outline.size - 1 { segments[start + i] == edge(outline, i) }
+}
+
+spec fn Masonry.edge_count(self) -> Int { @inner.size + @outer.size - 2 }
+
+pub spec fn Masonry.has_segments(self, segments: [Segment]) -> Bool {
+  @is_chain()
+    and segments.size == @edge_count() + @joints.size
+    and has_edges(segments, 0, @inner)
+    and has_edges(segments, @inner.size - 1, @outer)
+    and every i, joint in @joints { segments[@edge_count() + i] == @face(joint) }
 }
 
 // Every edge of the inner outline and the outer, and then every joint.

@@ -21,6 +21,7 @@ pub type Refusal =
   | repeated_point(Point)
   | crossing(Line, Line)
   | inside_out(block: Text)
+  | over_the_back(Line)
   | load_off_masonry(name: Text, left: Int, right: Int)
 
 pub fn Refusal.message(self) -> Text {
@@ -36,6 +37,7 @@ pub fn Refusal.message(self) -> Text {
     :repeated_point(point) => "the outlines pass through {point_text(point)} twice"
     :crossing(one, other) => "{one.text()} crosses or touches {other.text()}"
     :inside_out(block) => "{block} is inside out: are inner and outer swapped?"
+    :over_the_back(line) => "{line.text()} curls over the arch's back, where the loads rest"
     :load_off_masonry(name, left, right) => "the load \"{name}\" must lie over the masonry, "
       + "which runs from x = {Metres.units(left)} to {Metres.units(right)}"
   }

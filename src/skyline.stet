@@ -1,7 +1,11 @@
 // The arch and its piers as seen from above: which block is uppermost at each x. Where an outline
 // overhangs, as a horseshoe's does, the blocks beneath it are hidden and carry nothing directly.
+part proofs/skyline
+
+import ./fraction { Fraction }
 import ./geometry { Coordinate, Point, Segment, nearest }
-import ./masonry { Masonry }
+import ./masonry { Masonry, edge }
+import ./refusal { Refusal }
 
 // A stretch of x where one straight `edge` of one block is on top.
 pub data Strip { from: Coordinate, to: Coordinate, block: Size, edge: Segment } where from < to
@@ -10,18 +14,97 @@ pub data Strip { from: Coordinate, to: Coordinate, block: Size, edge: Segment } 
 pub data Skyline { strips: List<Strip> }
   where strips.size > 0 and every i in 1..strips.size { strips[i - 1].to == strips[i].from }
 
+// Each strip's edge is the back of its block, and no stone is above that edge within the strip.
+pub spec fn Skyline.is_top_of(self, masonry: Masonry) -> Bool {
+  every strip in @strips { strip.lies_on(masonry) and strip.is_uppermost(masonry) }
+}
+
+spec fn Strip.lies_on(self, masonry: Masonry) -> Bool {
+  masonry.is_back_of(@block, @edge) and @edge.from.x <= @from and @to <= @edge.to.x
+}
+
+spec fn Strip.is_uppermost(self, masonry: Masonry) -> Bool {
+  masonry.is_chain()
+    and every i in 0..masonry.inner.size - 1 { @is_clear_of(edge(masonry.inner, i)) }
+    and every i in 0..masonry.outer.size - 1 { @is_clear_of(edge(masonry.outer, i)) }
+    and every joint in masonry.joints { @is_clear_of(masonry.face(joint)) }
+}
+
+// No point of the segment is both inside the strip and above its edge.
+spec fn Strip.is_clear_of(self, segment: Segment) -> Bool {
+  every along: Fraction { not @is_under(segment, along.numerator, along.denominator) }
+}
+
+spec fn Strip.is_under(self, segment: Segment, taken: Int, steps: Int) -> Bool {
+  x = segment.from.x * (steps - taken) + segment.to.x * taken
+  y = segment.from.y * (steps - taken) + segment.to.y * taken
+  0 <= taken <= steps
+    and @from * steps < x < @to * steps
+    and (y - @edge.from.y * steps) * (@edge.to.x - @edge.from.x)
+      > (x - @edge.from.x * steps) * (@edge.to.y - @edge.from.y)
+}
+
 pub fn Skyline.new(masonry: Masonry) -> Skyline {
+  proved require masonry.is_chain()
+  claim if succeeds { result.is_top_of(masonry) }
+
   edges = masonry.back_edges()
   var cuts = edges.map(((_, edge)) => edge.from.x) + edges.map(((_, edge)) => edge.to.x)
   cuts.sort()
   cuts.dedup()
-  Skyline { strips: List.filled_by(cuts.size - 1, i => top_strip(edges, cuts[i], cuts[i + 1])) }
+  strips = List.filled_by(cuts.size - 1, i => top_strip(edges, cuts[i], cuts[i + 1]))
+  check_nothing_covers(strips, masonry)
+  Skyline { strips }
+}
+
+// If the masonry curls over its own back, its topmost block isn't the one that the strip names.
+fn check_nothing_covers(strips: [Strip], masonry: Masonry) {
+  proved require masonry.is_chain()
+  claim if succeeds {
+    every strip in strips { strip.is_uppermost(masonry) }
+  }
+
+  lines = masonry.lines()
+  for strip in strips {
+    if lines.first_where(line => strip.is_covered_by(line.segment)) is some(line) {
+      fail Refusal.over_the_back(line)
+    }
+  }
+}
+
+fn Strip.is_covered_by(self, segment: Segment) -> Bool {
+  claim if not result { @is_clear_of(segment) }
+
+  prove every along: Fraction {
+    if @is_under(segment, along.numerator, along.denominator) { shows_cover(self, segment) }
+  } by {
+    cover_is_seen(self, segment, along.numerator, along.denominator)
+  }
+
+  (left, right) = if segment.from.x <= segment.to.x {
+    (segment.from, segment.to)
+  } else {
+    (segment.to, segment.from)
+  }
+
+  if right.x <= @from or left.x >= @to { return false }
+
+  (left_gap, right_gap) = (i128(@edge.side(left)), i128(@edge.side(right)))
+  if left.x == right.x { return left_gap > 0 or right_gap > 0 }
+
+  // Both are straight, so it's enough to compare them at each end of the stretch that they share.
+  (start, end) = (max(left.x, @from), min(right.x, @to))
+  left_gap * (right.x - start) + right_gap * (start - left.x) > 0
+    or left_gap * (right.x - end) + right_gap * (end - left.x) > 0
 }
 
 pub fn Skyline.left(self) -> Coordinate { @strips[0].from }
 pub fn Skyline.right(self) -> Coordinate { @strips[@strips.size - 1].to }
 
 fn top_strip(edges: [(Size, Segment)], from: Coordinate, to: Coordinate) -> Strip {
+  claim result.from == from and result.to == to and edges.has((result.block, result.edge))
+  claim result.edge.from.x <= from and to <= result.edge.to.x
+
   var top: Strip? = none
   for (block, edge) in edges {
     if edge.from.x > from or edge.to.x < to { continue }

@@ -13,23 +13,6 @@ spec fn Masonry.has_distinct_points(self) -> Bool {
   }
 }
 
-// The outline's edges are among the segments, from `start` on.
-spec fn has_edges(segments: [Segment], start: Int, outline: [Point]) -> Bool {
-  0 <= start
-    and start + outline.size - 1 <= segments.size
-    and every i in 0..outline.size - 1 { segments[start + i] == edge(outline, i) }
-}
-
-spec fn Masonry.edge_count(self) -> Int { @inner.size + @outer.size - 2 }
-
-spec fn Masonry.has_segments(self, segments: [Segment]) -> Bool {
-  @is_chain()
-    and segments.size == @edge_count() + @joints.size
-    and has_edges(segments, 0, @inner)
-    and has_edges(segments, @inner.size - 1, @outer)
-    and every i, joint in @joints { segments[@edge_count() + i] == @face(joint) }
-}
-
 spec fn none_cross(segments: [Segment]) -> Bool {
   every j in 0..segments.size {
     every i in 0..j { not segments[i].crosses(segments[j]) }
