@@ -1,7 +1,9 @@
 // Works out what each block weighs, and what rests on it.
+part proofs/loading
+
 import ./masonry { Masonry }
 import ./refusal { Refusal }
-import ./skyline { Skyline }
+import ./skyline { Skyline, Strip, strips_are_in_order }
 import ./survey { Load, PointLoad, SpreadLoad, Survey, Width, millimetres }
 import ./weight { Weight, total_force }
 
@@ -31,6 +33,16 @@ pub fn Loading.new(survey: Survey, masonry: Masonry, skyline: Skyline) -> Loadin
         == survey.proposed_loads.sum(load => whole_force(load, survey.width))
   }
 
+  // Each block gets just the pieces of the loads that stand over it, acting where they stand.
+  claim if succeeds {
+    are_placed(result.existing, survey.existing_loads, survey.width, skyline)
+      and are_placed(result.proposed, survey.proposed_loads, survey.width, skyline)
+  }
+
+  // Loads are refused if they reach beyond the masonry, and for no other reason.
+  claim succeeds
+    == (lie_over(survey.existing_loads, skyline) and lie_over(survey.proposed_loads, skyline))
+
   block_count = masonry.block_count()
   Loading {
     stone: List.filled_by(block_count, block => {
@@ -48,6 +60,8 @@ pub fn Loading.permanent(self, block: Size) -> Weight {
 }
 
 fn weigh_fill(survey: Survey, skyline: Skyline, block_count: Size) -> List<Weight> {
+  claim result.size == block_count
+
   var weights = List.filled(block_count, Weight {})
   fill = survey.fill else return weights
   for strip in skyline.strips {
@@ -67,13 +81,69 @@ spec fn whole_force(load: Load, width: Width) -> Int {
   }
 }
 
+spec fn lie_over(loads: [Load], skyline: Skyline) -> Bool {
+  every load in loads {
+    match load {
+      :point(point) => skyline.left() <= point.x.units <= skyline.right()
+      :spread(spread) => skyline.left() <= spread.from.units and spread.to.units <= skyline.right()
+    }
+  }
+}
+
+spec data Piece { force: Int, moment: Int }
+
+// The part of a load that stands over one strip. A point load that's on the line between two
+// belongs to the one on the right. A spread load's piece acts at its middle, and its moment is cut
+// to a whole number of micronewton millimetres.
+spec fn piece(load: Load, width: Width, strip: Strip, skyline: Skyline) -> Piece {
+  match load {
+    :point(point) => {
+      x = point.x.units
+      is_over = strip.from <= x < strip.to or (x == strip.to and x == skyline.right())
+      force = if is_over { whole_force(load, width) } else { 0 }
+      Piece { force, moment: force * x }
+    }
+    :spread(spread) => {
+      (start, end) = (max(spread.from.units, strip.from), min(spread.to.units, strip.to))
+      if start >= end { return Piece { force: 0, moment: 0 } }
+      force = spread.pressure.units * width.units * (end - start)
+      Piece { force, moment: force * (start + end) / 2 }
+    }
+  }
+}
+
+// The pieces of a load over those of these strips that the block is on top in.
+spec fn share(block: Int, load: Load, width: Width, strips: [Strip], skyline: Skyline) -> Piece {
+  own = strips.filter(strip => strip.block == block)
+  Piece {
+    force: own.sum(strip => piece(load, width, strip, skyline).force),
+    moment: own.sum(strip => piece(load, width, strip, skyline).moment),
+  }
+}
+
+spec fn are_placed(weights: [Weight], loads: [Load], width: Width, skyline: Skyline) -> Bool {
+  every block, weight in weights {
+    weight.force == loads.sum(load => share(block, load, width, skyline.strips, skyline).force)
+      and weight.moment
+        == loads.sum(load => share(block, load, width, skyline.strips, skyline).moment)
+  }
+}
+
 fn assign_all(loads: [Load], width: Width, skyline: Skyline, block_count: Size) -> List<Weight> {
   claim if succeeds {
     total_force(result) == loads.sum(load => whole_force(load, width))
   }
 
+  claim if succeeds {
+    result.size == block_count and are_placed(result, loads, width, skyline)
+  }
+
+  claim succeeds == lie_over(loads, skyline)
+
   var weights = List.filled(block_count, Weight {})
-  for load in loads {
+  for done, load in loads {
+    invariant weights.size == block_count and are_placed(weights, loads[..done], width, skyline)
+
     is_placed = match load {
       :point(point) => assign_point(point, skyline, edit weights)
       :spread(spread) => assign_spread(spread, width, skyline, edit weights)
@@ -107,8 +177,27 @@ fn assign_point(load: PointLoad, skyline: Skyline, edit weights: List<Weight>) -
     total_force(weights) == total_force(old weights) + load.force.units * 1_000_000
   }
 
+  claim every width: Width {
+    if result {
+      gained(weights, old weights, :point(load), width, skyline.strips, skyline)
+    }
+  }
+
+  claim result == (skyline.left() <= load.x.units <= skyline.right())
+
   x = millimetres(load.x)
-  strip = skyline.strips.last_where(each => each.from <= x <= each.to) else return false
+  proof strips_are_in_order(skyline)
+  at = skyline.strips.find_last_where(each => each.from <= x <= each.to) else return false
+  strip = skyline.strips[at]
+  prove every width: Width {
+    every block: Int {
+      share(block, :point(load), width, skyline.strips, skyline)
+        == if block == strip.block { whole_piece(load) } else { Piece { force: 0, moment: 0 } }
+    }
+  } by {
+    only_one_strip_bears(load, width, skyline, at, block)
+  }
+
   force = i128(load.force.units) * 1_000_000
   weights[strip.block] = weights[strip.block].plus(Weight { force, moment: force * x })
   true
@@ -126,6 +215,12 @@ fn assign_spread(
     total_force(weights) == total_force(old weights) + whole_force(:spread(load), width)
   }
 
+  claim if result {
+    gained(weights, old weights, :spread(load), width, skyline.strips, skyline)
+  }
+
+  claim result == (skyline.left() <= load.from.units and load.to.units <= skyline.right())
+
   (from, to) = (millimetres(load.from), millimetres(load.to))
   if from < skyline.left() or to > skyline.right() { return false }
 
@@ -134,9 +229,13 @@ fn assign_spread(
   for at, strip in skyline.strips {
     invariant start == if at == 0 { from } else { skyline.strips[at - 1].to.clamp(from, to) }
     invariant total_force(weights) == total_force(old weights) + force_per_mm * (start - from)
+    invariant gained(weights, old weights, :spread(load), width, skyline.strips[..at], skyline)
 
     end = strip.to.clamp(from, to)
     force = force_per_mm * (end - start)
+    prove start == strip.from.clamp(from, to)
+    prove piece(:spread(load), width, strip, skyline)
+      == Piece { force, moment: force * (start + end) / 2 }
     weights[strip.block] =
       weights[strip.block].plus(Weight { force, moment: force * (start + end) / 2 })
     start = end

@@ -98,6 +98,12 @@ fn Strip.is_covered_by(self, segment: Segment) -> Bool {
     or left_gap * (right.x - end) + right_gap * (end - left.x) > 0
 }
 
+pub proof fn strips_are_in_order(skyline: Skyline) {
+  claim every j in 0..skyline.strips.size {
+    every i in 0..j { skyline.strips[i].to <= skyline.strips[j].from }
+  }
+}
+
 pub fn Skyline.left(self) -> Coordinate { @strips[0].from }
 pub fn Skyline.right(self) -> Coordinate { @strips[@strips.size - 1].to }
 
