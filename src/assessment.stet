@@ -1,5 +1,7 @@
 // Everything that's found from one survey.
-import ./collapse { Collapse }
+import ./collapse { Collapse, can_carry }
+import ./fraction { Fraction }
+import ./linear { Values }
 import ./loading { Loading }
 import ./masonry { Masonry }
 import ./skyline { Skyline }
@@ -7,18 +9,28 @@ import ./statics { Structure }
 import ./survey { Survey }
 import ./verdict { Verdict, judge }
 
-pub data Assessment {
-  survey: Survey,
-  masonry: Masonry,
-  skyline: Skyline,
-  loading: Loading,
-  structure: Structure,
-  today: Verdict,
-  proposed: Verdict,
-  collapse: Collapse,
+pub type Assessment {
+  pub readonly survey: Survey,
+  pub readonly masonry: Masonry,
+  pub readonly skyline: Skyline,
+  pub readonly loading: Loading,
+  pub readonly structure: Structure,
+  pub readonly today: Verdict,
+  pub readonly proposed: Verdict,
+  pub readonly collapse: Collapse,
 }
+  // Each part is right for the ones before it, so the findings are about this very survey.
+  claim @masonry.follows(@survey) and @masonry.is_untangled()
+  claim @skyline.is_top_of(@masonry)
+  claim @loading.has_loads_of(@survey, @skyline)
+  claim @structure.is_built_from(@masonry.joints.map(joint => @masonry.face(joint)), @loading)
+  claim @structure.friction == @survey.stone.friction
+  claim @today.is_right(@structure, :today) and @proposed.is_right(@structure, :proposed)
+  claim @collapse.is_right(@structure)
 
 pub fn Assessment.new(survey: Survey) -> Assessment {
+  claim if succeeds { result.survey == survey }
+
   masonry = Masonry(survey)
   skyline = Skyline(masonry)
   loading = Loading(survey, masonry, skyline)
@@ -29,8 +41,30 @@ pub fn Assessment.new(survey: Survey) -> Assessment {
   Assessment { survey, masonry, skyline, loading, structure, today, proposed, collapse }
 }
 
+// One safe line carries today's loads, and one carries the proposed loads as well.
+pub spec fn Assessment.has_safe_lines(self) -> Bool {
+  (any line: Values { @structure.is_safe(line) and line.d == 0 })
+    and any line: Values { @structure.is_safe(line) and line.d == line.scale }
+}
+
 // It has to stand both before and after the rooms are built.
-pub fn Assessment.stands(self) -> Bool { @today is :stands(_, _) and @proposed is :stands(_, _) }
+pub fn Assessment.stands(self) -> Bool {
+  claim result == @has_safe_lines()
+
+  // The verdicts never contradict the collapse load.
+  claim result == match @collapse {
+    :already => false
+    :at(line, _) => line.d.value() >= line.scale.value()
+    :out_of_reach => true
+  }
+
+  prove if @collapse is :out_of_reach
+      or (@collapse is :at(line, _) and line.d.value() >= line.scale.value()) {
+    can_carry(@structure, Fraction { numerator: 1, denominator: 1 })
+  }
+
+  @today is :stands(_, _) and @proposed is :stands(_, _)
+}
 
 pub fn Assessment.has_proposal(self) -> Bool { not @survey.proposed_loads.is_empty() }
 pub fn Assessment.proposed_force(self) -> i128 { @loading.proposed.sum(weight => weight.force) }

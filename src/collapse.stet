@@ -42,41 +42,36 @@ pub spec fn are_complete(structure: Structure, failures: [Failure], line: Values
   }
 }
 
-pub fn Collapse.find(structure: Structure) -> Collapse {
-  claim if result is :at(line, _) { structure.is_safe(line.values()) and line.d.value() >= 0 }
-
-  claim if result is :already {
-    every line: Values { not holds_up(structure, :today, line) }
-  }
-
-  // No safe line carries more.
-  claim if result is :at(line, _) {
-    every other: Values {
-      if structure.is_safe(other) { other.d * line.scale.value() <= line.d.value() * other.scale }
-    }
-  }
-
-  // The arch doesn't give way on the way up to the collapse load.
-  claim if result is :at(line, _) {
-    every factor: Fraction {
-      if 0 <= factor.numerator * line.scale.value() <= line.d.value() * factor.denominator {
+// The line is safe, no safe line carries more, and the arch doesn't give way under less.
+spec fn carries_most(structure: Structure, line: Values) -> Bool {
+  structure.is_safe(line)
+    and line.d >= 0
+    and (every other: Values {
+      if structure.is_safe(other) { other.d * line.scale <= line.d * other.scale }
+    })
+    and every factor: Fraction {
+      if 0 <= factor.numerator * line.scale <= line.d * factor.denominator {
         can_carry(structure, factor)
       }
     }
-  }
+}
 
-  // It's only out of reach if the arch carries every multiple of the proposed loads.
-  claim if result is :out_of_reach {
-    every factor: Fraction {
+pub spec fn Collapse.is_right(self, structure: Structure) -> Bool {
+  stands_today = any line: Values { holds_up(structure, :today, line) }
+  match self {
+    :already => not stands_today
+    :at(line, failures) => stands_today
+      and carries_most(structure, line.values())
+      and are_reached(structure, failures, line.values())
+      and are_complete(structure, failures, line.values())
+    :out_of_reach => stands_today and every factor: Fraction {
       if factor.numerator >= 0 { can_carry(structure, factor) }
     }
   }
+}
 
-  // The joints that are listed are exactly those that have to be at a limit.
-  claim if result is :at(line, failures) {
-    are_reached(structure, failures, line.values())
-      and are_complete(structure, failures, line.values())
-  }
+pub fn Collapse.find(structure: Structure) -> Collapse {
+  claim result.is_right(structure)
 
   :stands(today, _) = judge(structure, :today) else return :already
 

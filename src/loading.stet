@@ -22,21 +22,18 @@ pub spec fn Loading.covers(self, block_count: Int) -> Bool {
     and @proposed.size == block_count
 }
 
+// No load is lost or counted twice. Each block has just the pieces of the loads that stand over it,
+// acting where they stand.
+pub spec fn Loading.has_loads_of(self, survey: Survey, skyline: Skyline) -> Bool {
+  total_force(@existing) == survey.existing_loads.sum(load => whole_force(load, survey.width))
+    and total_force(@proposed) == survey.proposed_loads.sum(load => whole_force(load, survey.width))
+    and are_placed(@existing, survey.existing_loads, survey.width, skyline)
+    and are_placed(@proposed, survey.proposed_loads, survey.width, skyline)
+}
+
 pub fn Loading.new(survey: Survey, masonry: Masonry, skyline: Skyline) -> Loading {
-  claim if succeeds { result.covers(masonry.block_count()) }
-
-  // No load is lost, or counted twice.
   claim if succeeds {
-    total_force(result.existing)
-        == survey.existing_loads.sum(load => whole_force(load, survey.width))
-      and total_force(result.proposed)
-        == survey.proposed_loads.sum(load => whole_force(load, survey.width))
-  }
-
-  // Each block gets just the pieces of the loads that stand over it, acting where they stand.
-  claim if succeeds {
-    are_placed(result.existing, survey.existing_loads, survey.width, skyline)
-      and are_placed(result.proposed, survey.proposed_loads, survey.width, skyline)
+    result.covers(masonry.block_count()) and result.has_loads_of(survey, skyline)
   }
 
   // Loads are refused if they reach beyond the masonry, and for no other reason.

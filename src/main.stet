@@ -28,6 +28,14 @@ const exit_refused: u8 = 2
 const exit_output_lost: u8 = 3
 
 fn run(options: Options) -> u8 {
+  // 0 means that the survey which was read has its safe lines, and 1 that it hasn't.
+  claim if succeeds and result <= 1 {
+    last survey.parse returned surveyed
+      and last Assessment.new returned found
+      and found.survey == surveyed
+      and (result == 0) == found.has_safe_lines()
+  }
+
   surveyed = survey.parse(io.reader_or_stdin(options.survey.path()).read_all())
   found = Assessment(surveyed)
   if options.drawing is some(file) {
@@ -50,6 +58,11 @@ fn complain(exit_code: u8, message: Str) -> u8 {
 }
 
 fn main() -> u8 {
+  // Unless the command line was wrong or asked for help, the exit code is the one from `run`.
+  claim run called or cli.read<Options> failed _
+  claim every run(_) returned exit_code { result == exit_code }
+  claim if run failed _ { result == 2 }
+
   options = cli.read<Options>("thrust") catch e { return cli.report(e) }
   run(options) catch failure {
     match failure {

@@ -74,9 +74,8 @@ spec fn includes(outline: [Point], surveyed: [(Position, Position)], start: Size
 
 // The joint's ends are those that the survey gives for its part and number.
 spec fn Masonry.is_surveyed(self, joint: Joint, survey: Survey) -> Bool {
-  inner = @inner.get(joint.inner) else return false
-  outer = @outer.get(joint.outer) else return false
-  if joint.number < 1 { return false }
+  if joint.inner >= @inner.size or joint.outer >= @outer.size or joint.number < 1 { return false }
+  Segment { from: inner, to: outer } = @face(joint)
   if joint.part is :arch {
     (i, o) = survey.joints.get(joint.number - 1) else return false
     return 1 <= i <= survey.inner.size
@@ -179,6 +178,9 @@ pub fn Masonry.block_count(self) -> Size { @joints.size - 1 }
 
 // A joint, from its inner end to its outer.
 pub fn Masonry.face(self, joint: Joint) -> Segment {
+  require joint.inner < @inner.size and joint.outer < @outer.size
+  claim never panics
+
   Segment { from: @inner[joint.inner], to: @outer[joint.outer] }
 }
 

@@ -26,7 +26,39 @@ spec fn pushes_no_more(line: Values, than: Values) -> Bool {
   line.a * than.scale <= than.a * line.scale
 }
 
-pub spec fn are_fatal(structure: Structure, stage: Stage, failures: [Failure]) -> Bool {
+// No safe line pushes less than this one. If it's not a limit, some push less than any bound.
+spec fn Extreme.is_least(self, structure: Structure, stage: Stage) -> Bool {
+  holds_up(structure, stage, @line.values())
+    and if @is_limit {
+      every line: Values {
+        if holds_up(structure, stage, line) { pushes_no_more(@line.values(), line) }
+      }
+    } else {
+      every bound: Bound {
+        any line: Values {
+          holds_up(structure, stage, line) and -line.a > bound.value * line.scale
+        }
+      }
+    }
+}
+
+spec fn Extreme.is_greatest(self, structure: Structure, stage: Stage) -> Bool {
+  holds_up(structure, stage, @line.values())
+    and if @is_limit {
+      every line: Values {
+        if holds_up(structure, stage, line) { pushes_no_more(line, @line.values()) }
+      }
+    } else {
+      every bound: Bound {
+        any line: Values {
+          holds_up(structure, stage, line) and line.a > bound.value * line.scale
+        }
+      }
+    }
+}
+
+// The joints that are listed are enough to bring it down, however strong the others were.
+spec fn are_fatal(structure: Structure, stage: Stage, failures: [Failure]) -> Bool {
   every line: Values {
     if carries(line, stage) {
       any failure in failures { structure.oversteps(line, failure) }
@@ -34,47 +66,17 @@ pub spec fn are_fatal(structure: Structure, stage: Stage, failures: [Failure]) -
   }
 }
 
+pub spec fn Verdict.is_right(self, structure: Structure, stage: Stage) -> Bool {
+  match self {
+    :stands(least, greatest) =>
+      least.is_least(structure, stage) and greatest.is_greatest(structure, stage)
+    :falls(failures) => are_fatal(structure, stage, failures)
+      and every line: Values { not holds_up(structure, stage, line) }
+  }
+}
+
 pub fn judge(structure: Structure, stage: Stage) -> Verdict {
-  claim if result is :stands(least, greatest) {
-    holds_up(structure, stage, least.line.values())
-      and holds_up(structure, stage, greatest.line.values())
-  }
-
-  claim if result is :falls(_) {
-    every line: Values { not holds_up(structure, stage, line) }
-  }
-
-  // The joints that are listed are enough to bring it down, however strong the others were.
-  claim if result is :falls(failures) { are_fatal(structure, stage, failures) }
-
-  claim if result is :stands(least, _) and least.is_limit {
-    every line: Values {
-      if holds_up(structure, stage, line) { pushes_no_more(least.line.values(), line) }
-    }
-  }
-
-  claim if result is :stands(_, greatest) and greatest.is_limit {
-    every line: Values {
-      if holds_up(structure, stage, line) { pushes_no_more(line, greatest.line.values()) }
-    }
-  }
-
-  // A push is only said to have no limit if safe lines go beyond any bound.
-  claim if result is :stands(least, _) and not least.is_limit {
-    every bound: Bound {
-      any line: Values {
-        holds_up(structure, stage, line) and -line.a > bound.value * line.scale
-      }
-    }
-  }
-
-  claim if result is :stands(_, greatest) and not greatest.is_limit {
-    every bound: Bound {
-      any line: Values {
-        holds_up(structure, stage, line) and line.a > bound.value * line.scale
-      }
-    }
-  }
+  claim result.is_right(structure, stage)
 
   rows = stage_rows(structure, stage)
   least = match maximize(rows, Vector(-1, 0, 0, 0, 0)) {
