@@ -1,5 +1,6 @@
 import ./samples { floor, gable, horseshoe, post }
-import ./survey { Bed, Fill, Metres, Position }
+import ./sites { Site, crossings, plain_blocks }
+import ./survey { Bed, Fill, Metres, Position, UnitWeight }
 
 fn loading_of(survey: Survey) -> Loading {
   masonry = Masonry(survey)
@@ -90,4 +91,91 @@ test "cutting a load doesn't move its centre" (a: Over, b: Over) {
   if a == b { return }
   weights = proposing([floor(Metres.units(min(a, b)), Metres.units(max(a, b)), 2)])
   expect 2 * weights.sum(weight => weight.moment) == weights.sum(weight => weight.force) * (a + b)
+}
+
+// A weight in micronewtons that's added up from columns a millimetre wide.
+data Tally { force: F64 = 0, moment: F64 = 0, columns: Int = 0 }
+
+fn Tally.add(edit self, force: F64, x: F64) {
+  @force += force
+  @moment += force * x
+  @columns += 1
+}
+
+// No x at a Site is as much as 5 m from the origin.
+fn Tally.is_near(self, weight: Weight, tolerance: F64) -> Bool {
+  (F64(weight.force) - @force).abs() <= tolerance
+    and (F64(weight.moment) - @moment).abs() <= tolerance * 5000
+}
+
+data BlockTally { stone: Tally, fill: Tally, existing: Tally, proposed: Tally }
+
+// What a square millimetre of the face weighs.
+fn density(survey: Survey, unit_weight: UnitWeight) -> F64 {
+  F64(survey.width) * F64(unit_weight) * 1000
+}
+
+// Adds the loads that stand on the column from x to x + 1.
+fn Tally.add_loads(edit self, loads: [Load], width: Width, x: Int) {
+  for load in loads {
+    match load {
+      :point(point) => if point.x.units == x { @add(F64(point.force) * 1e9, F64(x)) }
+      :spread(spread) => if spread.from.units <= x < spread.to.units {
+        @add(F64(spread.pressure) * F64(width) * 1e6, F64(x) + 0.5)
+      }
+    }
+  }
+}
+
+fn weigh_by_columns(survey: Survey) -> List<BlockTally> {
+  blocks = plain_blocks(survey)
+  var tallies = blocks.map(_ => {
+    BlockTally { stone: Tally {}, fill: Tally {}, existing: Tally {}, proposed: Tally {} }
+  })
+
+  var tops = Map<Int, (Size, F64)>()
+  for block, corners in blocks {
+    xs = corners.map(((x, _)) => x).sorted()
+    for x in xs[0]..xs[xs.size - 1] {
+      heights = crossings(corners, F64(x) + 0.5)
+      depth = heights.chunks(2).map(pair => pair[1] - pair[0]).sum()
+      tallies[block].stone.add(depth * density(survey, survey.stone.unit_weight), F64(x) + 0.5)
+      top = heights[heights.size - 1]
+      if tops.get(x) is some((_, highest)) and highest > top { continue }
+      tops[x] = (block, top)
+    }
+  }
+
+  // Things rest on the arch and on the top beds' shoulders, but not on a battered back.
+  top_beds = [survey.left_pier.last(), survey.right_pier.last()].filter_map(bed => bed?.outer)
+  back = (survey.outer.map(((x, _)) => x) + top_beds).sorted()
+  for x in back[0].units..back[back.size - 1].units {
+    (block, top) = tops[x]
+    edit tally = tallies[block]
+    tally.existing.add_loads(survey.existing_loads, survey.width, x)
+    tally.proposed.add_loads(survey.proposed_loads, survey.width, x)
+    if survey.fill is some(fill) {
+      depth = max(F64(fill.level.units) - top, 0)
+      tally.fill.add(depth * density(survey, fill.unit_weight), F64(x) + 0.5)
+    }
+  }
+
+  tallies
+}
+
+test "each block's stone, fill and loads match a sum over thin columns" (site: Site) {
+  survey = site.survey()
+  loading = loading_of(survey)
+  tallies = weigh_by_columns(survey)
+  expect loading.stone.size == tallies.size
+  for block, tally in tallies {
+    expect tally.stone.is_near(loading.stone[block], density(survey, survey.stone.unit_weight))
+    expect tally.existing.is_near(loading.existing[block], 1)
+    expect tally.proposed.is_near(loading.proposed[block], 1)
+
+    // The fill's corners are rounded to the millimetre, which moves each by half of one at most.
+    // That's along its underside, and where its depth of up to 5 m runs out.
+    square_mm = F64(tally.fill.columns) / 2 + 5000 / 4
+    expect tally.fill.is_near(loading.fill[block], square_mm * density(survey, 18))
+  }
 }
