@@ -1,4 +1,6 @@
 import ./samples { gable, post, semicircle }
+import ./sites { Site, listed_marks }
+import ./statics { Failure }
 import ./survey { PointLoad, Survey }
 
 test "the drawing has every line, and each hinge at its joint's edge" {
@@ -17,4 +19,57 @@ test "a load's name can't add markup" {
   load = Load.point(PointLoad { name: "<script>&", x: 1, force: 1 })
   expect svg(Assessment(Survey { ..gable(), existing_loads: [load] }))
     .contains("&lt;script&gt;&amp;")
+}
+
+// The text between the first `opening` and the `closing` that follows it.
+fn between(source: Str, opening: Str, closing: Str) -> Str {
+  (_, some(rest)) = source.cut_text(opening) else panic("there's no {opening}")
+  rest.cut_text(closing).0
+}
+
+fn number(digits: Str) -> F64 { digits.to_float() else panic("{digits} isn't a number") }
+
+fn read_points(list: Str) -> List<Spot> {
+  list.words()
+    .map(pair => Spot { x: number(pair.cut(',').0), y: number(pair.cut_last(',').1 else "") })
+}
+
+fn is_same_pixel(a: Spot, b: Spot) -> Bool { (a.x - b.x).abs() < 0.02 and (a.y - b.y).abs() < 0.02 }
+
+test "each panel marks its own failures, and the line at collapse runs through its hinges" (
+  site: Site,
+) {
+  found = Assessment(site.survey())
+  var listed = [found.today, found.proposed].map(verdict => match verdict {
+    :stands(_, _) => List<Failure>()
+    :falls(failures) => failures
+  })
+
+  if found.collapse is :at(_, failures) { listed.push(failures) }
+  panels = svg(found).split_text("<svg x=").map(panel => Text(panel))[1..]
+  expect panels.size == listed.size
+  for at, panel in panels {
+    expected = listed_marks(listed[at], found.survey)
+    drawn = panel.split_text("<rect").map(mark => Text(mark))[1..]
+    expect drawn.size == expected.size
+    for i, mark in expected {
+      centre = Spot {
+        x: number(between(drawn[i], ` x="`, `"`)) + 5,
+        y: number(between(drawn[i], ` y="`, `"`)) + 5,
+      }
+
+      expect is_same_pixel(centre, Frame(found).pixel(Spot { x: mark.x, y: mark.y }))
+      expect between(drawn[i], "<title>", "<") == mark.name
+      expect between(drawn[i], `"stroke">`, "<") == match mark.mode {
+        :hinges_inner | :hinges_outer => "hinge"
+        :slides => "slides"
+        :opens => "comes apart"
+      }
+
+      if at == 2 and mark.mode is :hinges_inner | :hinges_outer {
+        expect read_points(between(panel, `<polyline points="`, `"`))
+          .any(spot => is_same_pixel(spot, centre))
+      }
+    }
+  }
 }

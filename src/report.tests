@@ -1,5 +1,9 @@
-import ./samples { flat, gable, post }
-import ./survey { Stone, Survey }
+import ./linear { Vector }
+import ./samples { flat, gable, post, semicircle }
+import ./simplex { maximize }
+import ./sites { Corner, PlainJoint, Site, plain_joints }
+import ./statics { Mode }
+import ./survey { Metres, Stone, Survey }
 
 fn overloaded_gable() -> Survey {
   Survey {
@@ -38,4 +42,126 @@ test "the report says why a figure is missing" {
 
   slippery = Survey { ..overloaded_gable(), stone: Stone { unit_weight: 20, friction: 0.1 } }
   expect text(Assessment(slippery)).contains("Collapse load: none can be given")
+}
+
+// The paragraphs on today, the proposed loads and collapse.
+fn paragraphs(found: Assessment) -> List<Text> {
+  text(found).split_text("\n\n").map(paragraph => Text(paragraph))
+}
+
+fn written(at: Corner) -> Text { "({Metres.units(at.0)}, {Metres.units(at.1)})" }
+
+// Reads a paragraph's list as the surveyor would, by looking each name and point up in the survey.
+fn read_list(paragraph: Str, survey: Survey) -> List<Failure> {
+  joints = plain_joints(survey)
+  paragraph.lines().filter(line => line.contains(" joint ")).map(line => {
+    (name, some(rest)) = line.trim().cut_text("  ") else panic("a row has two columns")
+    joint = joints.find_where(each => each.name == name) else panic("no joint is named {name}")
+    wordings: List<(Mode, Text)> = [
+      (:hinges_inner, "hinges on its inner edge, at {written(joints[joint].inner)}"),
+      (:hinges_outer, "hinges on its outer edge, at {written(joints[joint].outer)}"),
+      (:slides, "slides"),
+      (:opens, "comes apart"),
+    ]
+
+    (mode, _) = wordings.first_where(((_, words)) => words == rest.trim())
+      else panic("this isn't true of the survey: {line}")
+    Failure { joint, mode }
+  })
+}
+
+fn figure_after(label: Str, paragraph: Str) -> F64 {
+  (_, some(rest)) = paragraph.cut_text(label) else panic("there's no {label}")
+  rest.trim().cut(' ').0.to_float() else panic("no number follows {label}")
+}
+
+fn is_printed_as(extreme: Extreme, label: Str, paragraph: Str) -> Bool {
+  if not extreme.is_limit {
+    return paragraph.replace("    ", " ").contains("{label} no limit")
+  }
+
+  micronewtons = extreme.line.a.divide_to_float(extreme.line.scale) else return false
+  (figure_after(label, paragraph) - micronewtons / 1e9).abs() <= 0.005_001
+}
+
+test "each verdict is printed with its own pushes, or its own joints" (site: Site) {
+  found = Assessment(site.survey())
+  for stage, verdict in [found.today, found.proposed] {
+    paragraph = paragraphs(found)[stage]
+    expect paragraph.starts_with(if stage == 0 { "Today" } else { "With the proposed" })
+    expect paragraph.contains("STANDS") == (verdict is :stands(_, _))
+    expect paragraph.contains("FALLS") == (verdict is :falls(_))
+    match verdict {
+      :stands(least, greatest) => {
+        expect is_printed_as(least, "Least outward push:", paragraph)
+        expect is_printed_as(greatest, "Greatest outward push:", paragraph)
+      }
+      :falls(failures) => expect read_list(paragraph, found.survey) == failures
+    }
+  }
+}
+
+test "the collapse load is printed rounded down, with its joints" (site: Site) {
+  found = Assessment(site.survey())
+  paragraph = paragraphs(found)[2]
+  expect paragraph.contains("none can be given") == (found.collapse is :already)
+  expect paragraph.contains("no multiple") == (found.collapse is :out_of_reach)
+  :at(line, failures) = found.collapse else return
+
+  factor = line.d.divide_to_float(line.scale) else panic("a line's scale is positive")
+  floor_mm = (site.places[2] - site.places[3]).abs() + 1
+  load = factor * (30 + 5 * 1.5 * F64(floor_mm) / 1000)
+  expect -1e-6 < factor - figure_after("which is", paragraph) < 0.001_001
+  expect -1e-6 < load - figure_after("Collapse load:", paragraph) < 0.010_001
+  expect not failures.is_empty() and read_list(paragraph, found.survey) == failures
+  expect paragraph.contains("Caution") == paragraph.contains("slides")
+}
+
+// The ways that a joint can move as it fails. Each is the shift across, the shift up and the turn
+// that it gives to the stone on one side, which is the work that it takes from each part of a
+// thrust.
+fn movements(joint: PlainJoint, mode: Mode, friction: Int) -> List<Vector> {
+  ((x1, y1), (x2, y2)) = (joint.inner, joint.outer)
+  turns = [Vector(-y1, x1, -1, 0, 0), Vector(y2, -x2, 1, 0, 0)]
+  (dx, dy) = (x2 - x1, y2 - y1)
+  slips =
+    [1000, -1000].map(way => Vector(friction * dy + way * dx, way * dy - friction * dx, 0, 0, 0))
+  match mode {
+    :hinges_inner => [turns[0]]
+    :hinges_outer => [turns[1]]
+    :slides => slips
+    :opens => slips + turns
+  }
+}
+
+// Whether the joints can all move at once, each the way that's listed, while both feet stay put. By
+// Farkas's lemma, a movement can take part if no thrust works on it without working against
+// another.
+fn is_mechanism(failures: [Failure], survey: Survey) -> Bool {
+  joints = plain_joints(survey)
+  ways = failures.map(
+    failure => movements(joints[failure.joint], failure.mode, survey.stone.friction.units)
+  )
+  all = ways.join([])
+  not failures.is_empty()
+    and ways.all(own => own.any(movement => maximize(all, movement) is :best(_)))
+}
+
+test "four hinges only make a mechanism if they turn the right ways" {
+  survey = semicircle(2, 0.3, 12)
+  four = [(0, Mode.hinges_inner), (4, :hinges_outer), (8, :hinges_inner), (12, :hinges_outer)].map(
+    ((joint, mode)) => Failure { joint, mode }
+  )
+  expect is_mechanism(four, survey)
+  expect not is_mechanism(four[1..], survey)
+  expect not is_mechanism(four[..3] + [Failure { joint: 12, mode: :hinges_inner }], survey)
+}
+
+test "every joint that's listed for a fall or a collapse takes part in the movement" (site: Site) {
+  found = Assessment(site.survey())
+  for paragraph in paragraphs(found) {
+    if paragraph.contains("FALLS") or paragraph.contains("times the proposed") {
+      expect is_mechanism(read_list(paragraph, found.survey), found.survey)
+    }
+  }
 }

@@ -2,6 +2,7 @@
 // survey alone.
 import math { pi }
 import ./samples { floor, post }
+import ./statics { Failure, Mode }
 import ./survey { Bed, Fill, Load, Metres, Position, Ratio, Stone, Survey }
 
 type Blocks = Int where 2 <= it <= 7
@@ -157,4 +158,21 @@ pub fn crossings(corners: [Corner], x: F64) -> List<F64> {
   }
 
   heights.sorted_by(height => height)
+}
+
+pub data PlainMark { name: Text, mode: Mode, x: F64, y: F64 }
+
+// Where a picture should mark each failure: a hinge on its edge, and anything else mid-joint.
+pub fn listed_marks(failures: [Failure], survey: Survey) -> List<PlainMark> {
+  joints = plain_joints(survey)
+  failures.map(failure => {
+    PlainJoint { name, inner, outer } = joints[failure.joint]
+    (a, b) = match failure.mode {
+      :hinges_inner => (inner, inner)
+      :hinges_outer => (outer, outer)
+      :slides | :opens => (inner, outer)
+    }
+
+    PlainMark { name, mode: failure.mode, x: F64(a.0 + b.0) / 2, y: F64(a.1 + b.1) / 2 }
+  })
 }

@@ -1,4 +1,6 @@
 import ./samples { gable, post, semicircle }
+import ./sites { Site, listed_marks }
+import ./statics { Failure }
 import ./survey { Survey }
 
 fn picture(survey: Survey) -> Text { text(Assessment(survey)).cut_text("  * thrust line").0 }
@@ -25,4 +27,32 @@ test "the sketch fits a terminal, whatever the arch's size" {
     .lines()
     .map(line => line.size)
   expect lines.size <= 35 and lines.all(width => width <= 80)
+}
+
+test "the sketch marks the listed failures in their cells, and nothing else" (site: Site) {
+  found = Assessment(site.survey())
+  failures: List<Failure> = match (found.today, found.collapse) {
+    (:falls(listed), _) | (_, :at(_, listed)) => listed
+    else => []
+  }
+
+  // Where two marks fall in one cell, the later one shows.
+  grid = Grid(Bounds.around(found.masonry.inner + found.masonry.outer))
+  var expected = Map<(Int, Int), u8>()
+  for mark in listed_marks(failures, found.survey) {
+    expected[grid.cell(Spot { x: mark.x, y: mark.y })] = match mark.mode {
+      :hinges_inner | :hinges_outer => 'O'
+      :slides => 'S'
+      :opens => 'X'
+    }
+  }
+
+  var drawn = Map<(Int, Int), u8>()
+  for row, line in picture(found.survey).lines()[2..] {
+    for column, ink in line.bytes {
+      if ink.is_letter() { drawn[(row, column - 2)] = ink }
+    }
+  }
+
+  expect drawn == expected
 }
