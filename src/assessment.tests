@@ -1,5 +1,7 @@
+import random
 import ./figures
-import ./samples { floor, semicircle }
+import ./samples { floor, gable, post, semicircle }
+import ./sites { crossings, plain_blocks }
 import ./survey { Bed, Fill, Metres, Position, Ratio, Stone }
 
 type Nudge = Int where -100 <= it <= 100
@@ -74,4 +76,61 @@ test "the verdict agrees with the collapse load" (arch: Rough) {
     :at(line, _) => line.d.compare(line.scale) >= 0
     :out_of_reach => true
   }
+}
+
+fn whole_metres(edit rng: random.Rng) -> Position { Position(Metres(rng.below(7))) }
+
+// Points and beds thrown at a small grid, where they often touch, line up or double back.
+fn scribble(edit rng: random.Rng) -> Survey {
+  var outlines = List<List<(Position, Position)>>(), piers = List<List<Bed>>()
+  size = 3 + rng.below(2)
+  for _ in 0..2 {
+    outlines.push(List.filled_by(size, _ => (whole_metres(edit rng), whole_metres(edit rng))))
+    piers.push(List.filled_by(rng.below(3) / 2, _ => Bed {
+      level: whole_metres(edit rng),
+      inner: whole_metres(edit rng),
+      outer: whole_metres(edit rng),
+    }))
+  }
+
+  Survey {
+    ..gable(),
+    inner: outlines[0],
+    outer: outlines[1],
+    joints: [(1, 1), (2 + rng.below(size - 2), 2 + rng.below(size - 2)), (size, size)],
+    left_pier: piers[0],
+    right_pier: piers[1],
+    fill: Fill { level: 4, unit_weight: 18 },
+    proposed_loads: [post(Position(outlines[1][0].0 + 0.4), 1)],
+  }
+}
+
+// Each stretch of stone on an upright line, as its bottom, its top and its block, from the lowest
+// up.
+fn stones_at(x: F64, survey: Survey) -> List<(F64, F64, Size)> {
+  var stones = List<(F64, F64, Size)>()
+  for block, corners in plain_blocks(survey) {
+    for pair in crossings(corners, x).chunks(2) { stones.push((pair[0], pair[1], block)) }
+  }
+
+  stones.sorted_by(stone => stone.0)
+}
+
+test "a scribble that's accepted has no blocks that overlap, and its load is on the top one" {
+  var rng = random.new(1), accepted = 0
+  for _ in 0..300_000 {
+    survey = scribble(edit rng)
+    found = Assessment(survey) catch _ { continue }
+    accepted += 1
+
+    for step in 0..30 {
+      stones = stones_at(F64(step) * 200 + 1.5, survey)
+      for i in 1..stones.size { expect stones[i - 1].1 <= stones[i].0 + 1e-6 }
+    }
+
+    under_load = stones_at(F64(survey.outer[0].0.units + 400), survey)
+    expect found.loading.proposed.find_where(weight => weight.force > 0) == under_load.last()?.2
+  }
+
+  expect accepted >= 300  // Only about one in 800 makes an arch.
 }

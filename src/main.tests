@@ -46,6 +46,36 @@ test "a bad survey is refused with its reason" with scenarios {
   })
 }
 
+test "each fault in the stonework has its own message" with scenarios {
+  with_tool(() => {
+    joints = `"joints": [[1, 1], [2, 2], [3, 3]]`
+    expect run_changed(joints, `"joints": [[1, 1]]`)
+      == refused("an arch needs at least two joints, one at each springing")
+    expect run_changed("[3, 3]]", "[3, 4]]")
+      == refused("joint 3 names a point that its outline doesn't have")
+    expect run_changed(", [3, 3]]", "]")
+      == refused("the first and last joints must join the ends of the outlines")
+    expect run_changed("[4, 0]", "[0, 0]")
+      == refused("each outline must run from the left springing to the right")
+    expect run_changed("[2, 3]", "[2, 2]")
+      == refused("the outlines pass through (2.000, 2.000) twice")
+
+    bed = `{ "level": 0, "inner": 0, "outer": -1 }`
+    expect run_changed(joints, `"left_pier": [` + "{bed}], {joints}")
+      == refused("left pier joint 1 is out of order: it must be below the springing")
+    expect run_changed(joints, `"left_pier": [` + "{bed}, {bed}], {joints}")
+      == refused("left pier joint 2 is out of order: it must be above the one before")
+
+    hook = gable
+      .replace("[[0, 0], [2, 2], [4, 0]]", "[[3, 5], [-1, 2], [5, 0]]")
+      .replace("[[-1, 0], [2, 3], [5, 0]]", "[[3, 4], [0, 2], [5, 1]]")
+    expect run_command("-", input: hook) == refused(
+      "the inner outline from (3.000, 5.000) to (-1.000, 2.000) "
+        + "curls over the arch's back, where the loads rest"
+    )
+  })
+}
+
 test "bad numbers, unknown names and misplaced loads are refused" with scenarios {
   with_tool(() => {
     expect run_changed(`"x": 1`, `"x": 6`)

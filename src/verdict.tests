@@ -41,6 +41,18 @@ test "a flat arch has no greatest push" {
   expect pushes(today(flat())) == (40_000, none)
 }
 
+test "a column that's wedged between its springings has no least push either" {
+  // It can be pressed without limit, and friction then holds a push of any size either way.
+  column = Survey {
+    ..gable(),
+    inner: [(0, 0), (0.1, 2)],
+    outer: [(-1, 0), (-0.9, 2)],
+    joints: [(1, 1), (2, 2)],
+  }
+
+  expect pushes(today(column)) == (none, none)
+}
+
 test "a semicircle needs Milankovitch's thickness, 0.1075 of its radius" {
   expect today(semicircle(100, 10.76, 180)) is :stands(_, _)
   expect today(semicircle(100, 10.73, 180)) is :falls(_)
