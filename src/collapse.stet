@@ -1,4 +1,6 @@
 // How far the proposed loads can grow, and how the arch then gives way.
+part proofs/collapse
+
 import ./fraction { Fraction }
 import ./linear { Bound, Values, Vector, blend, is_as_good, is_solution, product, no_better_than }
 import ./simplex { maximize }
@@ -99,27 +101,6 @@ pub fn Collapse.find(structure: Structure) -> Collapse {
       :out_of_reach
     }
     :impossible(_) => panic("it stands today")
-  }
-}
-
-// A blend of today's line and a heavier one carries any load in between.
-proof fn carries_less(
-  structure: Structure,
-  rows: [Vector],
-  today: Values,
-  heavy: Values,
-  factor: Fraction,
-) {
-  require every line: Values { is_solution(rows, line) == structure.is_safe(line) }
-  require holds_up(structure, :today, today), structure.is_safe(heavy)
-  require 0 <= factor.numerator * heavy.scale <= heavy.d * factor.denominator
-  claim can_carry(structure, factor)
-
-  if factor.numerator != 0 {
-    spare = heavy.d * factor.denominator - factor.numerator * heavy.scale
-    line = blend(spare, today, factor.numerator * today.scale, heavy)
-    linear.blend_is_solution(rows, spare, today, factor.numerator * today.scale, heavy)
-    prove structure.is_safe(line) and line.d * factor.denominator == factor.numerator * line.scale
   }
 }
 

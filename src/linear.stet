@@ -1,4 +1,6 @@
 // Exact linear inequalities in four unknowns, and evidence about their solutions.
+part proofs/linear
+
 import big { Integer }
 
 // As a point, a Vector is the four fractions a / scale to d / scale. As a row, it's the rule that
@@ -58,10 +60,6 @@ pub spec fn blend(m: Int, u: Values, n: Int, v: Values) -> Values {
     d: m * u.d + n * v.d,
     scale: m * u.scale + n * v.scale,
   }
-}
-
-proof fn product_of_blend(row: Vector, m: Int, u: Values, n: Int, v: Values) {
-  claim product(row, blend(m, u, n, v)) == m * product(row, u) + n * product(row, v)
 }
 
 // Whatever lies between two solutions is a solution.
@@ -206,26 +204,4 @@ pub fn shows_unlimited(rows: [Vector], start: Vector, direction: Vector, goal: V
   }
 
   true
-}
-
-proof fn far_enough_along(
-  rows: [Vector],
-  start: Values,
-  direction: Values,
-  goal: Vector,
-  bound: Bound,
-) {
-  require is_solution(rows, start), direction.scale == 0, product(goal, direction) > 0
-  require every row in rows { product(row, direction) >= 0 }
-  claim can_exceed(rows, goal, bound)
-
-  // Each step gains at least 1.
-  steps = max(bound.value * start.scale - product(goal, start) + 1, 0)
-  far = blend(1, start, steps, direction)
-  prove every row in rows { product(row, far) >= 0 } by {
-    product_of_blend(row, 1, start, steps, direction)
-  }
-
-  product_of_blend(goal, 1, start, steps, direction)
-  prove is_solution(rows, far) and product(goal, far) > bound.value * far.scale
 }
