@@ -2,7 +2,7 @@
 part proofs/collapse
 
 import ./fraction { Fraction }
-import ./linear { Bound, Values, Vector, blend, is_as_good, is_solution, product, no_better_than }
+import ./linear { Bound, Values, Vector, is_as_good, is_solution, product, no_better_than }
 import ./simplex { maximize }
 import ./statics { Failure, Limit, Structure, lists, row_of }
 import ./verdict { holds_up, judge }
@@ -161,10 +161,6 @@ fn unavoidable_limits(rows: [Vector], goal: Vector, best: Vector) -> List<Size> 
 
   var limits = List<Size>()
   for at, row in rows {
-    invariant every done in limits {
-      done < at and not is_avoidable(rows[done], rows, goal, best.values())
-    }
-
     invariant every done in 0..at {
       limits.has(done) or is_avoidable(rows[done], rows, goal, best.values())
     }

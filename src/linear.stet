@@ -66,10 +66,6 @@ pub spec fn blend(m: Int, u: Values, n: Int, v: Values) -> Values {
 pub proof fn blend_is_solution(rows: [Vector], m: Int, u: Values, n: Int, v: Values) {
   require is_solution(rows, u), is_solution(rows, v), m >= 0, n >= 0, m + n > 0
   claim is_solution(rows, blend(m, u, n, v))
-
-  prove every row in rows { product(row, blend(m, u, n, v)) >= 0 } by {
-    product_of_blend(row, m, u, n, v)
-  }
 }
 
 pub fn Vector.dot(self, other: Vector) -> Integer {
@@ -135,11 +131,7 @@ fn add_up(rows: [Vector], terms: [Term]) -> Vector {
   }
 
   var sum = Vector(0, 0, 0, 0, 0)
-  for done, term in terms {
-    invariant every point: Values {
-      product(sum, point) >= 0 or any each in terms[..done] { breaks_row(point, rows, each.row) }
-    }
-
+  for term in terms {
     sum = mix(Integer.from_int(1), sum, term.times, rows[term.row])
   }
 

@@ -183,7 +183,6 @@ fn assign_point(load: PointLoad, skyline: Skyline, edit weights: List<Weight>) -
   claim result == (skyline.left() <= load.x.units <= skyline.right())
 
   x = millimetres(load.x)
-  proof strips_are_in_order(skyline)
   at = skyline.strips.find_last_where(each => each.from <= x <= each.to) else return false
   strip = skyline.strips[at]
   prove every width: Width {

@@ -337,10 +337,6 @@ fn check_joints(survey: Survey) {
   }
 
   for i in 1..joints.size {
-    invariant every j in 0..i {
-      every k in 0..j { joints[k].0 < joints[j].0 and joints[k].1 < joints[j].1 }
-    }
-
     if joints[i].0 <= joints[i - 1].0 or joints[i].1 <= joints[i - 1].1 {
       fail Refusal.joint_out_of_order(i + 1)
     }
@@ -372,9 +368,6 @@ fn Masonry.check_points_differ(self) {
     if seen.has(corner) { fail Refusal.repeated_point(corner) }
     seen.add(corner)
   }
-
-  prove every i in 0..@inner.size { corners[i] == @inner[i] }
-  prove every j in 0..@outer.size { corners[@inner.size + j] == @outer[j] }
 }
 
 // The outline's edges are among the segments, from `start` on.

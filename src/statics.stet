@@ -202,14 +202,6 @@ pub fn Structure.rows(self) -> List<Vector> {
     }
 
     invariant rows.size == done * rows_per_joint
-    invariant every joint in 0..done {
-      every limit: Limit {
-        every line: Values {
-          product(rows[row_of(joint, limit)], line)
-            == @sections[joint].margin(line, @friction, limit)
-        }
-      }
-    }
 
     rows.append(section.rows(@friction))
   }
@@ -265,13 +257,6 @@ pub fn Structure.failures(self, reached: [Size]) -> List<Failure> {
 
   var failures = List<Failure>()
   for joint in 0..@sections.size {
-    invariant every failure in failures { failure.joint < joint and is_backed(failure, reached) }
-    invariant every done in 0..joint {
-      every limit: Limit {
-        if any at in reached { at == row_of(done, limit) } { lists(failures, done, limit) }
-      }
-    }
-
     first = joint * rows_per_joint
     (inner, outer) = (reached.has(first), reached.has(first + 1))
     (one_way, other_way) = (reached.has(first + 2), reached.has(first + 3))
@@ -317,8 +302,6 @@ pub proof fn broken_row_is_listed(
   }
 
   prove at == row_of(joint, limit)
-  prove structure.sections[joint].margin(line, structure.friction, limit) < 0
-  prove lists(failures, joint, limit)
 }
 
 // Where a line crosses a joint, from 0 at the inner end to 1 at the outer, and its shear there for

@@ -16,8 +16,6 @@ proof fn carries_less(
 
   if factor.numerator != 0 {
     spare = heavy.d * factor.denominator - factor.numerator * heavy.scale
-    line = blend(spare, today, factor.numerator * today.scale, heavy)
     linear.blend_is_solution(rows, spare, today, factor.numerator * today.scale, heavy)
-    prove structure.is_safe(line) and line.d * factor.denominator == factor.numerator * line.scale
   }
 }

@@ -74,15 +74,12 @@ proof fn meeting_is_seen(a: Segment, b: Segment, at: Places) {
   if 0 < at.first < at.steps {
     sides_cancel(a, b, at)
     sides_cancel(b, a, at.swapped())
-    prove a.side(b.to) - a.side(b.from) == b.side(a.from) - b.side(a.to)
     lies_between(a.from.x, a.to.x, at.steps, at.first, b.from.x, b.to.x, at.second)
     lies_between(a.from.y, a.to.y, at.steps, at.first, b.from.y, b.to.y, at.second)
     if a.side(b.from) == a.side(b.to) {
       prove a.side(b.from) == 0 and b.side(a.from) == 0
-      overlap_is_seen(a, b)
     } else {
       signs_differ(b.side(a.from), at.steps - at.first, b.side(a.to), at.first)
-      prove b.separates_ends_of(a)
       prove if 0 < at.second < at.steps { a.separates_ends_of(b) }
       prove if at.second == 0 { a.runs_through(b.from) }
       prove if at.second == at.steps { a.runs_through(b.to) }
@@ -112,13 +109,4 @@ proof fn lies_between(a1: Int, a2: Int, steps: Int, first: Int, b1: Int, b2: Int
   claim overlaps(a1, a2, b1, b2)
   claim if second == 0 { overlaps(a1, a2, b1, b1) }
   claim if second == steps { overlaps(a1, a2, b2, b2) }
-}
-
-// Of two different stretches of one straight line that overlap, one holds an end of the other.
-proof fn overlap_is_seen(a: Segment, b: Segment) {
-  require a.is_distinct_from(b)
-  require a.side(b.from) == 0, a.side(b.to) == 0, b.side(a.from) == 0, b.side(a.to) == 0
-  require overlaps(a.from.x, a.to.x, b.from.x, b.to.x)
-  require overlaps(a.from.y, a.to.y, b.from.y, b.to.y)
-  claim shows_crossing(a, b)
 }

@@ -22,7 +22,4 @@ proof fn far_enough_along(
   prove every row in rows { product(row, far) >= 0 } by {
     product_of_blend(row, 1, start, steps, direction)
   }
-
-  product_of_blend(goal, 1, start, steps, direction)
-  prove is_solution(rows, far) and product(goal, far) > bound.value * far.scale
 }

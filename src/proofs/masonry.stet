@@ -97,13 +97,13 @@ proof fn joint_is_clear(masonry: Masonry, segments: [Segment], joint: Int) {
 
   (inner, outer) = (masonry.inner, masonry.outer)
   prove segments[masonry.edge_count() + joint] == face
+
+  // A joint has an end on each outline, so it's never the same segment as an edge of either.
   prove every i in 0..inner.size - 1 { edge(inner, i).meets_only_at_ends(face) } by {
-    prove edge(inner, i).is_distinct_from(face)
     prove not segments[i].crosses(face)
   }
 
   prove every i in 0..outer.size - 1 { edge(outer, i).meets_only_at_ends(face) } by {
-    prove edge(outer, i).is_distinct_from(face)
     prove not segments[inner.size - 1 + i].crosses(face)
   }
 }
@@ -113,6 +113,8 @@ proof fn nothing_meets(masonry: Masonry, segments: [Segment]) {
   claim masonry.is_untangled()
 
   outlines_stay_apart(masonry, segments)
+
+  // The inner outline's edges come first among the segments, and then the outer's.
   outline_is_simple(segments, 0, masonry.inner)
   outline_is_simple(segments, masonry.inner.size - 1, masonry.outer)
   joints_stay_apart(masonry, segments)

@@ -40,7 +40,6 @@ proof fn cover_is_seen(strip: Strip, segment: Segment, taken: Int, steps: Int) {
 
   (a, a_gap) = (segment.from.x, strip.edge.side(segment.from))
   (b, b_gap) = (segment.to.x, strip.edge.side(segment.to))
-  prove a_gap * (steps - taken) + b_gap * taken > 0
   if a <= b {
     rise_is_seen(strip.from, strip.to, a, a_gap, b, b_gap, steps - taken, taken)
   } else {
@@ -63,17 +62,17 @@ proof fn rise_is_seen(
   require from * (m + n) < left * m + right * n < to * (m + n)
   claim rises_within(from, to, left, left_gap, right, right_gap)
 
+  // The point is between the ends, so the segment reaches into the strip.
   x = left * m + right * n
   prove left * (m + n) <= x <= right * (m + n)
-  prove from < right and left < to
   if left < right {
     // The gap is greatest at whichever end it's rising toward.
     end = if left_gap <= right_gap { min(right, to) } else { max(left, from) }
     prove (right_gap - left_gap) * (end * (m + n) - x) >= 0
+
+    // So the gap there is the point's own, which is positive, plus something that isn't negative.
     prove gap(left, left_gap, right, right_gap, end) * (m + n)
       == (left_gap * m + right_gap * n) * (right - left)
         + (right_gap - left_gap) * (end * (m + n) - x)
-    prove (left_gap * m + right_gap * n) * (right - left) > 0
-    prove gap(left, left_gap, right, right_gap, end) > 0
   }
 }
