@@ -9,10 +9,11 @@
 ## Rules that must always hold
 1. The arch is said to stand only when a thrust line passes within every joint, and no joint exceeds its friction limit.
 2. The arch is said not to stand only when there's no such line.
-3. No such line pushes less than the least push or more than the greatest, and none carries more than the collapse load. The collapse load is never overstated.
-4. Each load is assigned to exactly one block, so no weight is lost or counted twice.
-5. Outlines that cross are refused.
+3. No such line pushes less than the least push or more than the greatest, and none carries more than the collapse load. The collapse load is never overstated, and a push or a load is said to have no limit only when it has none.
+4. Each load is assigned to exactly one block, so no weight is lost or counted twice. That block is the one on top where the load stands.
+5. Outlines that cross each other or themselves are refused, and so are joints that cross.
 6. Joints given out of order are refused.
+7. The hinges that are listed and drawn are at the joints and edges where the arch gives way.
 
 ## Other rules
 - Only the joints in the survey can hinge or slide, and a line is tested only there. What lies between two joints is one rigid block, so list a pier's real bed joints.

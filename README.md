@@ -41,19 +41,31 @@ A survey is a JSON file, like [examples/passage.json](examples/passage.json). Le
 | `existing_loads` | The same, for what's there today. These don't grow toward collapse. |
 
 ## What's proved, and what's tested
-A *safe line* passes within every joint, and exceeds no joint's friction limit.
+A *safe line* passes within every joint, and exceeds no joint's friction limit. All of this is about the weights that the program works out for the stone and the fill, and working those out is only tested.
 
-**Checked on every run.** The search offers evidence with each answer, and the program panics if the evidence is wrong. The check uses exact arithmetic. Given the joints and the weight to the left of each, it's proved that an answer which passes means that:
+**Checked on every run.** The search offers evidence with each answer, and the program panics if the evidence is wrong. The check uses exact arithmetic, and it's proved that answers which pass mean that:
 - If the arch is found to stand, there's a safe line, and it pulls on no joint. If it's found to fall, there's none.
-- No safe line pushes less than the least push found, or more than the greatest.
-- A safe line carries the collapse load found, and none carries more.
+- No safe line pushes less than the least push found, or more than the greatest. A push has "no limit" only if safe lines go beyond any bound.
+- Safe lines carry the collapse load and every smaller multiple of the proposed loads, and none carries more. If no multiple is said to make the arch hinge or slide, safe lines carry every multiple.
+- At collapse, each listed joint is at the listed limit on every safe line that carries that load, and no limit that all those lines reach is left out. A joint that comes apart stands for all of its limits.
+- For an arch that falls, every line breaks one of the listed limits, so those joints are enough to bring it down. That none is listed needlessly is only tested.
+- The exit code for a survey is 0 only if it has a safe line both today and with the proposed loads, and 1 only if it hasn't.
 
-An answer of "no limit" is checked too, but that check is only tested.
+The program also checks that no stone is above the edge that it takes as the top, and refuses the survey if any is. That check is proved to miss nothing, and the edge is proved to belong to the block that gets the loads there.
 
 **Proved.**
-- The blocks' shares of the existing and proposed loads add up to exactly what was entered, and a point load goes whole to one block.
+- The joints that are analysed are exactly those in the survey, on the arch and the piers, in order and with their own numbers.
+- Each joint bears the stone, fill and loads of the blocks on its left, each counted once, and a line keeps every block in balance.
+- The blocks' shares of the existing and proposed loads add up to exactly what was entered. A point load goes whole to one block, and acts at its own x. Each piece of a spread load goes to the block on top there, and acts at the piece's middle, to within a micronewton millimetre.
 - Joints out of order along the arch, or up a pier, are refused.
-- In an accepted survey, no edge of the inner outline crosses an edge of the outer. Telling whether two edges cross is only tested.
+- In an accepted survey, piers included, the inner and outer outlines have no point in common, and neither crosses or touches itself. A joint meets the outlines only at its own ends, and another joint only at a shared inner end.
 - Rounding never overstates the collapse load.
 
-**Only tested.** That a sound survey is accepted, and that the search always finds an answer; the weights of stone and fill; which block is under a load, and where the load acts; adding the weights up to each joint; the piers' shapes and the other refusals; which joints hinge; and the printed report and the drawings. The tests compare with hand calculations, the known least thickness of a semicircular arch, and a search of all four-hinge mechanisms by virtual work.
+**Only tested.**
+- That a sound survey is accepted, that the search always finds an answer, and the other refusals.
+- Reading the JSON, the piers' shapes between their beds and the springing, and how far across the shoulders fill and loads may rest.
+- The weights of stone and fill, and where they act. These are compared with hand calculations, and with a sum over millimetre columns on generated arches and piers.
+- That a joint which leaves the stone is refused, so that no blocks overlap.
+- The printed report and the drawings. On generated arches and piers, their verdicts, figures and hinges are read back and looked up in the survey, and the listed joints have to form a mechanism.
+
+The tests also compare with the known least thickness of a semicircular arch, and with a search of all four-hinge mechanisms by virtual work.
