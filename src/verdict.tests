@@ -73,3 +73,11 @@ test "a sound arch falls if its pier is too tall to take the push" {
     right_pier: [Bed { level: -22.6, inner: 4, outer: 5 }],
   }) is :falls(_)
 }
+
+test "a thin ring falls today on four hinges, whatever is proposed for it" {
+  ring = Survey { ..semicircle(2.05, 0.1, 12), stone: Stone { unit_weight: 22, friction: 0.6 } }
+  :falls(failures) =
+    today(Survey { ..ring, proposed_loads: [post(0, 10)] }) else panic("it's too thin to stand")
+  expect failures.size == 4
+  expect today(ring) == :falls(failures)
+}
