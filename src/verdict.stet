@@ -66,11 +66,23 @@ spec fn are_fatal(structure: Structure, stage: Stage, failures: [Failure]) -> Bo
   }
 }
 
+// None is listed needlessly. If any one of them were made strong, the rest wouldn't be enough.
+spec fn are_needed(structure: Structure, stage: Stage, failures: [Failure]) -> Bool {
+  every mended in failures {
+    any line: Values {
+      carries(line, stage) and every failure in failures {
+        failure == mended or not structure.oversteps(line, failure)
+      }
+    }
+  }
+}
+
 pub spec fn Verdict.is_right(self, structure: Structure, stage: Stage) -> Bool {
   match self {
     :stands(least, greatest) =>
       least.is_least(structure, stage) and greatest.is_greatest(structure, stage)
     :falls(failures) => are_fatal(structure, stage, failures)
+      and are_needed(structure, stage, failures)
       and every line: Values { not holds_up(structure, stage, line) }
   }
 }

@@ -1,4 +1,5 @@
 import ./samples { flat, gable, post, semicircle, structure_of }
+import ./sites { Site }
 import ./survey { Bed, Stone, Survey }
 
 fn today(survey: Survey) -> Verdict { judge(structure_of(survey), :today) }
@@ -80,4 +81,9 @@ test "a thin ring falls today on four hinges, whatever is proposed for it" {
     today(Survey { ..ring, proposed_loads: [post(0, 10)] }) else panic("it's too thin to stand")
   expect failures.size == 4
   expect today(ring) == :falls(failures)
+}
+
+test "what's found for today doesn't depend on what's proposed" (site: Site) {
+  survey = site.survey()
+  expect today(survey) == today(Survey { ..survey, proposed_loads: [] })
 }
