@@ -48,7 +48,7 @@ A *safe line* passes within every joint, and exceeds no joint's friction limit. 
 - No safe line pushes less than the least push found, or more than the greatest. A push has "no limit" only if safe lines go beyond any bound.
 - Safe lines carry the collapse load and every smaller multiple of the proposed loads, and none carries more. If no multiple is said to make the arch hinge or slide, safe lines carry every multiple.
 - At collapse, each listed joint is at the listed limit on every safe line that carries that load, and no limit that all those lines reach is left out. A joint that comes apart stands for all of its limits.
-- For an arch that falls, every line breaks one of the listed limits, so those joints are enough to bring it down. That none is listed needlessly is only tested.
+- For an arch that falls, every line breaks one of the listed limits, so those joints are enough to bring it down. None is listed needlessly: with any one left out, the rest wouldn't be enough.
 - The exit code for a survey is 0 only if it has a safe line both today and with the proposed loads, and 1 only if it hasn't.
 
 The program also checks that no stone is above the edge that it takes as the top, and refuses the survey if any is. That check is proved to miss nothing, and the edge is proved to belong to the block that gets the loads there.

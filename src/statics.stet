@@ -229,6 +229,40 @@ fn Section.rows(self, friction: Friction) -> List<Vector> {
   ]
 }
 
+// The rows that a line has to satisfy, so as to overstep none of these failures.
+pub fn Structure.rows_against(self, failures: [Failure]) -> List<Vector> {
+  claim every line: Values {
+    (every row in result { product(row, line) >= 0 })
+      == every failure in failures { not @oversteps(line, failure) }
+  }
+
+  var rows = List<Vector>()
+  for done, failure in failures {
+    invariant every line: Values {
+      (every row in rows { product(row, line) >= 0 })
+        == every each in failures[..done] { not @oversteps(line, each) }
+    }
+
+    rows.append(@rows_of(failure))
+  }
+
+  rows
+}
+
+fn Structure.rows_of(self, failure: Failure) -> List<Vector> {
+  claim every line: Values {
+    (every row in result { product(row, line) >= 0 }) == not @oversteps(line, failure)
+  }
+
+  section = @sections[failure.joint]
+  match failure.mode {
+    :hinges_inner => [section.turning_row(section.face.from).negated()]
+    :hinges_outer => [section.turning_row(section.face.to)]
+    :slides => [section.friction_row(@friction, 1), section.friction_row(@friction, -1)]
+    :opens => section.rows(@friction)
+  }
+}
+
 // The limits that this failure takes are among the rows that have been reached.
 spec fn is_backed(failure: Failure, reached: [Size]) -> Bool {
   inner = any at in reached { at == row_of(failure.joint, :inner_edge) }

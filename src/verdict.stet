@@ -1,5 +1,6 @@
 // Whether the arch stands under a given load, and how hard it can push.
-import ./linear { Bound, Values, Vector, breaks_row, is_solution }
+import big { Integer }
+import ./linear { Bound, Values, Vector, breaks_row, is_solution, product }
 import ./simplex { maximize }
 import ./statics { Failure, Structure }
 
@@ -68,12 +69,18 @@ spec fn are_fatal(structure: Structure, stage: Stage, failures: [Failure]) -> Bo
 
 // None is listed needlessly. If any one of them were made strong, the rest wouldn't be enough.
 spec fn are_needed(structure: Structure, stage: Stage, failures: [Failure]) -> Bool {
-  every mended in failures {
-    any line: Values {
-      carries(line, stage) and every failure in failures {
-        failure == mended or not structure.oversteps(line, failure)
-      }
-    }
+  every mended in failures { is_needed(structure, stage, failures, mended) }
+}
+
+spec fn is_needed(
+  structure: Structure,
+  stage: Stage,
+  failures: [Failure],
+  mended: Failure,
+) -> Bool {
+  any line: Values {
+    carries(line, stage)
+      and every failure in failures { failure == mended or not structure.oversteps(line, failure) }
   }
 }
 
@@ -90,7 +97,8 @@ pub spec fn Verdict.is_right(self, structure: Structure, stage: Stage) -> Bool {
 pub fn judge(structure: Structure, stage: Stage) -> Verdict {
   claim result.is_right(structure, stage)
 
-  rows = stage_rows(structure, stage)
+  limits = structure.rows()
+  rows = at_stage(limits, stage)
   least = match maximize(rows, Vector(-1, 0, 0, 0, 0)) {
     :best(line) => Extreme { line, is_limit: true }
     :unlimited(line) => Extreme { line, is_limit: false }
@@ -103,10 +111,10 @@ pub fn judge(structure: Structure, stage: Stage) -> Verdict {
           }
         }
       } by {
-        statics.broken_row_is_listed(structure, rows, at, failures, line)
+        statics.broken_row_is_listed(structure, limits, at, failures, line)
       }
 
-      return :falls(failures)
+      return :falls(only_needed(structure, stage, failures))
     }
   }
 
@@ -119,18 +127,54 @@ pub fn judge(structure: Structure, stage: Stage) -> Verdict {
   :stands(least, greatest)
 }
 
-fn stage_rows(structure: Structure, stage: Stage) -> List<Vector> {
+// The same limits, for lines that carry just this stage's loads.
+fn at_stage(limits: [Vector], stage: Stage) -> List<Vector> {
   claim every line: Values {
-    is_solution(result, line) == holds_up(structure, stage, line)
+    is_solution(result, line) == (is_solution(limits, line) and carries(line, stage))
   }
 
-  claim structure.has_rows(result)
   claim every line: Values {
-    every at in structure.row_count()..result.size {
-      if carries(line, stage) { not breaks_row(line, result, at) }
+    every at in 0..result.size {
+      if carries(line, stage) and breaks_row(line, result, at) { breaks_row(line, limits, at) }
     }
   }
 
-  structure.rows()
+  limits.map(row => with_load_fixed(row, stage))
     + [Vector(0, 0, 0, 1, -stage.load_factor), Vector(0, 0, 0, -1, stage.load_factor)]
+}
+
+// Moves the load into the row's constant term. Left as an unknown, it would let the search explain
+// a fall by mixing the ways that the arch gives under other loads.
+fn with_load_fixed(row: Vector, stage: Stage) -> Vector {
+  claim every line: Values {
+    if carries(line, stage) { product(result, line) == product(row, line) }
+  }
+
+  Vector { ..row, d: Integer.from_int(0), scale: row.scale.add(row.d.mul_int(stage.load_factor)) }
+}
+
+// Leaves out each failure that the others can bring the arch down without.
+fn only_needed(structure: Structure, stage: Stage, failures: [Failure]) -> List<Failure> {
+  proved require are_fatal(structure, stage, failures)
+  claim are_fatal(structure, stage, result) and are_needed(structure, stage, result)
+
+  var kept = copy failures
+  for done, mended in failures {
+    invariant are_fatal(structure, stage, kept)
+    invariant every failure in kept {
+      failures[done..].has(failure) or is_needed(structure, stage, kept, failure)
+    }
+
+    others = kept.filter(failure => failure != mended)
+    if brings_down(structure, stage, others) { kept = others }
+  }
+
+  kept
+}
+
+fn brings_down(structure: Structure, stage: Stage, failures: [Failure]) -> Bool {
+  claim result == are_fatal(structure, stage, failures)
+
+  rows = at_stage(structure.rows_against(failures), stage)
+  maximize(rows, Vector(0, 0, 0, 0, 0)) is :impossible(_)
 }
