@@ -1,7 +1,7 @@
-import ./samples { gable, post, semicircle }
+import ./samples { flat, gable, post, semicircle }
 import ./sites { Site, listed_marks }
 import ./statics { Failure }
-import ./survey { PointLoad, Survey }
+import ./survey { Bed, PointLoad, Survey }
 
 test "the drawing has every line, and each hinge at its joint's edge" {
   drawn = svg(Assessment(Survey { ..semicircle(2, 0.3, 12), proposed_loads: [post(-1, 1)] }))
@@ -72,4 +72,32 @@ test "each panel marks its own failures, and the line at collapse runs through i
       }
     }
   }
+}
+
+// Whether two different words are written over each other. A letter is about 6 pixels by 11.
+fn has_covered_word(panel: Str) -> Bool {
+  labels = panel.split_text("</rect>")
+    .map(label => Text(label))[1..]
+    .map(
+      label => (
+        number(between(label, ` x="`, `"`)),
+        number(between(label, ` y="`, `"`)),
+        Text(between(label, `"stroke">`, "<")),
+      )
+    )
+
+  labels.any(((x1, y1, one)) => labels.any(((x2, y2, other)) => {
+    one != other and (x1 - x2).abs() < F64(3 * (one.size + other.size)) and (y1 - y2).abs() < 11
+  }))
+}
+
+test "a hinge's label isn't covered where the bed beside it slides" {
+  drawn = svg(Assessment(Survey {
+    ..flat(),
+    outer: [(0, 0.3), (2, 0.3), (4, 0.3)],
+    right_pier: [Bed { level: 0, inner: 4, outer: 4.4 }],
+  }))
+
+  expect drawn.contains(">hinge<") and drawn.contains(">slides<")
+  expect not has_covered_word(drawn)
 }

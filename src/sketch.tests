@@ -1,7 +1,7 @@
 import ./samples { gable, post, semicircle }
 import ./sites { Site, listed_marks }
 import ./statics { Failure }
-import ./survey { Survey }
+import ./survey { Bed, Stone, Survey }
 
 fn picture(survey: Survey) -> Text { text(Assessment(survey)).cut_text("  * thrust line").0 }
 
@@ -55,4 +55,22 @@ test "the sketch marks the listed failures in their cells, and nothing else" (si
   }
 
   expect drawn == expected
+}
+
+test "a hinge isn't hidden where its joint also slides" {
+  found = Assessment(Survey {
+    ..gable(),
+    stone: Stone { unit_weight: 22, friction: 0.3 },
+    inner: [(-0.964, 0), (0, 1.669), (0.964, 0)],
+    outer: [(-1.05, 0), (0, 1.768), (1.05, 0)],
+    right_pier: [Bed { level: -1.5, inner: 0.964, outer: 1.45 }],
+    proposed_loads: [post(0.089, 10)],
+  })
+
+  expect found.collapse is :at(_, failures)
+    and failures.has(Failure { joint: 1, mode: :hinges_outer })
+    and failures.has(Failure { joint: 1, mode: :slides })
+
+  // The crown is alone on the top row.
+  expect text(found).lines()[2].trim() != "S"
 }
