@@ -1,6 +1,6 @@
 import ./samples { flat, gable, post, semicircle }
 import ./sites { Site, listed_marks }
-import ./statics { Failure }
+import ./statics { Failure, Mode }
 import ./survey { Bed, PointLoad, Survey }
 
 test "the drawing has every line, and each hinge at its joint's edge" {
@@ -100,4 +100,22 @@ test "a hinge's label isn't covered where the bed beside it slides" {
 
   expect drawn.contains(">hinge<") and drawn.contains(">slides<")
   expect not has_covered_word(drawn)
+}
+
+type Near = Int where 0 <= it <= 600
+
+test "marks that are crowded together can all be seen" (crowd: [(Mode, Near, Near); 5]) {
+  marks = crowd.map(((mode, x, y)) => Mark {
+    mode,
+    joint_name: "joint",
+    spot: Spot { x: F64(x), y: F64(y) },
+    away: Spot {
+      x: 0,
+      y: if mode is :hinges_inner { -1 } else if mode is :hinges_outer { 1 } else { 0 },
+    },
+  })
+
+  panel = draw_scene(Scene { title: "", loads: [], marks }, Frame(Assessment(gable()))).xml()
+  expect panel.count("</rect>") == marks.size and not has_covered_word(panel)
+  expect panel.split_text("<rect").list()[1..].all(mark => between(mark, `fill="`, `"`) == "none")
 }

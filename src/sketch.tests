@@ -30,27 +30,33 @@ test "the sketch fits a terminal, whatever the arch's size" {
 }
 
 test "the sketch marks the listed failures in their cells, and nothing else" (site: Site) {
-  found = Assessment(site.survey())
+  // A very tall pier shrinks the arch, until its marks have to share cells.
+  survey = site.survey()
+  deep = Bed { level: -60, inner: survey.inner[0].0, outer: -20 }
+  found = Assessment(each(survey, Survey { ..survey, left_pier: [deep] + survey.left_pier }))
   failures: List<Failure> = match (found.today, found.collapse) {
     (:falls(listed), _) | (_, :at(_, listed)) => listed
     else => []
   }
 
-  // Where two marks fall in one cell, the later one shows.
+  // No mark hides another. A cell that has more than one kind says so.
   grid = Grid(Bounds.around(found.masonry.inner + found.masonry.outer))
   var expected = Map<(Int, Int), u8>()
   for mark in listed_marks(failures, found.survey) {
-    expected[grid.cell(Spot { x: mark.x, y: mark.y })] = match mark.mode {
+    letter: u8 = match mark.mode {
       :hinges_inner | :hinges_outer => 'O'
       :slides => 'S'
       :opens => 'X'
     }
+
+    edit shown = expected.get_or_insert(grid.cell(Spot { x: mark.x, y: mark.y }), letter)
+    if shown != letter { shown = '&' }
   }
 
   var drawn = Map<(Int, Int), u8>()
   for row, line in picture(found.survey).lines()[2..] {
     for column, ink in line.bytes {
-      if ink.is_letter() { drawn[(row, column - 2)] = ink }
+      if ink.is_letter() or ink == '&' { drawn[(row, column - 2)] = ink }
     }
   }
 
