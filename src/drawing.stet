@@ -10,6 +10,8 @@ const plot_size = 400.0
 const margin = 50.0
 const heading_height = 80.0
 const load_height = 26.0
+const letter_width = 7.0
+const line_height = 12.0
 
 table colour(role: Role) -> Str {
   :least    => "#1f66b3"
@@ -107,7 +109,13 @@ fn draw_scene(shown: Scene, frame: Frame) -> Html {
       """)
   }
 
-  for mark in shown.marks { parts.push(draw_mark(mark, frame)) }
+  var labels = List<Label>()
+  for mark in shown.marks {
+    var label = Label(mark, frame)
+    while labels.any(earlier => label.covers(earlier)) { label.spot.y += line_height }
+    parts.push(draw_mark(mark, label, frame))
+    labels.push(label)
+  }
 
   "{parts}"
 }
@@ -128,19 +136,36 @@ fn draw_load(load: Load, y: F64, frame: Frame) -> Html {
     """
 }
 
-fn draw_mark(mark: Mark, frame: Frame) -> Html {
-  Spot { x, y } = frame.pixel(mark.spot)
-  (word, corner_radius, drop) = match mark.mode {
-    :hinges_inner | :hinges_outer => ("hinge", 5, 4 - (16 * mark.away.y).round())
-    :slides => ("slides", 0, 18.0)
-    :opens => ("comes apart", 0, 18.0)
+// The word beside a mark. `spot` is the middle of its baseline.
+type Label { word: Text, spot: Spot }
+
+fn Label.new(mark: Mark, frame: Frame) -> Label {
+  (word, drop) = match mark.mode {
+    :hinges_inner | :hinges_outer => ("hinge", 4 - (16 * mark.away.y).round())
+    :slides => ("slides", 18.0)
+    :opens => ("comes apart", 18.0)
   }
 
+  Label { word, spot: frame.pixel(mark.spot) + Spot { x: (26 * mark.away.x).round(), y: drop } }
+}
+
+// Nothing is lost where a word covers the same word.
+fn Label.covers(self, other: Label) -> Bool {
+  gap = @spot - other.spot
+  @word != other.word
+    and gap.x.abs() < F64(@word.size + other.word.size) * letter_width / 2
+    and gap.y.abs() < line_height
+}
+
+// The shape is hollow, so that it can't hide another.
+fn draw_mark(mark: Mark, label: Label, frame: Frame) -> Html {
+  Spot { x, y } = frame.pixel(mark.spot)
+  corner_radius = if mark.mode is :hinges_inner | :hinges_outer { 5 } else { 0 }
   """
-    <rect x="{x - 5}" y="{y - 5}" width="10" height="10" rx="{corner_radius}" fill="white"
-      stroke="#c62828" stroke-width="2"><title>{mark.joint_name}</title></rect>
-    <text x="{x + (26 * mark.away.x).round()}" y="{y + drop}" text-anchor="middle"
-      stroke="white" stroke-width="3" paint-order="stroke">{word}</text>
+    <rect x="{x - 5}" y="{y - 5}" width="10" height="10" rx="{corner_radius}" fill="none"
+      pointer-events="all" stroke="#c62828" stroke-width="2"><title>{mark.joint_name}</title></rect>
+    <text x="{label.spot.x}" y="{label.spot.y}" text-anchor="middle"
+      stroke="white" stroke-width="3" paint-order="stroke">{label.word}</text>
 
     """
 }

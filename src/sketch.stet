@@ -1,6 +1,6 @@
 // A rough drawing in characters, for the terminal.
 import ./assessment { Assessment }
-import ./scene { Bounds, Spot, scenes }
+import ./scene { Bounds, Mark, Spot, scenes }
 import ./statics { Mode }
 
 const max_columns = 72.0
@@ -28,9 +28,10 @@ pub fn text(found: Assessment) -> Text {
   }
 
   for line in shown.traces { grid.stroke(line.spots, '*') }
-  for mark in shown.marks { grid.plot(mark.spot, symbol(mark.mode)) }
+  grid.plot_marks(shown.marks)
 
-  "{shown.title}\n\n{grid.text()}\n  * thrust line   O hinge   S slides   X comes apart\n"
+  "{shown.title}\n\n{grid.text()}\n"
+    + "  * thrust line   O hinge   S slides   X comes apart   & more than one\n"
 }
 
 // `origin` is the middle of the top left cell.
@@ -65,6 +66,15 @@ fn Grid.plot(edit self, spot: Spot, ink: u8) {
   (row, column) = @cell(spot)
   edit cells = @rows[min(row, @rows.size - 1)]
   cells[min(column, cells.size - 1)] = ink
+}
+
+fn Grid.plot_marks(edit self, marks: [Mark]) {
+  for mark in marks {
+    ink = symbol(mark.mode)
+    is_shared =
+      marks.any(other => symbol(other.mode) != ink and @cell(other.spot) == @cell(mark.spot))
+    @plot(mark.spot, if is_shared { '&' } else { ink })
+  }
 }
 
 fn Grid.stroke(edit self, spots: [Spot], ink: u8) {

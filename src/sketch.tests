@@ -78,5 +78,5 @@ test "a hinge isn't hidden where its joint also slides" {
     and failures.has(Failure { joint: 1, mode: :slides })
 
   // The crown is alone on the top row.
-  expect text(found).lines()[2].trim() != "S"
+  expect text(found).lines()[2].trim() == "&"
 }
