@@ -1,5 +1,5 @@
 // These tests run the real main on a simulated machine.
-import server/scenarios { CommandResult, read_file, run_command }
+import server/scenarios { CommandResult, read_file, run_command, write_file }
 
 const gable = """
   \{
@@ -119,5 +119,23 @@ test "the drawing is saved, but never over the survey" with scenarios {
       == refused("the drawing would overwrite the survey")
     expect read_file("gable.json") == gable
     expect run_command("gable.json --drawing missing/gable.svg").exit_code == 3
+  })
+}
+
+test "the drawing isn't saved over a survey that came by standard input" with scenarios {
+  with_tool(() => {
+    outcome = run_command("- --drawing gable.json", input: gable)
+    expect read_file("gable.json") == gable
+    expect outcome.exit_code == 2
+  })
+}
+
+// This is what the shell makes of `thrust --drawing *.json`.
+test "the drawing isn't saved over another survey" with scenarios {
+  with_tool(() => {
+    write_file("east.json", gable)
+    outcome = run_command("--drawing east.json gable.json")
+    expect read_file("east.json") == gable
+    expect outcome.exit_code == 2
   })
 }
