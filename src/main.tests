@@ -139,3 +139,25 @@ test "the drawing isn't saved over another survey" with scenarios {
     expect outcome.exit_code == 2
   })
 }
+
+test "the drawing replaces an old drawing, but no survey, however it's named" with scenarios {
+  with_tool(() => {
+    command = each(
+      "gable.json --drawing kept",
+      "- --drawing kept",
+      "kept --drawing kept",
+      "./kept --drawing kept",
+    )
+
+    // The last two aren't finished, and are just as costly to lose.
+    start = each("", "\n  ", "\u{feff}")
+    kept = start + each(gable, gable.replace("width", "widht"), gable.first_bytes(40))
+    write_file("kept", kept)
+    expect run_command(command, input: gable).exit_code == 2
+    expect read_file("kept") == kept
+
+    write_file("old.svg", each("", "<svg></svg>"))
+    expect run_command("gable.json --drawing old.svg").exit_code == 0
+    expect read_file("old.svg") == drawing.svg(Assessment(survey.parse(gable)))
+  })
+}
