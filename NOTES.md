@@ -27,4 +27,4 @@
 - At collapse, every joint that has to be at its limit is listed, so a symmetric arch may show five hinges. For an arch that falls, one of the ways that it can give is listed, where a joint that slides may also part. Today's list doesn't depend on what's proposed.
 - Pushes are rounded to the nearest 0.01 kN, and a negative one is inward. The collapse load and its factor are rounded down.
 - Coordinates are within 10,000 m of the origin. The width, unit weights and friction are above 0 and at most 1,000, and forces and pressures are above 0 and at most 1,000,000.
-- The drawing replaces a file of its name, unless that's the survey named on the command line.
+- The drawing replaces a file of its name, unless that begins with `{` as a survey does. Then nothing is saved or printed, and the exit code is 2.

@@ -36,11 +36,15 @@ fn run(options: Options) -> u8 {
       and (result == 0) == found.has_safe_lines()
   }
 
+  // Nothing is saved over a survey.
+  claim before io.save(path, _, _) { last holds_survey(path) returned false }
+
   surveyed = survey.parse(io.reader_or_stdin(options.survey.path()).read_all())
   found = Assessment(surveyed)
   if options.drawing is some(file) {
-    if options.survey.path() is some(source) and io.is_same_file(source, file.path()) {
-      return complain(exit_refused, "the drawing would overwrite the survey")
+    is_taken = holds_survey(file.path()) catch e { return complain(exit_output_lost, "{e}") }
+    if is_taken {
+      return complain(exit_refused, "the drawing would overwrite a survey")
     }
 
     io.save(file.path(), drawing.svg(found)) catch e { return complain(exit_output_lost, "{e}") }
@@ -51,6 +55,11 @@ fn run(options: Options) -> u8 {
   io.write_stdout(output) catch e { return complain(exit_output_lost, "{e}") }
 
   if found.stands() { exit_stands } else { exit_falls }
+}
+
+// This goes by what the file holds, since a survey that's piped in has no name to compare.
+fn holds_survey(path: Path) -> Bool {
+  io.stat(path) is some(stat) and stat.kind is :file and survey.looks_like_one(io.read(path))
 }
 
 fn complain(exit_code: u8, message: Str) -> u8 {

@@ -116,7 +116,7 @@ test "the drawing is saved, but never over the survey" with scenarios {
     expect run_command("gable.json --drawing gable.svg") == run_command("gable.json")
     expect read_file("gable.svg") == drawing.svg(Assessment(survey.parse(gable)))
     expect run_command("gable.json --drawing ./gable.json")
-      == refused("the drawing would overwrite the survey")
+      == refused("the drawing would overwrite a survey")
     expect read_file("gable.json") == gable
     expect run_command("gable.json --drawing missing/gable.svg").exit_code == 3
   })

@@ -61,6 +61,11 @@ pub fn Load.title(self) -> Str {
 
 pub fn parse(source: [u8]) -> Survey { json.decode_strict<Survey>(source) }
 
+// Whether it begins as a survey does, after any byte-order mark. It may be unfinished or wrong.
+pub fn looks_like_one(source: [u8]) -> Bool {
+  (source.strip_prefix("\u{feff}") else source).trim_start().starts_with("\{")
+}
+
 pub fn millimetres(position: Position) -> Coordinate { position.units }
 
 pub fn point(x: Position, y: Position) -> Point { Point { x: millimetres(x), y: millimetres(y) } }
