@@ -22,9 +22,9 @@ It prints this, and then a sketch of the arch:
       arch joint 10       hinges on its inner edge, at (2.762, 2.811)
       right pier joint 1  hinges on its outer edge, at (3.700, 0.000)
 
-`--details` adds each block's loads and each line's path, and `--drawing` saves a scale drawing. The exit code is 0 if the arch stands both today and with the proposed loads, 1 if it doesn't, 2 if the survey is refused, and 3 if the output can't be written.
+`--details` adds each block's loads and each line's path, and `--drawing` saves a scale drawing, though never over a survey. The exit code is 0 if the arch stands both today and with the proposed loads, 1 if it doesn't, 2 if the survey is refused, and 3 if the output can't be written.
 
-The blocks are rigid, and their joints take no tension. Stone never crushes, the ground never gives, and **no margin of safety is applied**. If a collapse involves sliding, the real one may come sooner, and the report says so.
+The blocks are rigid, and their joints take no tension. Stone never crushes, the ground never gives, and **no margin of safety is applied**. The proposed loads are only tried all together, and a floor that's full on one side can be worse. If a collapse involves sliding, the real one may come sooner, and the report says so.
 
 ## The survey
 A survey is a JSON file, like [examples/passage.json](examples/passage.json). Lengths are in metres, with x to the right and y up. A number has at most three decimal places. The first five fields are required.
@@ -34,8 +34,8 @@ A survey is a JSON file, like [examples/passage.json](examples/passage.json). Le
 | `width` | How much of the passage's length is analysed. Every force is for this width. |
 | `stone` | Its `unit_weight` in kN/m³, and the joints' coefficient of `friction`. |
 | `inner`, `outer` | The arch's outlines, as `[x, y]` points from the left springing to the right. |
-| `joints` | From left to right, including both springings. `[2, 3]` joins the inner outline's second point to the outer's third. |
-| `left_pier`, `right_pier` | The pier's bed joints from its foot up, each with its `level`, and the x of its `inner` and `outer` ends. With no pier, that side springs from solid ground. |
+| `joints` | From left to right, including both springings. `[2, 3]` joins the inner outline's second point to the outer's third. List every real joint, since only those listed can give way. |
+| `left_pier`, `right_pier` | The pier's bed joints from its foot up, each with its `level`, and the x of its `inner` and `outer` ends. A pier rises plumb from its top bed, so if it tapers, list a bed just under the springing. With no pier, that side springs from solid ground. |
 | `fill` | The `level` of the rubble's top, and its `unit_weight`. |
 | `proposed_loads` | Loads, each with a `name` and a `kind`. A `"point"` has an `x` and a `force` in kN. A `"spread"` runs `from` one x `to` another, with a `pressure` in kN/m². |
 | `existing_loads` | The same, for what's there today. These don't grow toward collapse. |
@@ -63,6 +63,7 @@ The program also checks that no stone is above the edge that it takes as the top
 
 **Only tested.**
 - That a sound survey is accepted, that the search always finds an answer, and the other refusals.
+- Telling a survey from a file that the drawing may replace.
 - Reading the JSON, the piers' shapes between their beds and the springing, and how far across the shoulders fill and loads may rest.
 - The weights of stone and fill, and where they act. These are compared with hand calculations, and with a sum over millimetre columns on generated arches and piers.
 - That a joint which leaves the stone is refused, so that no blocks overlap.
