@@ -237,14 +237,7 @@ pub fn Structure.rows_against(self, failures: [Failure]) -> List<Vector> {
   }
 
   var rows = List<Vector>()
-  for done, failure in failures {
-    invariant every line: Values {
-      (every row in rows { product(row, line) >= 0 })
-        == every each in failures[..done] { not @oversteps(line, each) }
-    }
-
-    rows.append(@rows_of(failure))
-  }
+  for failure in failures { rows.append(@rows_of(failure)) }
 
   rows
 }

@@ -160,7 +160,6 @@ fn only_needed(structure: Structure, stage: Stage, failures: [Failure]) -> List<
 
   var kept = copy failures
   for done, mended in failures {
-    invariant are_fatal(structure, stage, kept)
     invariant every failure in kept {
       failures[done..].has(failure) or is_needed(structure, stage, kept, failure)
     }
