@@ -8,7 +8,7 @@
 - **Which block gets a point load that's exactly over a joint?** Here it's the one on the right, which may be the stronger choice. With friction 0.4, the example's arch carries 11.91 kN at x = 0.752, and 17.24 kN at its mirror image, x = 2.248. The worse of the two blocks could be taken instead.
 - **Must a thrust line stay in the stone between the listed joints?** SPEC.md tests it at the joints, and so does the command. With only joints 1, 4, 9 and 12 of the example listed, no load is found to bring it down, where all twelve give 50.24 kN. A survey with so few joints could get a warning.
 - **What shape is a pier above its top bed?** Here it rises plumb, which flatters a tapering pier that's entered by its foot alone. With the example's floor over the arch only, piers that taper from 0.7 m to 0.3 m give 32.80 kN, and 42.47 kN if only their feet are entered. The survey could require a bed near the springing.
-- **Should rubble weigh on a pier's battered back, or under an overhang?** Here it doesn't, which leaves out 21 kN on each of those tapering piers. That weight would usually steady them.
+- **Should rubble weigh on a pier's battered back, or under an overhang?** Here it doesn't, which leaves out about 22 kN on each of those tapering piers. That weight would usually steady them.
 
 ## Rules that must always hold
 1. The arch is said to stand only when a thrust line passes within every joint, and no joint exceeds its friction limit.
