@@ -13,6 +13,17 @@ pub fn Segment.side(self, point: Point) -> Int {
   (@to.x - @from.x) * (point.y - @from.y) - (@to.y - @from.y) * (point.x - @from.x)
 }
 
+// Whether their directions differ by more than 30 degrees, either way. The angle's tangent is
+// `across / along`, and the square of the tangent of 30 degrees is a third.
+pub fn Segment.is_over_30_degrees_from(self, other: Segment) -> Bool {
+  along = i128(@run() * other.run() + @rise() * other.rise())
+  across = i128(@run() * other.rise() - @rise() * other.run())
+  along < 0 or 3 * across * across > along * along
+}
+
+fn Segment.run(self) -> Int { @to.x - @from.x }
+fn Segment.rise(self) -> Int { @to.y - @from.y }
+
 // Whether the point is on the segment, and isn't one of its ends.
 fn Segment.runs_through(self, point: Point) -> Bool {
   @side(point) == 0 and (is_between(point.x, @from.x, @to.x) or is_between(point.y, @from.y, @to.y))

@@ -50,3 +50,15 @@ test "a triangle has its area, and its centroid a third of the way along" {
   expect measure(corners) == Measure { twice_area: 24, six_times_moment: 6 * 12 * 12 }
   expect measure(corners.reversed()).twice_area == -24
 }
+
+// These two slopes are within a billionth of a degree of 30, one on each side.
+test "30 degrees is told exactly, either way and on the longest segments" {
+  (far, up) = (10_000_000, each(1, -1))
+  level = segment(-far, 0, far, 0)
+  expect not level.is_over_30_degrees_from(segment(-far, 0, 3_650_401 - far, up * 2_107_560))
+  expect level.is_over_30_degrees_from(segment(-far, 0, 9_973_081 - far, up * 5_757_961))
+
+  diagonal = segment(-far, -far * up, far, far * up)
+  expect not diagonal.is_over_30_degrees_from(diagonal)
+  expect diagonal.is_over_30_degrees_from(Segment { from: diagonal.to, to: diagonal.from })
+}

@@ -161,3 +161,26 @@ test "the drawing replaces an old drawing, but no survey, however it's named" wi
     expect read_file("old.svg") == drawing.svg(Assessment(survey.parse(gable)))
   })
 }
+
+// Each case is a survey, and all that the command prints for it.
+const cases = embed "cases/"
+
+fn case_file(name: Str) -> Text {
+  (_, contents) = cases.first_where(file => file.0 == name) else panic("there's no case {name}")
+  contents.utf8() else panic("{name} isn't text")
+}
+
+fn check_case(name: Str, exit_code: u8) {
+  with_tool(() => {
+    expect run_command("-", input: case_file("{name}.json"))
+      == CommandResult { exit_code, stdout: case_file("{name}.txt") }
+  })
+}
+
+test "the passage with only four joints has a warning for each block" with scenarios {
+  check_case("four_joints", exit_code: 0)
+}
+
+test "a millimetre takes a block past 30 degrees" with scenarios {
+  check_case("near_30_degrees", exit_code: 0)
+}

@@ -5,6 +5,7 @@ import ./figures
 import ./statics { Failure }
 import ./survey { point_text }
 import ./verdict { Extreme, Verdict }
+import ./warning
 
 pub fn text(found: Assessment) -> Text {
   var paragraphs: List<Text> = [verdict_paragraph(found, "Today", found.today)]
@@ -16,6 +17,7 @@ pub fn text(found: Assessment) -> Text {
     paragraphs.push("No loads are proposed, so there is no collapse load.\n")
   }
 
+  if warnings_paragraph(found) is some(paragraph) { paragraphs.push(paragraph) }
   paragraphs.push(assumptions(found))
   paragraphs.join("\n")
 }
@@ -69,6 +71,11 @@ fn failure_row(found: Assessment, failure: Failure) -> List<Text> {
   }
 
   ["  {joint.name()}", what]
+}
+
+fn warnings_paragraph(found: Assessment) -> Text? {
+  lines = warning.find_all(found).map(each => "  {each.message()}\n")
+  if lines.is_empty() { none } else { "Check the survey:\n" + lines.join("") }
 }
 
 fn assumptions(found: Assessment) -> Text {
