@@ -184,3 +184,7 @@ test "the passage with only four joints has a warning for each block" with scena
 test "a millimetre takes a block past 30 degrees" with scenarios {
   check_case("near_30_degrees", exit_code: 0)
 }
+
+test "piers that are entered by their feet alone are warned of" with scenarios {
+  check_case("pier_feet", exit_code: 0)
+}

@@ -1,11 +1,18 @@
 // The signs that a survey may make the arch look stronger than it is.
 import ./assessment { Assessment }
 import ./geometry { Segment }
+import ./masonry { Part }
+import ./survey { Bed, millimetres }
 
 // `number` counts from 1, as the surveyor does.
-pub type Warning = sharp_turn(number: Int)
+pub type Warning = sharp_turn(number: Int) | low_top_bed(pier: Part)
 
-pub fn find_all(found: Assessment) -> List<Warning> { sharp_turns(arch_faces(found)) }
+pub fn find_all(found: Assessment) -> List<Warning> {
+  faces = arch_faces(found)
+  sharp_turns(faces)
+    + low_top_bed(:left_pier, found.survey.left_pier, faces[0])
+    + low_top_bed(:right_pier, found.survey.right_pier, faces[faces.size - 1])
+}
 
 // The arch's joints, from the left springing to the right.
 fn arch_faces(found: Assessment) -> List<Segment> {
@@ -24,8 +31,15 @@ fn sharp_turns(faces: [Segment]) -> List<Warning> {
   warnings
 }
 
+fn low_top_bed(pier: Part, beds: [Bed], springing: Segment) -> List<Warning> {
+  top = beds.last() else return []
+  drop_mm = min(springing.from.y, springing.to.y) - millimetres(top.level)
+  if drop_mm > 1000 { [:low_top_bed(pier)] } else { [] }
+}
+
 pub fn Warning.message(self) -> Text {
   match self {
     :sharp_turn(number) => "arch block {number} turns by more than 30 degrees. Is a joint missing?"
+    :low_top_bed(pier) => "{pier.title} has no bed within 1 m of the springing. Is one missing?"
   }
 }

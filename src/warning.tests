@@ -1,5 +1,5 @@
-import ./samples { flat, semicircle }
-import ./survey { Survey }
+import ./samples { flat, gable, semicircle }
+import ./survey { Bed, Metres, Survey }
 
 fn warnings_for(survey: Survey) -> List<Warning> { find_all(Assessment(survey)) }
 
@@ -17,4 +17,35 @@ test "a leaning joint turns one block each way" {
   expect warnings_for(flat()) == []
   expect warnings_for(Survey { ..flat(), outer: [(0, 1), (each(1.4, 2.6), 1), (4, 1)] })
     == [:sharp_turn(1), :sharp_turn(2)]
+}
+
+test "a top bed may be 1 m below the springing's lower end, whichever end that is" {
+  outer_y = Metres.units(each(-300, 0, 300))
+  level = min(outer_y, 0) - 1
+  on_beds_at = [(level, level), (level - 0.001, level), (level, level - 0.001)]
+  warnings = on_beds_at.map(
+    ((left, right)) => warnings_for(Survey {
+      ..gable(),
+      outer: [(-1, outer_y), (2, 3), (5, outer_y)],
+      left_pier: [Bed { level: -9, inner: 0, outer: -2 }, Bed { level: left, inner: 0, outer: -2 }],
+      right_pier: [Bed { level: right, inner: 4, outer: 6 }],
+    }).filter(warning => warning is :low_top_bed(_))
+  )
+
+  expect warnings[0] == []
+  expect warnings[1] == [:low_top_bed(:left_pier)]
+  expect warnings[2] == [:low_top_bed(:right_pier)]
+}
+
+test "each pier is measured from its own springing" {
+  ramp = Survey {
+    ..gable(),
+    inner: [(0, 0), (2, 1), (4, 2)],
+    outer: [(0, 1), (2, 2), (4, 3)],
+    left_pier: [Bed { level: -0.5, inner: 0, outer: -1 }],
+    right_pier: [Bed { level: -0.5, inner: 4, outer: 5 }],
+  }
+
+  expect warnings_for(ramp) == [:low_top_bed(:right_pier)]
+  expect warnings_for(Survey { ..ramp, right_pier: [] }) == []
 }
