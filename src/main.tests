@@ -188,3 +188,15 @@ test "a millimetre takes a block past 30 degrees" with scenarios {
 test "piers that are entered by their feet alone are warned of" with scenarios {
   check_case("pier_feet", exit_code: 0)
 }
+
+test "a post over a joint is warned of, and still goes to the right" with scenarios {
+  check_case("post_over_joint", exit_code: 0)
+}
+
+test "an arch that falls has every kind of warning, in order" with scenarios {
+  check_case("every_warning", exit_code: 1)
+}
+
+test "a spread load, and posts at the far edges or beside a joint, get no warning" with scenarios {
+  check_case("no_warning", exit_code: 0)
+}

@@ -107,6 +107,13 @@ pub proof fn strips_are_in_order(skyline: Skyline) {
 pub fn Skyline.left(self) -> Coordinate { @strips[0].from }
 pub fn Skyline.right(self) -> Coordinate { @strips[@strips.size - 1].to }
 
+// If the block on top changes at x, returns the one on its left and the one on its right.
+pub fn Skyline.change_at(self, x: Coordinate) -> (Size, Size)? {
+  at = @strips.partition_point(strip => strip.from < x)
+  (left, right) = (try @strips.get(at - 1), try @strips.get(at))
+  if right.from == x and left.block != right.block { (left.block, right.block) } else { none }
+}
+
 fn top_strip(edges: [(Size, Segment)], from: Coordinate, to: Coordinate) -> Strip {
   claim result.from == from and result.to == to and edges.has((result.block, result.edge))
   claim result.edge.from.x <= from and to <= result.edge.to.x

@@ -1,4 +1,4 @@
-import ./samples { flat, gable, semicircle }
+import ./samples { flat, floor, gable, horseshoe, post, semicircle }
 import ./survey { Bed, Metres, Survey }
 
 fn warnings_for(survey: Survey) -> List<Warning> { find_all(Assessment(survey)) }
@@ -48,4 +48,29 @@ test "each pier is measured from its own springing" {
 
   expect warnings_for(ramp) == [:low_top_bed(:right_pier)]
   expect warnings_for(Survey { ..ramp, right_pier: [] }) == []
+}
+
+test "each load over a joint is warned of, by its place in its own list" {
+  survey = Survey {
+    ..flat(),
+    existing_loads: [post(2, 1), post(2, 1)],
+    proposed_loads: [floor(2, 3, 1), post(1.999, 1), post(2, 1), post(2.001, 1)],
+  }
+
+  expect warnings_for(survey) == [
+    :load_between(:existing, 1, (0, 1)),
+    :load_between(:existing, 2, (0, 1)),
+    :load_between(:proposed, 3, (0, 1)),
+  ]
+}
+
+test "the block on top changes at the tip of an overhang, and not over a joint that it hides" {
+  warnings = warnings_for(Survey {
+    ..horseshoe(),
+    left_pier: [Bed { level: -2, inner: 0, outer: -4 }, Bed { level: -1, inner: 0, outer: -3 }],
+    proposed_loads: [post(-3, 1), post(-2, 1), post(-1, 1), post(5, 1), post(6, 1)],
+  })
+
+  expect warnings.filter(warning => warning is not :sharp_turn(_))
+    == [:load_between(:proposed, 2, (1, 3))]
 }
