@@ -1,9 +1,9 @@
 import ./linear { Vector }
 import ./samples { flat, gable, post, semicircle }
 import ./simplex { maximize }
-import ./sites { Corner, PlainJoint, Site, plain_joints }
+import ./sites { Corner, PlainJoint, Site, crossings, plain_blocks, plain_joints }
 import ./statics { Mode }
-import ./survey { Metres, Stone, Survey }
+import ./survey { Load, Metres, Stone, Survey }
 
 fn overloaded_gable() -> Survey {
   Survey {
@@ -164,4 +164,70 @@ test "every joint that's listed for a fall or a collapse takes part in the movem
       expect is_mechanism(read_list(paragraph, found.survey), found.survey)
     }
   }
+}
+
+fn degrees(joint: PlainJoint) -> F64 {
+  F64(joint.outer.1 - joint.inner.1).atan2(F64(joint.outer.0 - joint.inner.0)).to_degrees()
+}
+
+fn plain_stone_warnings(survey: Survey) -> Text {
+  arch = plain_joints(survey).filter(joint => joint.name.starts_with("arch"))
+  var lines = ""
+  for number in 1..arch.size {
+    if 30 < (degrees(arch[number]) - degrees(arch[number - 1])).abs() < 330 {
+      lines.add("  arch block {number} turns by more than 30 degrees. Is a joint missing?\n")
+    }
+  }
+
+  piers = [("left", survey.left_pier, arch[0]), ("right", survey.right_pier, arch[arch.size - 1])]
+  for (side, beds, springing) in piers {
+    ends = [springing.inner, springing.outer]
+    if not beds.is_empty() and beds.all(bed => ends.all(end => end.1 - bed.level.units > 1000)) {
+      lines.add("  {side} pier has no bed within 1 m of the springing. Is one missing?\n")
+    }
+  }
+
+  lines
+}
+
+// The name of the first block that a plumb line meets as it's let down at x.
+fn block_on_top(survey: Survey, x: F64) -> Text {
+  names = List.filled_by(survey.left_pier.size, i => "left pier block {i + 1}")
+    + List.filled_by(survey.joints.size - 1, i => "arch block {i + 1}")
+    + List.filled_by(survey.right_pier.size, i => "right pier block {i + 1}").reversed()
+  tops = plain_blocks(survey).map(corners => crossings(corners, x).last() else -F64.infinity())
+  names[tops.find_max_by(top => top) else panic("there's a block")]
+}
+
+fn plain_load_warnings(list: Str, loads: [Load], survey: Survey) -> Text {
+  var lines = ""
+  for i, load in loads {
+    :point(point) = load else continue
+    x = F64(point.x.units)
+    (left, right) = (block_on_top(survey, x - 0.5), block_on_top(survey, x + 0.5))
+    if left != right {
+      lines.add("  {list} load {i + 1} is between {left} and {right}. Try it 1 mm to the left.\n")
+    }
+  }
+
+  lines
+}
+
+test "the warnings match a protractor and a plumb line, with a post on every corner" (site: Site) {
+  var survey = site.survey()
+  top_beds = [survey.left_pier.last(), survey.right_pier.last()].filter_map(bed => bed?.outer)
+  var back = (survey.outer.map(((x, _)) => x) + top_beds).sorted()
+  back.dedup()
+  posts = back[1..back.size - 1].map(x => post(x, 0.1))
+  survey.existing_loads.extend(posts)
+  survey.proposed_loads.extend(posts.reversed())
+  expected = plain_stone_warnings(survey)
+    + plain_load_warnings("existing", survey.existing_loads, survey)
+    + plain_load_warnings("proposed", survey.proposed_loads, survey)
+
+  // Posts at the far edges add no warning, even above a battered back.
+  survey.proposed_loads.extend([post(back[0], 0.1), post(back[back.size - 1], 0.1)])
+  rest = paragraphs(Assessment(survey))[3..].join("\n\n")
+  paragraph: Text = if expected.is_empty() { "" } else { "Check the survey:\n{expected}\n" }
+  expect rest.cut_text("Forces are for a width of").0 == paragraph
 }
