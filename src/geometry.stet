@@ -13,9 +13,22 @@ pub fn Segment.side(self, point: Point) -> Int {
   (@to.x - @from.x) * (point.y - @from.y) - (@to.y - @from.y) * (point.x - @from.x)
 }
 
+// The cosine of the angle between two vectors is less than that of 30 degrees, whose square is 3/4.
+pub spec fn are_over_30_degrees_apart(x1: Int, y1: Int, x2: Int, y2: Int) -> Bool {
+  dot = x1 * x2 + y1 * y2
+  dot < 0 or 4 * dot * dot < 3 * (x1 * x1 + y1 * y1) * (x2 * x2 + y2 * y2)
+}
+
 // Whether their directions differ by more than 30 degrees, either way. The angle's tangent is
 // `across / along`, and the square of the tangent of 30 degrees is a third.
 pub fn Segment.is_over_30_degrees_from(self, other: Segment) -> Bool {
+  claim result == are_over_30_degrees_apart(
+    @to.x - @from.x,
+    @to.y - @from.y,
+    other.to.x - other.from.x,
+    other.to.y - other.from.y,
+  )
+
   along = i128(@run() * other.run() + @rise() * other.rise())
   across = i128(@run() * other.rise() - @rise() * other.run())
   along < 0 or 3 * across * across > along * along

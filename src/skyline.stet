@@ -107,8 +107,18 @@ pub proof fn strips_are_in_order(skyline: Skyline) {
 pub fn Skyline.left(self) -> Coordinate { @strips[0].from }
 pub fn Skyline.right(self) -> Coordinate { @strips[@strips.size - 1].to }
 
+// One block is on top as far as x, and another from there on.
+pub spec fn Skyline.changes(self, x: Int, blocks: (Size, Size)) -> Bool {
+  blocks.0 != blocks.1
+    and (any strip in @strips { strip.block == blocks.0 and strip.from < x <= strip.to })
+    and any strip in @strips { strip.block == blocks.1 and strip.from <= x < strip.to }
+}
+
 // If the block on top changes at x, returns the one on its left and the one on its right.
 pub fn Skyline.change_at(self, x: Coordinate) -> (Size, Size)? {
+  claim every blocks: (Size, Size) { (result == blocks) == @changes(x, blocks) }
+
+  proof strips_are_in_order(self)
   at = @strips.partition_point(strip => strip.from < x)
   (left, right) = (try @strips.get(at - 1), try @strips.get(at))
   if right.from == x and left.block != right.block { (left.block, right.block) } else { none }

@@ -1,9 +1,9 @@
 // The signs that a survey may make the arch look stronger than it is.
 import ./assessment { Assessment }
-import ./geometry { Segment }
+import ./geometry { Segment, are_over_30_degrees_apart }
 import ./masonry { Masonry, Part }
 import ./skyline { Skyline }
-import ./survey { Bed, Load, millimetres }
+import ./survey { Bed, Load, Survey, millimetres }
 
 pub type LoadList = existing | proposed
 
@@ -13,7 +13,72 @@ pub type Warning =
   | low_top_bed(pier: Part)
   | load_between(list: LoadList, number: Int, blocks: (Size, Size))
 
+// The three rules, in terms of what the surveyor wrote.
+spec fn Warning.is_due(self, survey: Survey, skyline: Skyline) -> Bool {
+  match self {
+    :sharp_turn(number) => surveyed_joint(survey, number) is some(a)
+      and surveyed_joint(survey, number + 1) is some(b)
+      and are_over_30_degrees_apart(a.run, a.rise, b.run, b.rise)
+    :low_top_bed(:left_pier) => stops_short(survey.left_pier, surveyed_joint(survey, 1))
+    :low_top_bed(:right_pier) =>
+      stops_short(survey.right_pier, surveyed_joint(survey, survey.joints.size))
+    :low_top_bed(:arch) => false
+    :load_between(:existing, number, blocks) =>
+      stands_between(survey.existing_loads, number, blocks, skyline)
+    :load_between(:proposed, number, blocks) =>
+      stands_between(survey.proposed_loads, number, blocks, skyline)
+  }
+}
+
+// `run` and `rise` go from the inner end to the outer.
+spec data SurveyedJoint { run: Int, rise: Int, lower_y: Int }
+
+spec fn surveyed_joint(survey: Survey, number: Int) -> SurveyedJoint? {
+  (i, o) = try survey.joints.get(number - 1)
+  (inner, outer) = (try survey.inner.get(i - 1), try survey.outer.get(o - 1))
+  SurveyedJoint {
+    run: outer.0.units - inner.0.units,
+    rise: outer.1.units - inner.1.units,
+    lower_y: min(inner.1.units, outer.1.units),
+  }
+}
+
+spec fn stops_short(beds: [Bed], springing: SurveyedJoint?) -> Bool {
+  beds.last() is some(top) and springing is some(joint) and top.level.units < joint.lower_y - 1000
+}
+
+spec fn stands_between(loads: [Load], number: Int, blocks: (Size, Size), skyline: Skyline) -> Bool {
+  loads.get(number - 1) is some(:point(load)) and skyline.changes(load.x.units, blocks)
+}
+
+// Which block, pier or load it's about, as a key that sorts in the report's order.
+spec fn Warning.subject(self) -> (Int, Int) {
+  match self {
+    :sharp_turn(number) => (1, number)
+    :low_top_bed(pier) => (2, if pier is :left_pier { 1 } else { 2 })
+    :load_between(:existing, number, _) => (3, number)
+    :load_between(:proposed, number, _) => (4, number)
+  }
+}
+
+spec fn are_in_order(warnings: [Warning]) -> Bool {
+  every j in 0..warnings.size {
+    every i in 0..j { warnings[i].subject() < warnings[j].subject() }
+  }
+}
+
 pub fn find_all(found: Assessment) -> List<Warning> {
+  // Everything that meets a rule is warned of, and nothing else is.
+  claim every warning: Warning {
+    result.has(warning) == warning.is_due(found.survey, found.skyline)
+  }
+
+  // The order is strict, so nothing is warned of twice.
+  claim are_in_order(result)
+
+  // Looking for warnings never costs the surveyor the report.
+  claim never panics
+
   faces = arch_faces(found)
   sharp_turns(faces)
     + low_top_bed(:left_pier, found.survey.left_pier, faces[0])
@@ -24,11 +89,28 @@ pub fn find_all(found: Assessment) -> List<Warning> {
 
 // The arch's joints, from the left springing to the right.
 fn arch_faces(found: Assessment) -> List<Segment> {
+  claim result.size == found.survey.joints.size
+  claim every i, face in result {
+    surveyed_joint(found.survey, i + 1) == SurveyedJoint {
+      run: face.to.x - face.from.x,
+      rise: face.to.y - face.from.y,
+      lower_y: min(face.from.y, face.to.y),
+    }
+  }
+
   (masonry, first) = (found.masonry, found.survey.left_pier.size)
   List.filled_by(found.survey.joints.size, i => masonry.face(masonry.joints[first + i]))
 }
 
 fn sharp_turns(faces: [Segment]) -> List<Warning> {
+  claim are_in_order(result)
+  claim every warning: Warning {
+    result.has(warning)
+      == (warning is :sharp_turn(number)
+        and 1 <= number < faces.size
+        and faces[number - 1].is_over_30_degrees_from(faces[number]))
+  }
+
   var warnings = List<Warning>()
   for number in 1..faces.size {
     if faces[number - 1].is_over_30_degrees_from(faces[number]) {
@@ -46,6 +128,14 @@ fn low_top_bed(pier: Part, beds: [Bed], springing: Segment) -> List<Warning> {
 }
 
 fn loads_between(list: LoadList, loads: [Load], skyline: Skyline) -> List<Warning> {
+  claim are_in_order(result)
+  claim every warning: Warning {
+    result.has(warning)
+      == (warning is :load_between(its_list, number, blocks)
+        and its_list == list
+        and stands_between(loads, number, blocks, skyline))
+  }
+
   var warnings = List<Warning>()
   for i, load in loads {
     if load is :point(point) and skyline.change_at(millimetres(point.x)) is some(blocks) {
