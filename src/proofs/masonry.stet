@@ -100,6 +100,7 @@ proof fn joint_is_clear(masonry: Masonry, segments: [Segment], joint: Int) {
 
   // A joint has an end on each outline, so it's never the same segment as an edge of either.
   prove every i in 0..inner.size - 1 { edge(inner, i).meets_only_at_ends(face) } by {
+    // The inner outline's edges come first among the segments.
     prove not segments[i].crosses(face)
   }
 

@@ -68,6 +68,8 @@ proof fn rise_is_seen(
   if left < right {
     // The gap is greatest at whichever end it's rising toward.
     end = if left_gap <= right_gap { min(right, to) } else { max(left, from) }
+
+    // It doesn't shrink on the way from the point to that end.
     prove (right_gap - left_gap) * (end * (m + n) - x) >= 0
 
     // So the gap there is the point's own, which is positive, plus something that isn't negative.
