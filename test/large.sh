@@ -32,3 +32,15 @@ END
 "$PROGRAM" large.json --details --drawing large.svg > out
 grep -qF 'which is 2.763 times the proposed loads' out
 [ "$(grep -c 'hinges on its' out)" = 4 ]
+
+# With a post on every point of the outer outline, all but the two at the edges are warned of.
+{
+  printf '{ "existing_loads": '
+  sed -n 's/^"outer": //p' large.json |
+    sed 's/\[\([-0-9.]*\), [-0-9.]*\]/{ "kind": "point", "name": "post", "x": \1, "force": 1000000 }/g'
+  sed 1d large.json
+} > posts.json
+
+"$PROGRAM" posts.json > out
+[ "$(grep -c 'is between' out)" = 4999 ]
+grep -qF 'existing load 5000 is between arch block 4999 and arch block 5000.' out
