@@ -24,7 +24,9 @@ It prints this, and then a sketch of the arch:
 
 `--details` adds each block's loads and each line's path, and `--drawing` saves a scale drawing, though never over a survey. The exit code is 0 if the arch stands both today and with the proposed loads, 1 if it doesn't, 2 if the survey is refused, and 3 if the output can't be written.
 
-The blocks are rigid, and their joints take no tension. Stone never crushes, the ground never gives, and **no margin of safety is applied**. The proposed loads are only tried all together, and a floor that's full on one side can be worse. If a collapse involves sliding, the real one may come sooner, and the report says so.
+The blocks are rigid, and their joints take no tension. Stone never crushes, the ground never gives, and **no margin of safety is applied**. The proposed loads all grow together where they were entered, and a floor that's full on one side can be worse. If a collapse involves sliding, the real one may come sooner, and the report says so.
+
+Rubble only weighs: it doesn't push sideways or spread a load. None is counted on a pier's battered back or under an overhang. A spread load is cut at the blocks, and each piece goes to one block.
 
 ## The survey
 A survey is a JSON file, like [examples/passage.json](examples/passage.json). Lengths are in metres, with x to the right and y up. A number has at most three decimal places. The first five fields are required.
@@ -39,6 +41,20 @@ A survey is a JSON file, like [examples/passage.json](examples/passage.json). Le
 | `fill` | The `level` of the rubble's top, and its `unit_weight`. |
 | `proposed_loads` | Loads, each with a `name` and a `kind`. A `"point"` has an `x` and a `force` in kN. A `"spread"` runs `from` one x `to` another, with a `pressure` in kN/m². |
 | `existing_loads` | The same, for what's there today. These don't grow toward collapse. |
+
+## Warnings
+A survey can make the arch look stronger than it is. The report warns of three signs of that, whether the arch stands or falls:
+
+    Check the survey:
+      arch block 2 turns by more than 30 degrees. Is a joint missing?
+      left pier has no bed within 1 m of the springing. Is one missing?
+      proposed load 1 is between arch block 7 and arch block 8. Try it 1 mm to the left.
+
+1. **An arch block whose two joints differ in direction by more than 30 degrees,** either way. Each joint is taken from its inner end to its outer. Only listed joints can give way, so a missing one can hide a collapse.
+2. **A pier whose top bed is more than 1 m below the lower end of its springing.** A pier rises plumb from that bed, which flatters one that tapers.
+3. **A point load, existing or proposed, that stands exactly where the block on top changes,** shoulders included. It goes to the block on its right, which may be the stronger. Loads are numbered from 1 in their own list, counting spread loads too, and blocks are named as in `--details`.
+
+A warning changes no verdict, figure or exit code. The program can't see what wasn't measured, so **a survey with no warning may still lack a joint.**
 
 ## What's proved, and what's tested
 A *safe line* passes within every joint, and exceeds no joint's friction limit. All of this is about the weights that the program works out for the stone and the fill, and working those out is only tested.
@@ -60,6 +76,7 @@ The program also checks that no stone is above the edge that it takes as the top
 - Joints out of order along the arch, or up a pier, are refused.
 - In an accepted survey, piers included, the inner and outer outlines have no point in common, and neither crosses or touches itself. A joint meets the outlines only at its own ends, and another joint only at a shared inner end.
 - Rounding never overstates the collapse load.
+- Exactly one warning is found for each block, pier and load that meets one of the three rules, and none for any other. They're in order: arch blocks from left to right, the left pier, the right pier, existing loads, and then proposed loads. Finding them never panics.
 
 **Only tested.**
 - That a sound survey is accepted, that the search always finds an answer, and the other refusals.
@@ -68,5 +85,6 @@ The program also checks that no stone is above the edge that it takes as the top
 - The weights of stone and fill, and where they act. These are compared with hand calculations, and with a sum over millimetre columns on generated arches and piers.
 - That a joint which leaves the stone is refused, so that no blocks overlap.
 - The printed report and the drawings. On generated arches and piers, their verdicts, figures and hinges are read back and looked up in the survey, and the listed joints have to form a mechanism.
+- Printing the warnings, and the names of the blocks in them. On generated arches and piers, the paragraph is compared with one that's worked out from the survey alone.
 
 The tests also compare with the known least thickness of a semicircular arch, and with a search of all four-hinge mechanisms by virtual work.
