@@ -16,6 +16,8 @@ None.
    - A pier whose top bed is more than 1 m below the lower end of its springing.
    - A point load, existing or proposed, that stands exactly where the block on top changes, shoulders included.
 9. A warning changes no verdict, figure, hinge, picture, refusal or exit code.
+10. No place that a movable load is allowed has a smaller collapse factor than the one reported, so STANDS and "no multiple" are true of every place.
+11. A movable load's factor and hinges are exactly those of the reported place.
 
 ## Other rules
 - Only the joints in the survey can hinge or slide, and a line is tested only there. What lies between two joints is one rigid block, so list a pier's real bed joints.
@@ -27,6 +29,12 @@ None.
 - Masonry that curls over its own back is refused, since a load there wouldn't rest on the outer outline.
 - A point load that's exactly over a joint goes to the block on its right.
 - All proposed loads grow together, in proportion, where they were entered.
+- A movable point may stand at any whole millimetre of its range, ends included. A movable spread may cover any one stretch of it, from a whole millimetre to a later one. At each place it rests on the blocks exactly as an ordinary load would.
+- Each movable load is tried alone, on top of the existing and proposed loads, and only it grows. Its worst place has the least factor before rounding. A tie goes to the leftmost point, or to the shortest stretch and then the leftmost, even at a factor of 0.
+- A movable load's range is refused as a spread load's is, even if the arch falls.
+- Each movable load has a paragraph, in the list's order, after the proposed loads' collapse and before any warnings. It says FALLS, and the exit code is 1, if the factor is below 1. There's no worst place if the arch falls today or with the proposed loads, or if no place has a collapse. "No loads are proposed" is left out if there's a movable load.
+- A control character in a movable load's name is shown as a space. Those are U+0000 to U+001F, and U+007F to U+009F.
+- The movable load with the least factor, or the first on a tie, takes over the sketch and adds a last panel to the drawing. Movable loads get no warnings, and aren't in `--details`.
 - No margin of safety is applied. A thrust line may touch the edge of a joint, and a joint may be exactly at its friction limit.
 - The collapse load is the whole added load at collapse, and not what's spare beyond the proposal. An arch that falls today has none, even if the proposed loads would steady it.
 - At collapse, every joint that has to be at its limit is listed, so a symmetric arch may show five hinges. For an arch that falls, one of the ways that it can give is listed, where a joint that slides may also part. Today's list doesn't depend on what's proposed.
