@@ -4,6 +4,7 @@ import ./fraction { Fraction }
 import ./linear { Values }
 import ./loading { Loading }
 import ./masonry { Masonry }
+import ./movable
 import ./skyline { Skyline }
 import ./statics { Structure }
 import ./survey { Survey }
@@ -34,6 +35,7 @@ pub fn Assessment.new(survey: Survey) -> Assessment {
   masonry = Masonry(survey)
   skyline = Skyline(masonry)
   loading = Loading(survey, masonry, skyline)
+  movable.check_ranges(survey.movable_loads, skyline)
   structure = Structure(masonry.faces(), loading, survey.stone.friction)
   today = judge(structure, :today)
   proposed = judge(structure, :proposed)

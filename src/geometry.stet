@@ -7,6 +7,9 @@ pub type Coordinate = Int where -10_000_000 <= it <= 10_000_000
 pub data Point { x: Coordinate, y: Coordinate }
 pub data Segment { from: Point, to: Point }
 
+// A range of x, ends included. It may be a single x.
+pub data Span { from: Coordinate, to: Coordinate } where from <= to
+
 // Twice the area of the triangle that the point makes with the segment. It's positive if the point
 // is on the segment's left, and zero if they're in line.
 pub fn Segment.side(self, point: Point) -> Int {

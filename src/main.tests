@@ -87,6 +87,38 @@ test "bad numbers, unknown names and misplaced loads are refused" with scenarios
   })
 }
 
+fn with_movable(source: Str, fields: Str) -> Text {
+  source.replace(`"joints"`, `"movable_loads": [{ "name": "tin\nbath", ` + fields + ` }], "joints"`)
+}
+
+test "a movable load's range is refused as a spread load's is, even if the arch falls"
+    with scenarios {
+  with_tool(() => {
+    arch = gable.replace(`"friction": 1`, each(`"friction": 1`, `"friction": 0.2`))
+    kind = each(`"kind": "point", "force": 5`, `"kind": "spread", "pressure": 5`)
+    off = `the load "tin bath" must lie over the masonry, which runs from x = -1.000 to 5.000`
+    backward = `"movable_loads[0]": must have from less than to`
+    for (range, message) in [
+      (`"from": -1.001, "to": 5`, off),
+      (`"from": -1, "to": 5.001`, off),
+      (`"from": 1, "to": 1`, backward),
+      (`"from": 2, "to": 1`, backward),
+    ] {
+      expect run_command("-", input: with_movable(arch, "{kind}, {range}")) == refused(message)
+    }
+  })
+}
+
+test "a movable load's force or pressure has the usual limits" with scenarios {
+  with_tool(() => {
+    (kind, field) = each(("point", "force"), ("spread", "pressure"))
+    amount = each("0", "1000000.001")
+    fields = "\"kind\": \"{kind}\", \"from\": 0, \"to\": 1, \"{field}\": {amount}"
+    expect run_command("-", input: with_movable(gable, fields))
+      == refused("\"movable_loads[0].{field}\": must be more than 0 and at most 1000000")
+  })
+}
+
 test "an arch that falls, today or under the new loads, exits with 1" with scenarios {
   with_tool(() => {
     expect run_changed(`"friction": 1`, `"friction": 0.2`).exit_code == 1

@@ -1,7 +1,7 @@
 // The survey file, as the surveyor writes it. Each number's range is checked here as it's read. The
 // ranges are far beyond any building's, and are there to keep the arithmetic exact.
 import json { Json }
-import ./geometry { Coordinate, Point }
+import ./geometry { Coordinate, Point, Span }
 
 pub type Metres = Decimal(3)
 pub type Position = Metres where -10_000 <= it <= 10_000
@@ -33,6 +33,7 @@ pub data Survey is Json {
   fill: Fill? = none,
   existing_loads: List<Load> = [],
   proposed_loads: List<Load> = [],
+  movable_loads: List<MovableLoad> = [],
 }
 
 // `friction` is the most shear that a joint can carry, for each unit of compression.
@@ -56,6 +57,35 @@ pub fn Load.title(self) -> Str {
   match self {
     :point(load) => load.name
     :spread(load) => load.name
+  }
+}
+
+// A point that may stand anywhere in its range, or a spread that may cover any one stretch of it.
+pub type MovableLoad = point(MovablePoint) | spread(SpreadLoad)
+pub MovableLoad is Json { tag = :member("kind") }
+
+pub data MovablePoint { name: Text, from: Position, to: Position, force: Force }
+  where from < to, "must have from less than to"
+
+// Its name, with a space for each control character.
+pub fn MovableLoad.title(self) -> Text {
+  name = match self {
+    :point(load) => load.name
+    :spread(load) => load.name
+  }
+
+  var title = ""
+  for letter in name.chars {
+    title.push_char(if Int(letter) is 0..=0x1f | 0x7f..=0x9f { ' ' } else { letter })
+  }
+
+  title
+}
+
+pub fn MovableLoad.range(self) -> Span {
+  match self {
+    :point(load) => Span { from: millimetres(load.from), to: millimetres(load.to) }
+    :spread(load) => Span { from: millimetres(load.from), to: millimetres(load.to) }
   }
 }
 
