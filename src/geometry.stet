@@ -10,6 +10,8 @@ pub data Segment { from: Point, to: Point }
 // A range of x, ends included. It may be a single x.
 pub data Span { from: Coordinate, to: Coordinate } where from <= to
 
+pub fn Span.length(self) -> Int { @to - @from }
+
 // Twice the area of the triangle that the point makes with the segment. It's positive if the point
 // is on the segment's left, and zero if they're in line.
 pub fn Segment.side(self, point: Point) -> Int {
