@@ -1,6 +1,7 @@
 // How far the proposed loads can grow, and how the arch then gives way.
 part proofs/collapse
 
+import ./factor { Factor }
 import ./fraction { Fraction }
 import ./linear { Bound, Values, Vector, is_as_good, is_solution, product, no_better_than }
 import ./simplex { maximize }
@@ -102,6 +103,24 @@ pub fn Collapse.find(structure: Structure) -> Collapse {
     }
     :impossible(_) => panic("it stands today")
   }
+}
+
+// Just the collapse factor, of a structure that stands today. Similar loads meet the same limits,
+// so `tight` remembers the last call's, which makes the next one much faster.
+pub fn find_factor(structure: Structure, edit tight: List<Size>) -> Factor {
+  rows = structure.rows()
+  (line, found) = match maximize(rows, load_factor(), likely: tight) {
+    :best(best) => (best, Factor.carried_by(best))
+    :unlimited(safe) => (safe, Factor.unlimited())
+    :impossible(_) => panic("it stands today")
+  }
+
+  tight.clear()
+  for at, row in rows {
+    if row.dot(line).is_zero() { tight.push(at) }
+  }
+
+  found
 }
 
 fn load_factor() -> Vector {

@@ -140,3 +140,22 @@ test "it stands at the collapse load, and falls under one newton more" (
     expect (verdict is :stands(_, _)) == (extra == 0)
   }
 }
+
+test "the factor alone is the collapse's, whatever was solved before" (
+  blocks: Blocks,
+  mm: Thickness,
+  places: [Place; 4],
+) {
+  arch = semicircle(2, F64(mm) / 1000, blocks)
+  var tight = List<Size>()
+  for x in places {
+    structure = structure_of(Survey { ..arch, proposed_loads: [post(Metres.units(x), 1)] })
+    expected = match Collapse.find(structure) {
+      :at(line, _) => Factor.carried_by(line)
+      :out_of_reach => Factor.unlimited()
+      :already => panic("a ring this thick stands")
+    }
+
+    expect find_factor(structure, edit tight).compare(expected) == 0
+  }
+}

@@ -10,7 +10,8 @@ pub type Outcome =
   | unlimited(Vector)       // The goal has no limit, and this is just one solution.
   | impossible(List<Size>)  // The rows at these positions can't all hold.
 
-pub fn maximize(rows: [Vector], goal: Vector) -> Outcome {
+// `likely` has the positions of rows that will probably matter. A good guess only saves time.
+pub fn maximize(rows: [Vector], goal: Vector, likely: [Size] = []) -> Outcome {
   claim if result is :best(point) | :unlimited(point) { is_solution(rows, point.values()) }
   claim if result is :best(point) {
     every other: Values {
@@ -34,7 +35,7 @@ pub fn maximize(rows: [Vector], goal: Vector) -> Outcome {
     }
   }
 
-  match search(rows, goal) {
+  match search(rows, goal, likely) {
     :best(point, terms)
       if linear.satisfies(rows, point) and linear.shows_best(rows, terms, goal, point) =>
         :best(point)
@@ -49,8 +50,8 @@ pub fn maximize(rows: [Vector], goal: Vector) -> Outcome {
 type Proposal = best(Vector, List<Term>) | unlimited(Vector, Vector) | impossible(List<Term>)
 
 // Few rows matter, so this solves for a handful, and adds the most broken one until none is broken.
-fn search(rows: [Vector], goal: Vector) -> Proposal {
-  var chosen = List<Size>(), corner = Corner.origin()
+fn search(rows: [Vector], goal: Vector, likely: [Size]) -> Proposal {
+  var chosen = likely.sorted(), corner = Corner.origin()
   loop {
     if corner.become_solution(rows, chosen) is some(terms) { return :impossible(terms) }
     proposal = corner.climb(rows, chosen, goal)
