@@ -4,7 +4,10 @@ import ./loading { Loading }
 import ./masonry { Masonry }
 import ./skyline { Skyline }
 import ./statics { Structure }
-import ./survey { Force, Load, Metres, PointLoad, Position, Pressure, SpreadLoad, Stone, Survey }
+import ./survey {
+  Force, Load, Metres, MovableLoad, MovablePoint, PointLoad, Position, Pressure, SpreadLoad, Stone,
+  Survey,
+}
 
 // Two blocks that lean together over a 4 m span, simple enough to work by hand.
 pub fn gable() -> Survey {
@@ -62,4 +65,12 @@ fn arc(radius: F64, steps: Size) -> List<(Position, Position)> {
 
 fn position(metres: F64) -> Position {
   Metres.from_float(metres, :half_even) else panic("it's finite")
+}
+
+pub fn bath(from: Position, to: Position, force: Force) -> MovableLoad {
+  :point(MovablePoint { name: "bath", from, to, force })
+}
+
+pub fn guests(from: Position, to: Position, pressure: Pressure) -> MovableLoad {
+  :spread(SpreadLoad { name: "guests", from, to, pressure })
 }

@@ -3,7 +3,7 @@
 part proofs/skyline
 
 import ./fraction { Fraction }
-import ./geometry { Coordinate, Point, Segment, nearest }
+import ./geometry { Coordinate, Point, Segment, Span, nearest }
 import ./masonry { Masonry, edge }
 import ./refusal { Refusal }
 
@@ -122,6 +122,26 @@ pub fn Skyline.change_at(self, x: Coordinate) -> (Size, Size)? {
   at = @strips.partition_point(strip => strip.from < x)
   (left, right) = (try @strips.get(at - 1), try @strips.get(at))
   if right.from == x and left.block != right.block { (left.block, right.block) } else { none }
+}
+
+// A range of x where one block is on top, however many strips that takes.
+pub data Back { block: Size, span: Span }
+
+// The parts of the blocks' backs that are in this span, if only by an end.
+pub fn Skyline.backs_in(self, span: Span) -> List<Back> {
+  var backs = List<Back>()
+  for strip in @strips {
+    if strip.to < span.from or strip.from > span.to { continue }
+    var from = max(strip.from, span.from)
+    if backs.last() is some(last) and last.block == strip.block {
+      from = last.span.from
+      backs.pop()
+    }
+
+    backs.push(Back { block: strip.block, span: Span { from, to: min(strip.to, span.to) } })
+  }
+
+  backs
 }
 
 fn top_strip(edges: [(Size, Segment)], from: Coordinate, to: Coordinate) -> Strip {

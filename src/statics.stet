@@ -60,6 +60,18 @@ pub fn Structure.new(faces: [Segment], loading: Loading, friction: Friction) -> 
   Structure { sections, friction }
 }
 
+// The same arch with its proposed loads built, and another load to grow in their place. For each
+// joint, `burdens` has how much of that load is on its left.
+pub fn Structure.built_with(self, burdens: [Weight]) -> Structure {
+  sections = List.filled_by(@sections.size, joint => Section {
+    face: @sections[joint].face,
+    permanent: @sections[joint].permanent.plus(@sections[joint].proposed),
+    proposed: burdens[joint],
+  })
+
+  Structure { sections, friction: @friction }
+}
+
 // The line passes within every joint, and no joint exceeds its friction limit.
 pub spec fn Structure.is_safe(self, line: Values) -> Bool {
   line.scale > 0 and every section in @sections { section.is_safe(line, @friction) }

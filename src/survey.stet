@@ -89,6 +89,15 @@ pub fn MovableLoad.range(self) -> Span {
   }
 }
 
+// The ordinary load that it is at one of its places.
+pub fn MovableLoad.at(self, place: Span) -> Load {
+  (from, to) = (Position(Metres.units(place.from)), Position(Metres.units(place.to)))
+  match self {
+    :point(load) => :point(PointLoad { name: @title(), x: from, force: load.force })
+    :spread(load) => :spread(SpreadLoad { name: @title(), from, to, pressure: load.pressure })
+  }
+}
+
 pub fn parse(source: [u8]) -> Survey { json.decode_strict<Survey>(source) }
 
 // Whether it begins as a survey does, after any byte-order mark. It may be unfinished or wrong.
