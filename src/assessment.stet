@@ -4,10 +4,11 @@ import ./fraction { Fraction }
 import ./linear { Values }
 import ./loading { Loading }
 import ./masonry { Masonry }
-import ./movable
+import ./movable { Worst }
 import ./skyline { Skyline }
 import ./statics { Structure }
 import ./survey { Survey }
+import ./trial { Trial }
 import ./verdict { Verdict, judge }
 
 pub type Assessment {
@@ -19,6 +20,7 @@ pub type Assessment {
   pub readonly today: Verdict,
   pub readonly proposed: Verdict,
   pub readonly collapse: Collapse,
+  pub readonly worst: List<Worst>,  // one for each movable load
 }
   // Each part is right for the ones before it, so the findings are about this very survey.
   claim @masonry.follows(@survey) and @masonry.is_untangled()
@@ -40,7 +42,12 @@ pub fn Assessment.new(survey: Survey) -> Assessment {
   today = judge(structure, :today)
   proposed = judge(structure, :proposed)
   collapse = Collapse.find(structure)
-  Assessment { survey, masonry, skyline, loading, structure, today, proposed, collapse }
+  worst = survey.movable_loads.map(load => {
+    if today is :falls(_) or proposed is :falls(_) { return Worst.falls_without_it }
+    Worst.find(Trial { structure, skyline, width: survey.width, load })
+  })
+
+  Assessment { survey, masonry, skyline, loading, structure, today, proposed, collapse, worst }
 }
 
 // One safe line carries today's loads, and one carries the proposed loads as well.

@@ -26,7 +26,8 @@ pub data Miniature {
 
 fn metres(mm: Int) -> Position { Position(Metres.units(mm)) }
 
-fn shrunk(survey: Survey) -> Survey {
+// Each metre becomes 4 mm.
+pub fn shrunk(survey: Survey) -> Survey {
   Survey {
     ..survey,
     inner: survey.inner.map(((x, y)) => (metres(x.units / 250), metres(y.units / 250))),

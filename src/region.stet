@@ -1,6 +1,7 @@
 // Sets of places for a movable load, which a search can divide until a single place is left. A
 // place is the Span that the load covers, so a point's has no length.
 import ./geometry { Span }
+import ./survey { MovableLoad }
 
 // The stretches that run from anywhere in `left` to anywhere in `right`.
 pub data Ends { left: Span, right: Span } where left.to < right.from
@@ -13,6 +14,14 @@ pub type Region =
   | between(Ends)
 
 pub type Stretch = Span where it.from < it.to
+
+// Every place that the load is allowed.
+pub fn Region.of(load: MovableLoad) -> Region {
+  match load {
+    :point(_) => :points(load.range())
+    :spread(_) => :stretches(load.range())
+  }
+}
 
 // The place that would win a tie: the shortest, and then the leftmost.
 pub fn Region.first(self) -> Span {

@@ -14,7 +14,7 @@ import ./survey { MovableLoad, Width }
 import ./weight { Weight }
 
 // The structure stands with its proposed loads, and the load's range is over the masonry.
-pub data Trial { structure: Structure, skyline: Skyline, width: Width, load: MovableLoad }
+pub data Trial { structure: read Structure, skyline: read Skyline, width: Width, load: MovableLoad }
 
 // The arch with its proposed loads built, and the movable load to grow at this place.
 pub fn Trial.structure_at(self, place: Span) -> Structure {

@@ -31,6 +31,5 @@ test "no place in a region collapses below its floor, which is exact for one pla
   load = survey.movable_loads[0]
   trial = Trial { structure: found.structure, skyline: found.skyline, width: survey.width, load }
   factors = Map.of(all_places(load), place => (place, factor_by_hand(survey, load, place)))
-  whole: Region = if miniature.is_point { :points(load.range()) } else { :stretches(load.range()) }
-  _ = check_region(trial, whole, factors)
+  _ = check_region(trial, Region.of(load), factors)
 }
