@@ -75,5 +75,7 @@ pub fn Assessment.stands(self) -> Bool {
   @today is :stands(_, _) and @proposed is :stands(_, _)
 }
 
+pub fn Assessment.carries_movable_loads(self) -> Bool { @worst.all(worst => worst.stands()) }
+
 pub fn Assessment.has_proposal(self) -> Bool { not @survey.proposed_loads.is_empty() }
 pub fn Assessment.proposed_force(self) -> i128 { @loading.proposed.sum(weight => weight.force) }

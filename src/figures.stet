@@ -11,12 +11,17 @@ pub fn kilonewtons(micronewtons: i128) -> Text {
 // A line's outward push, in kN. All loads are vertical, so it's the same at every joint.
 pub fn push(line: Vector) -> Text { nearest_kilonewtons(line.a, line.scale) }
 
-// The multiple of the proposed loads that a line carries.
+// The multiple of the growing loads that a line carries.
 pub fn carried_factor(line: Vector) -> Text { with_places(carried(line, 1000, 1), 3) }
 
 // The added load that a line carries, in kN.
 pub fn carried_load(line: Vector, proposed_force: i128) -> Text {
   with_places(carried(line, proposed_force, micronewtons_per_hundredth_kn), 2)
+}
+
+// The same for a load that's given in thousandths of a kN, or of a kN/m².
+pub fn carried_amount(line: Vector, thousandths: Int) -> Text {
+  with_places(carried(line, thousandths, 10), 2)
 }
 
 // The line's load factor times `amount`, as a count of `unit`.
@@ -49,3 +54,4 @@ expect kilonewtons(0) == "0.00"
 expect push(Vector(-200_000_000, 0, 0, 0, 3)) == "-0.07"
 expect carried_factor(Vector(0, 0, 0, 99_999, 100_000)) == "0.999"
 expect carried_load(Vector(0, 0, 0, 2, 3), 100_000_000_000) == "66.66"
+expect carried_amount(Vector(0, 0, 0, 2, 3), 100_000) == "66.66"

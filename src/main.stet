@@ -12,8 +12,9 @@ import ./sketch
 import ./survey
 
 // Finds whether a line of thrust fits inside a stone arch and its piers, and what added load would
-// make it collapse. Exits with 0 if the arch stands both today and with the proposed loads, 1 if it
-// doesn't, 2 if the survey is refused, and 3 if the output can't be written.
+// make it collapse. Exits with 0 if the arch stands today, with the proposed loads, and with each
+// movable load at its worst place, 1 if it doesn't, 2 if the survey is refused, and 3 if the output
+// can't be written.
 data Options {
   survey: cli.FileOrDash,  // the survey, in JSON, or - for standard input
   details: Bool,           // also list each block's loads, and where the lines cross each joint
@@ -54,7 +55,7 @@ fn run(options: Options) -> u8 {
   if options.details { output.add("\n{details.text(found)}") }
   io.write_stdout(output) catch e { return complain(exit_output_lost, "{e}") }
 
-  if found.stands() { exit_stands } else { exit_falls }
+  if found.stands() and found.carries_movable_loads() { exit_stands } else { exit_falls }
 }
 
 // This goes by what the file holds, since a survey that's piped in has no name to compare.

@@ -126,6 +126,21 @@ test "an arch that falls, today or under the new loads, exits with 1" with scena
   })
 }
 
+test "a movable load that makes the arch fall exits with 1" with scenarios {
+  with_tool(() => {
+    (force, exit_code) = each(("1", 0), ("10000", 1))
+    fields = `"kind": "point", "from": -1, "to": 5, "force": ` + force
+    slippery = gable.replace(`"friction": 1`, `"friction": 0.4`)
+    expect run_command("-", input: with_movable(slippery, fields)).exit_code == exit_code
+  })
+}
+
+test "an empty list of movable loads changes nothing" with scenarios {
+  with_tool(() => {
+    expect run_changed(`"joints"`, `"movable_loads": [], "joints"`) == run_command("gable.json")
+  })
+}
+
 test "a damaged survey is refused or assessed, and never panics" (
   at: u16,
   byte: u8,

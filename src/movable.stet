@@ -15,6 +15,15 @@ pub type Worst =
   | at(place: Span, line: Vector, failures: List<Failure>)
   | out_of_reach  // No multiple of it makes the arch hinge or slide, at any place.
 
+// Whether the arch carries the load as it was entered, wherever it's put.
+pub fn Worst.stands(self) -> Bool {
+  match self {
+    :falls_without_it => false
+    :at(_, line, _) => line.d.compare(line.scale) >= 0
+    :out_of_reach => true
+  }
+}
+
 pub fn check_ranges(loads: [MovableLoad], skyline: Skyline) {
   for load in loads {
     if load.range().from < skyline.left() or load.range().to > skyline.right() {

@@ -2,8 +2,9 @@
 import unicode
 import ./assessment { Assessment }
 import ./figures
+import ./movable { Worst }
 import ./statics { Failure }
-import ./survey { point_text }
+import ./survey { Metres, MovableLoad, point_text }
 import ./verdict { Extreme, Verdict }
 import ./warning
 
@@ -13,8 +14,13 @@ pub fn text(found: Assessment) -> Text {
     when = "With the proposed {figures.kilonewtons(found.proposed_force())} kN"
     paragraphs.push(verdict_paragraph(found, when, found.proposed))
     paragraphs.push(collapse_paragraph(found))
-  } else {
+  } else if found.survey.movable_loads.is_empty() {
     paragraphs.push("No loads are proposed, so there is no collapse load.\n")
+  }
+
+  for at, load in found.survey.movable_loads {
+    finding = worst_finding(found, load, found.worst[at])
+    paragraphs.push("Movable load {at + 1} ({load.title()}) {finding}")
   }
 
   if warnings_paragraph(found) is some(paragraph) { paragraphs.push(paragraph) }
@@ -47,6 +53,27 @@ fn collapse_paragraph(found: Assessment) -> Text {
         + "which is {figures.carried_factor(line)} times the proposed loads.\n"
         + failure_list(found, failures)
         + sliding_caution(failures)
+  }
+}
+
+fn worst_finding(found: Assessment, load: MovableLoad, worst: Worst) -> Text {
+  match worst {
+    :falls_without_it => "has no worst place, since the arch falls without it.\n"
+    :out_of_reach => "has no worst place, since no multiple of it makes the arch hinge or slide.\n"
+    :at(place, line, failures) => {
+      (from, to) = (Metres.units(place.from), Metres.units(place.to))
+      (position, amount) = match load {
+        :point(point) => ("at x = {from}", "{figures.carried_amount(line, point.force.units)} kN")
+        :spread(spread) =>
+          ("from x = {from} to {to}", "{figures.carried_amount(line, spread.pressure.units)} kN/m²")
+      }
+
+      verdict = if worst.stands() { "STANDS" } else { "FALLS" }
+      "is worst {position}, where the arch {verdict}.\n"
+        + "  Collapse load: {amount}, which is {figures.carried_factor(line)} times the load.\n"
+        + failure_list(found, failures)
+        + sliding_caution(failures)
+    }
   }
 }
 

@@ -1,9 +1,9 @@
 import ./linear { Vector }
-import ./samples { flat, gable, post, semicircle }
+import ./samples { bath, flat, gable, guests, post, semicircle }
 import ./simplex { maximize }
 import ./sites { Corner, PlainJoint, Site, crossings, plain_blocks, plain_joints }
 import ./statics { Mode }
-import ./survey { Load, Metres, Stone, Survey }
+import ./survey { Force, Load, Metres, MovablePoint, Stone, Survey }
 
 fn overloaded_gable() -> Survey {
   Survey {
@@ -42,6 +42,35 @@ test "the report says why a figure is missing" {
 
   slippery = Survey { ..overloaded_gable(), stone: Stone { unit_weight: 20, friction: 0.1 } }
   expect text(Assessment(slippery)).contains("Collapse load: none can be given")
+}
+
+test "a movable load's paragraph says why it has no worst place" {
+  wedged =
+    paragraphs(Assessment(Survey { ..flat(), movable_loads: [guests(0, 4, 1), bath(0, 4, 1)] }))
+  reason = "has no worst place, since no multiple of it makes the arch hinge or slide."
+  expect wedged[1..3] == ["Movable load 1 (guests) {reason}", "Movable load 2 (bath) {reason}"]
+
+  fallen = paragraphs(Assessment(Survey { ..overloaded_gable(), movable_loads: [bath(0, 4, 1)] }))
+  expect fallen[3] == "Movable load 1 (bath) has no worst place, since the arch falls without it."
+}
+
+test "the arch stands under a movable load with a factor of exactly 1, and falls under more" {
+  // At x = 1, the least push is 11 + P / 6, and the right foot can hold 0.25 (45 + P / 4).
+  arch = Survey { ..gable(), stone: Stone { unit_weight: 18, friction: 0.25 } }
+  (force, verdict, factor) = each((Force(2.4), "STANDS", "1.000"), (Force(2.401), "FALLS", "0.999"))
+  found = Assessment(Survey { ..arch, movable_loads: [bath(-1, 0, 1), bath(0, 1, force)] })
+  expect found.carries_movable_loads() == (verdict == "STANDS")
+  expect paragraphs(found)[2].starts_with("""
+    Movable load 2 (bath) is worst at x = 1.000, where the arch {verdict}.
+      Collapse load: 2.40 kN, which is {factor} times the load.
+    """)
+}
+
+test "each control character in a movable load's name is shown as a space" {
+  load = MovablePoint { name: "a\r\nb\u{0}\u{1b}~\u{7f}\u{9f}\u{a0}é", from: 0, to: 1, force: 1 }
+  slippery = Survey { ..gable(), stone: Stone { unit_weight: 20, friction: 0.4 } }
+  expect text(Assessment(Survey { ..slippery, movable_loads: [:point(load)] }))
+    .contains("Movable load 1 (a  b  ~  \u{a0}é) is worst")
 }
 
 // The paragraphs on today, the proposed loads and collapse.
