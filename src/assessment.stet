@@ -1,5 +1,6 @@
 // Everything that's found from one survey.
 import ./collapse { Collapse, can_carry }
+import ./factor { Factor }
 import ./fraction { Fraction }
 import ./linear { Values }
 import ./loading { Loading }
@@ -7,7 +8,7 @@ import ./masonry { Masonry }
 import ./movable { Worst }
 import ./skyline { Skyline }
 import ./statics { Structure }
-import ./survey { Survey }
+import ./survey { MovableLoad, Survey }
 import ./trial { Trial }
 import ./verdict { Verdict, judge }
 
@@ -76,6 +77,23 @@ pub fn Assessment.stands(self) -> Bool {
 }
 
 pub fn Assessment.carries_movable_loads(self) -> Bool { @worst.all(worst => worst.stands()) }
+
+pub fn Assessment.trial(self, load: MovableLoad) -> Trial {
+  Trial { structure: @structure, skyline: @skyline, width: @survey.width, load }
+}
+
+// Of the movable loads that have a worst place, the first with the least factor.
+pub fn Assessment.weakest_movable(self) -> Size? {
+  var weakest: Size? = none, least = Factor.unlimited()
+  for at, worst in @worst {
+    if worst is :at(_, line, _) and Factor.carried_by(line).compare(least) < 0 {
+      weakest = at
+      least = Factor.carried_by(line)
+    }
+  }
+
+  weakest
+}
 
 pub fn Assessment.has_proposal(self) -> Bool { not @survey.proposed_loads.is_empty() }
 pub fn Assessment.proposed_force(self) -> i128 { @loading.proposed.sum(weight => weight.force) }

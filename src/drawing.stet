@@ -50,7 +50,8 @@ fn Frame.new(found: Assessment) -> Frame {
   bounds = Bounds.around(found.masonry.inner + found.masonry.outer + fill_pieces(found).join([]))
   size = bounds.high - bounds.low
   scale = plot_size / max(size.x, size.y)
-  load_count = found.survey.existing_loads.size + found.survey.proposed_loads.size
+  var load_count = found.survey.existing_loads.size + found.survey.proposed_loads.size
+  if found.weakest_movable() is not none { load_count += 1 }
   top = heading_height + F64(load_count) * load_height + 10
   Frame { bounds, scale, top_left: Spot { x: margin + (plot_size - size.x * scale) / 2, y: top } }
 }

@@ -1,4 +1,5 @@
-import ./samples { flat, gable, post, semicircle }
+import ./miniatures { by_hand }
+import ./samples { bath, flat, gable, guests, post, semicircle }
 import ./sites { Site, listed_marks }
 import ./statics { Failure, Mode }
 import ./survey { Bed, PointLoad, Survey }
@@ -72,6 +73,33 @@ test "each panel marks its own failures, and the line at collapse runs through i
       }
     }
   }
+}
+
+fn last_panel(drawn: Str) -> Text { drawn.split_text("<svg x=").last() else panic("it has one") }
+
+test "the weakest movable load adds the panel that a survey with it in its worst place ends with" {
+  arch = Survey {
+    ..semicircle(2, 0.3, 12),
+    existing_loads: [post(1, 0.1)],
+    proposed_loads: [post(-1, 0.2)],
+  }
+
+  load = each(bath(-2, 2, 5), guests(-2, 2, 5))
+
+  // The first has no worst place, the second is lighter, and the last ties.
+  found =
+    Assessment(Survey { ..arch, movable_loads: [bath(2.1, 2.15, 9), bath(-2, 2, 1), load, load] })
+  :at(place, _, _) = found.worst[2] else panic("it has a worst place")
+  expect found.worst[0] is :out_of_reach and svg(found).count("<svg x=") == 4
+  expect last_panel(svg(found))
+    == last_panel(svg(Assessment(by_hand(arch, load, place))))
+      .replace(`"1000"`, `"1500"`)
+      .replace("the proposed loads", "movable load 3")
+}
+
+test "the drawing is as before if no movable load has a worst place" {
+  arch = each(flat(), semicircle(2, 0.1, 12))
+  expect svg(Assessment(Survey { ..arch, movable_loads: [bath(0, 2, 1)] })) == svg(Assessment(arch))
 }
 
 // Whether two different words are written over each other. A letter is about 6 pixels by 11.

@@ -4,7 +4,10 @@ import ./collapse { Collapse }
 import ./factor { Factor }
 import ./geometry { Span }
 import ./samples { bath, floor, guests, post, semicircle, structure_of }
-import ./survey { Bed, Fill, Kilopascals, Metres, MovableLoad, Position, Ratio, Stone, Survey }
+import ./survey {
+  Bed, Fill, Kilopascals, Load, Metres, MovableLoad, PointLoad, Position, Ratio, SpreadLoad, Stone,
+  Survey,
+}
 
 pub type Shape = round | on_piers | horseshoe | flat | gable
 type Blocks = Int where 3 <= it <= 7
@@ -94,9 +97,10 @@ pub fn all_places(load: MovableLoad) -> List<Span> {
 
 // The survey that one would write by hand, to try a load at one place.
 pub fn by_hand(survey: Survey, load: MovableLoad, place: Span) -> Survey {
-  placed = match load {
-    :point(point) => post(metres(place.from), point.force)
-    :spread(spread) => floor(metres(place.from), metres(place.to), spread.pressure)
+  (from, to) = (metres(place.from), metres(place.to))
+  placed: Load = match load {
+    :point(point) => :point(PointLoad { name: point.name, x: from, force: point.force })
+    :spread(spread) => :spread(SpreadLoad { ..spread, from, to })
   }
 
   Survey {

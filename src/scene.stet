@@ -4,7 +4,7 @@ import ./figures
 import ./geometry { Point, Segment }
 import ./linear { Vector }
 import ./report { push_text }
-import ./statics { Failure, Mode }
+import ./statics { Failure, Mode, Structure }
 import ./survey { Load }
 import ./verdict { Extreme, Verdict }
 
@@ -45,15 +45,33 @@ pub fn scenes(found: Assessment) -> List<Scene> {
   }
 
   if found.collapse is :at(line, failures) {
-    all.push(Scene {
-      title: "At collapse: {figures.carried_factor(line)} times the proposed loads",
-      loads,
-      traces: [follow(found, line, :collapse, "push: {figures.push(line)} kN")],
-      marks: failures.map(failure => mark(found, failure)),
-    })
+    all.push(collapse_scene(found, "the proposed loads", loads, found.structure, line, failures))
+  }
+
+  if found.weakest_movable() is some(at) and found.worst[at] is :at(place, line, failures) {
+    load = found.survey.movable_loads[at]
+    shown = loads + [load.at(place)]
+    structure = found.trial(load).structure_at(place)
+    all.push(collapse_scene(found, "movable load {at + 1}", shown, structure, line, failures))
   }
 
   all
+}
+
+fn collapse_scene(
+  found: Assessment,
+  what: Str,
+  loads: [Load],
+  structure: Structure,
+  line: Vector,
+  failures: [Failure],
+) -> Scene {
+  Scene {
+    title: "At collapse: {figures.carried_factor(line)} times {what}",
+    loads,
+    traces: [follow(structure, line, :collapse, "push: {figures.push(line)} kN")],
+    marks: failures.map(failure => mark(found, failure)),
+  }
 }
 
 fn verdict_scene(found: Assessment, when: Str, loads: [Load], verdict: Verdict) -> Scene {
@@ -75,14 +93,14 @@ fn verdict_scene(found: Assessment, when: Str, loads: [Load], verdict: Verdict) 
 fn follow_extreme(found: Assessment, extreme: Extreme, role: Role) -> Trace {
   caption = "{role.name} push: {push_text(extreme)}"
   if extreme.is_limit {
-    follow(found, extreme.line, role, caption)
+    follow(found.structure, extreme.line, role, caption)
   } else {
     Trace { role, caption, spots: [] }
   }
 }
 
-fn follow(found: Assessment, line: Vector, role: Role, caption: Str) -> Trace {
-  spots = found.structure.sections.filter_map(section => {
+fn follow(structure: Structure, line: Vector, role: Role, caption: Str) -> Trace {
+  spots = structure.sections.filter_map(section => {
     section.crossing(line).map(crossing => along(section.face, crossing.place))
   })
 
