@@ -247,3 +247,43 @@ test "an arch that falls has every kind of warning, in order" with scenarios {
 test "a spread load, and posts at the far edges or beside a joint, get no warning" with scenarios {
   check_case("no_warning", exit_code: 0)
 }
+
+test "guests and a bath each have a worst place, and the weaker is sketched" with scenarios {
+  check_case("guests_and_bath", exit_code: 0)
+}
+
+test "a post is worst a millimetre short of a joint, with no loads proposed" with scenarios {
+  check_case("movable_posts", exit_code: 1)
+}
+
+test "books bring a wider passage down, and a stove is worst at the end of its range"
+    with scenarios {
+  check_case("books_and_stove", exit_code: 1)
+}
+
+test "a movable load's paragraph comes before the warnings" with scenarios {
+  check_case("stores_and_warning", exit_code: 0)
+}
+
+test "loads over the piers have no worst place, and leave the sketch alone" with scenarios {
+  check_case("no_worst_place", exit_code: 0)
+}
+
+test "there's no worst place on an arch that falls with the proposed loads" with scenarios {
+  check_case("falls_without_bath", exit_code: 1)
+}
+
+test "the bath's range can't reach past a shoulder, or be a single place" with scenarios {
+  with_tool(() => {
+    (range, message) = each(
+      (
+        `"from": 0, "to": 3.701, "force"`,
+        `the load "bath" must lie over the masonry, which runs from x = -0.700 to 3.700`,
+      ),
+      (`"from": 1, "to": 1, "force"`, `"movable_loads[1]": must have from less than to`),
+    )
+
+    input = case_file("guests_and_bath.json").replace(`"from": -0.7, "to": 3.7, "force"`, range)
+    expect run_command("-", input: input) == refused(message)
+  })
+}
