@@ -24,6 +24,29 @@ pub fn Factor.compare(self, other: Factor) -> Int {
   @numerator.mul(other.denominator).compare(other.numerator.mul(@denominator))
 }
 
+pub fn Factor.lesser(self, other: Factor) -> Factor {
+  if @compare(other) <= 0 { self } else { other }
+}
+
+// A factor that's safe for two loads together, if each of these is safe for one of them. Each load
+// uses up its own share of what the arch can spare, so the reciprocals add.
+pub fn Factor.together(self, other: Factor) -> Factor {
+  if @numerator.is_zero() { return self }
+  Factor {
+    numerator: @numerator.mul(other.numerator),
+    denominator: @numerator.mul(other.denominator).add(other.numerator.mul(@denominator)),
+  }
+}
+
+pub fn Factor.times(self, count: Size) -> Factor {
+  require count > 0
+
+  Factor { ..self, numerator: @numerator.mul_int(count) }
+}
+
+expect Factor(3, 1).together(Factor(6, 1)).times(2).compare(Factor(4, 1)) == 0
+expect Factor(3, 1).together(Factor.unlimited()) == Factor(3, 1)
+expect Factor(0, 1).together(Factor(0, 1)) == Factor(0, 1)
 expect Factor(2, 6).compare(Factor(1, 3)) == 0
 expect Factor(0, 1).compare(Factor(1, 1_000_000)) == -1
 expect Factor.unlimited().compare(Factor(1_000_000, 1)) == 1

@@ -126,17 +126,12 @@ spec fn are_placed(weights: [Weight], loads: [Load], width: Width, skyline: Skyl
   }
 }
 
-// For each joint, how much of one load rests on the blocks to its left.
-pub fn burdens(load: Load, width: Width, skyline: Skyline, block_count: Size) -> List<Weight> {
-  var totals: List<Weight> = [Weight {}]
-  for block, weight in assign_all([load], width, skyline, block_count) {
-    totals.push(totals[block].plus(weight))
-  }
-
-  totals
-}
-
-fn assign_all(loads: [Load], width: Width, skyline: Skyline, block_count: Size) -> List<Weight> {
+pub fn assign_all(
+  loads: [Load],
+  width: Width,
+  skyline: Skyline,
+  block_count: Size,
+) -> List<Weight> {
   claim if succeeds {
     total_force(result) == loads.sum(load => whole_force(load, width))
   }

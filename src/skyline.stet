@@ -124,21 +124,14 @@ pub fn Skyline.change_at(self, x: Coordinate) -> (Size, Size)? {
   if right.from == x and left.block != right.block { (left.block, right.block) } else { none }
 }
 
-// A range of x where one block is on top, however many strips that takes.
-pub data Back { block: Size, span: Span }
-
-// The parts of the blocks' backs that are in this span, if only by an end.
-pub fn Skyline.backs_in(self, span: Span) -> List<Back> {
-  var backs = List<Back>()
+// For each block, the part of this span where it's on top, even if that's only an end of it.
+pub fn Skyline.backs_in(self, span: Span, block_count: Size) -> List<Span?> {
+  var backs: List<Span?> = List.filled(block_count, none)
   for strip in @strips {
-    if strip.to < span.from or strip.from > span.to { continue }
-    var from = max(strip.from, span.from)
-    if backs.last() is some(last) and last.block == strip.block {
-      from = last.span.from
-      backs.pop()
-    }
-
-    backs.push(Back { block: strip.block, span: Span { from, to: min(strip.to, span.to) } })
+    (from, to) = (max(strip.from, span.from), min(strip.to, span.to))
+    if from > to { continue }
+    back = backs[strip.block] else Span { from, to }
+    backs[strip.block] = Span { from: min(back.from, from), to: max(back.to, to) }
   }
 
   backs

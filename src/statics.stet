@@ -60,14 +60,14 @@ pub fn Structure.new(faces: [Segment], loading: Loading, friction: Friction) -> 
   Structure { sections, friction }
 }
 
-// The same arch with its proposed loads built, and another load to grow in their place. For each
-// joint, `burdens` has how much of that load is on its left.
-pub fn Structure.built_with(self, burdens: [Weight]) -> Structure {
-  sections = List.filled_by(@sections.size, joint => Section {
-    face: @sections[joint].face,
-    permanent: @sections[joint].permanent.plus(@sections[joint].proposed),
-    proposed: burdens[joint],
-  })
+// The same arch with its proposed loads built, and these weights on its blocks to grow instead.
+pub fn Structure.built_with(self, weights: [Weight]) -> Structure {
+  var sections = List<Section>(), growing = Weight {}
+  for joint, section in @sections {
+    if joint > 0 { growing = growing.plus(weights[joint - 1]) }
+    permanent = section.permanent.plus(section.proposed)
+    sections.push(Section { face: section.face, permanent, proposed: growing })
+  }
 
   Structure { sections, friction: @friction }
 }
