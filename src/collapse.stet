@@ -2,7 +2,7 @@
 part proofs/collapse
 
 import ./factor { Factor }
-import ./fraction { Fraction }
+import ./fraction { Fraction, Multiple }
 import ./linear { Bound, Values, Vector, is_as_good, is_solution, product, no_better_than }
 import ./simplex { maximize }
 import ./statics { Failure, Limit, Structure, lists, row_of }
@@ -105,14 +105,41 @@ pub fn Collapse.find(structure: Structure) -> Collapse {
   }
 }
 
+// The force at the left foot, which settles a line once its load is known. `times` lets it be any
+// fraction.
+pub spec data Thrust { a: Int, b: Int, c: Int, times: Int } where times > 0
+
+// If the multiple has no limit, the line's scale is 0, so it has no help from the arch's weight.
+pub spec fn Thrust.carrying(self, multiple: Multiple) -> Values {
+  Values {
+    a: @a,
+    b: @b,
+    c: @c,
+    d: @times * multiple.numerator,
+    scale: @times * multiple.denominator,
+  }
+}
+
+pub spec fn can_bear(structure: Structure, multiple: Multiple) -> Bool {
+  any thrust: Thrust { structure.is_within_limits(thrust.carrying(multiple)) }
+}
+
 // Just the collapse factor, of a structure that stands today. Similar loads meet the same limits,
 // so `tight` remembers the last call's, which makes the next one much faster.
 pub fn find_factor(structure: Structure, edit tight: List<Size>) -> Factor {
+  claim can_bear(structure, result.value())
+
   rows = structure.rows()
   (line, found) = match maximize(rows, load_factor(), likely: tight) {
     :best(best) => (best, Factor.carried_by(best))
     :unlimited(safe) => (safe, Factor.unlimited())
     :impossible(_) => panic("it stands today")
+  }
+
+  prove every safe: Values {
+    if shows(rows, safe, found.value()) { can_bear(structure, found.value()) }
+  } by {
+    is_borne(structure, rows, safe, found.value())
   }
 
   tight.clear()

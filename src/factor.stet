@@ -1,11 +1,16 @@
 // Exact collapse factors, to compare one load's with another's.
 import big { Integer }
+import ./fraction { Multiple }
 import ./linear { Vector }
 
 // A load that never brings a collapse has a denominator of 0, which ranks it above any other.
 pub data Factor { numerator: Integer, denominator: Integer }
   where numerator.sign() >= 0 and denominator.sign() >= 0,
     numerator.sign() > 0 or denominator.sign() > 0
+
+pub spec fn Factor.value(self) -> Multiple {
+  Multiple { numerator: @numerator.value(), denominator: @denominator.value() }
+}
 
 pub fn Factor.new(numerator: Size, denominator: Size) -> Factor {
   Factor { numerator: Integer.from_int(numerator), denominator: Integer.from_int(denominator) }
@@ -21,6 +26,9 @@ pub fn Factor.is_unlimited(self) -> Bool { @denominator.is_zero() }
 
 // Returns -1, 0 or 1, as it's less than, equal to or greater than the other.
 pub fn Factor.compare(self, other: Factor) -> Int {
+  claim (result <= 0) == @value().is_at_most(other.value())
+  claim (result >= 0) == other.value().is_at_most(@value())
+
   @numerator.mul(other.denominator).compare(other.numerator.mul(@denominator))
 }
 
@@ -31,6 +39,8 @@ pub fn Factor.lesser(self, other: Factor) -> Factor {
 // A factor that's safe for two loads together, if each of these is safe for one of them. Each load
 // uses up its own share of what the arch can spare, so the reciprocals add.
 pub fn Factor.together(self, other: Factor) -> Factor {
+  claim result.value() == @value().together(other.value())
+
   if @numerator.is_zero() { return self }
   Factor {
     numerator: @numerator.mul(other.numerator),
@@ -40,6 +50,7 @@ pub fn Factor.together(self, other: Factor) -> Factor {
 
 pub fn Factor.times(self, count: Size) -> Factor {
   require count > 0
+  claim result.value() == @value().times(count)
 
   Factor { ..self, numerator: @numerator.mul_int(count) }
 }

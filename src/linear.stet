@@ -51,6 +51,13 @@ pub spec fn can_exceed(rows: [Vector], goal: Vector, bound: Bound) -> Bool {
   }
 }
 
+// A solution can move this way for ever, and do better at the goal all the way.
+pub spec fn is_ray(rows: [Vector], goal: Vector, direction: Values) -> Bool {
+  direction.scale == 0
+    and product(goal, direction) > 0
+    and every row in rows { product(row, direction) >= 0 }
+}
+
 // Returns m times u, plus n times v.
 pub spec fn blend(m: Int, u: Values, n: Int, v: Values) -> Values {
   Values {
@@ -181,6 +188,7 @@ pub fn shows_best(rows: [Vector], terms: [Term], goal: Vector, best: Vector) -> 
 // Whether a solution can move from `start` along `direction` for ever, and do better all the way.
 pub fn shows_unlimited(rows: [Vector], start: Vector, direction: Vector, goal: Vector) -> Bool {
   claim if result { is_solution(rows, start.values()) }
+  claim if result { is_ray(rows, goal, direction.values()) }
   claim if result {
     every bound: Bound { can_exceed(rows, goal, bound) }
   }

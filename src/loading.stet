@@ -87,7 +87,11 @@ spec fn lie_over(loads: [Load], skyline: Skyline) -> Bool {
   }
 }
 
-spec data Piece { force: Int, moment: Int }
+pub spec data Piece { force: Int, moment: Int }
+
+pub spec fn as_pieces(weights: [Weight]) -> [Piece] {
+  weights.map(weight => Piece { force: weight.force, moment: weight.moment })
+}
 
 // The part of a load that stands over one strip. A point load that's on the line between two
 // belongs to the one on the right. A spread load's piece acts at its middle, and its moment is cut

@@ -2,7 +2,7 @@
 // that evidence checked before it's believed.
 import big { Integer }
 import ./linear {
-  Bound, Term, Values, Vector, breaks_row, can_exceed, is_as_good, is_solution, mix,
+  Bound, Term, Values, Vector, breaks_row, can_exceed, is_as_good, is_ray, is_solution, mix,
 }
 
 pub type Outcome =
@@ -21,6 +21,10 @@ pub fn maximize(rows: [Vector], goal: Vector, likely: [Size] = []) -> Outcome {
 
   claim if result is :unlimited(_) {
     every bound: Bound { can_exceed(rows, goal, bound) }
+  }
+
+  claim if result is :unlimited(_) {
+    any direction: Values { is_ray(rows, goal, direction) }
   }
 
   claim if result is :impossible(_) {

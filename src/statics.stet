@@ -7,7 +7,7 @@
 import big { Integer }
 import ./geometry { Point, Segment }
 import ./linear { Values, Vector, is_solution, mix, product }
-import ./loading { Loading }
+import ./loading { Loading, Piece, as_pieces }
 import ./survey { Friction }
 import ./weight { Weight, total_force, total_moment }
 
@@ -61,9 +61,35 @@ pub fn Structure.new(faces: [Segment], loading: Loading, friction: Friction) -> 
 }
 
 // The same arch with its proposed loads built, and these weights on its blocks to grow instead.
+pub spec fn Structure.is_built_with(self, arch: Structure, weights: [Piece]) -> Bool {
+  @friction == arch.friction
+    and @sections.size == arch.sections.size == weights.size + 1
+    and every joint, section in @sections {
+      section.is_built_with(arch.sections[joint], weights[..joint])
+    }
+}
+
+spec fn Section.is_built_with(self, before: Section, on_left: [Piece]) -> Bool {
+  @face == before.face
+    and @permanent.force == before.permanent.force + before.proposed.force
+    and @permanent.moment == before.permanent.moment + before.proposed.moment
+    and @proposed.force == on_left.sum(piece => piece.force)
+    and @proposed.moment == on_left.sum(piece => piece.moment)
+}
+
 pub fn Structure.built_with(self, weights: [Weight]) -> Structure {
+  require weights.size + 1 == @sections.size
+  claim result.is_built_with(self, as_pieces(weights))
+
   var sections = List<Section>(), growing = Weight {}
   for joint, section in @sections {
+    invariant sections.size == joint and every done, built in sections {
+      built.is_built_with(@sections[done], as_pieces(weights)[..done])
+    }
+
+    invariant growing.force == as_pieces(weights)[..max(joint - 1, 0)].sum(piece => piece.force)
+    invariant growing.moment == as_pieces(weights)[..max(joint - 1, 0)].sum(piece => piece.moment)
+
     if joint > 0 { growing = growing.plus(weights[joint - 1]) }
     permanent = section.permanent.plus(section.proposed)
     sections.push(Section { face: section.face, permanent, proposed: growing })
@@ -77,7 +103,12 @@ pub spec fn Structure.is_safe(self, line: Values) -> Bool {
   line.scale > 0 and every section in @sections { section.is_safe(line, @friction) }
 }
 
-spec fn Section.is_safe(self, line: Values, friction: Friction) -> Bool {
+// The same, but its scale may be 0.
+pub spec fn Structure.is_within_limits(self, line: Values) -> Bool {
+  every section in @sections { section.is_safe(line, @friction) }
+}
+
+pub spec fn Section.is_safe(self, line: Values, friction: Friction) -> Bool {
   @turning(line, @face.from) <= 0 <= @turning(line, @face.to)
     and -friction.units * @pressing(line)
       <= 1000 * @shearing(line)
@@ -111,6 +142,37 @@ spec fn Section.shearing(self, line: Values) -> Int {
 pub proof fn no_joint_is_in_tension(structure: Structure, line: Values) {
   require structure.is_safe(line)
   claim every section in structure.sections { section.pressing(line) >= 0 }
+}
+
+pub proof fn safe_lines_blend(
+  section: Section,
+  friction: Friction,
+  m: Int,
+  u: Values,
+  n: Int,
+  v: Values,
+) {
+  require section.is_safe(u, friction), section.is_safe(v, friction), m >= 0, n >= 0
+
+  spec both = linear.blend(m, u, n, v)
+  claim section.is_safe(both, friction)
+
+  prove every about: Point {
+    section.turning(both, about) == m * section.turning(u, about) + n * section.turning(v, about)
+  }
+
+  prove section.pressing(both) == m * section.pressing(u) + n * section.pressing(v)
+  prove section.shearing(both) == m * section.shearing(u) + n * section.shearing(v)
+  prove every limit: Limit { section.margin(both, friction, limit) >= 0 } by {
+    prove section.margin(u, friction, limit) >= 0 and section.margin(v, friction, limit) >= 0
+    prove section.margin(both, friction, limit)
+      == m * section.margin(u, friction, limit) + n * section.margin(v, friction, limit)
+  }
+
+  prove section.margin(both, friction, :inner_edge) >= 0
+  prove section.margin(both, friction, :outer_edge) >= 0
+  prove section.margin(both, friction, :inward_slip) >= 0
+  prove section.margin(both, friction, :outward_slip) >= 0
 }
 
 // The forces across a block's two joints balance its own weight and what rests on it, both upward

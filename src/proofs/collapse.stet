@@ -19,3 +19,39 @@ proof fn carries_less(
     linear.blend_is_solution(rows, spare, today, factor.numerator * today.scale, heavy)
   }
 }
+
+// The line carries just this multiple, or is a way to carry more for ever if that has no limit.
+spec fn shows(rows: [Vector], line: Values, multiple: Multiple) -> Bool {
+  (every row in rows { product(row, line) >= 0 })
+    and line.scale == multiple.denominator
+    and if line.scale == 0 {
+      multiple.numerator == 1 and line.d > 0
+    } else {
+      line.d == multiple.numerator
+    }
+}
+
+proof fn is_borne(structure: Structure, rows: [Vector], line: Values, multiple: Multiple) {
+  require structure.has_rows(rows), shows(rows, line, multiple)
+  claim can_bear(structure, multiple)
+
+  prove every joint, section in structure.sections {
+    section.is_safe(line, structure.friction)
+  } by {
+    prove every limit: Limit { product(rows[row_of(joint, limit)], line) >= 0 }
+    prove section.margin(line, structure.friction, :inner_edge) >= 0
+    prove section.margin(line, structure.friction, :outer_edge) >= 0
+    prove section.margin(line, structure.friction, :inward_slip) >= 0
+    prove section.margin(line, structure.friction, :outward_slip) >= 0
+  }
+
+  thrust = Thrust {
+    a: line.a,
+    b: line.b,
+    c: line.c,
+    times: if line.scale == 0 { line.d } else { 1 },
+  }
+
+  prove thrust.carrying(multiple) == line
+  prove structure.is_within_limits(thrust.carrying(multiple))
+}
