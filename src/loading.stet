@@ -1,10 +1,11 @@
 // Works out what each block weighs, and what rests on it.
 part proofs/loading
 
+import ./geometry { Span }
 import ./masonry { Masonry }
 import ./refusal { Refusal }
 import ./skyline { Skyline, Strip, strips_are_in_order }
-import ./survey { Load, PointLoad, SpreadLoad, Survey, Width, millimetres }
+import ./survey { Load, MovableLoad, PointLoad, SpreadLoad, Survey, Width, millimetres }
 import ./weight { Weight, total_force }
 
 // Each list has a weight for every block.
@@ -120,6 +121,11 @@ spec fn share(block: Int, load: Load, width: Width, strips: [Strip], skyline: Sk
     force: own.sum(strip => piece(load, width, strip, skyline).force),
     moment: own.sum(strip => piece(load, width, strip, skyline).moment),
   }
+}
+
+// What an ordinary load puts on each block.
+pub spec fn shares(load: Load, width: Width, skyline: Skyline, block_count: Int) -> [Piece] {
+  range_list(0, block_count).map(block => share(block, load, width, skyline.strips, skyline))
 }
 
 spec fn are_placed(weights: [Weight], loads: [Load], width: Width, skyline: Skyline) -> Bool {

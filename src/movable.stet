@@ -1,4 +1,5 @@
 // Finds the worst place for a movable load.
+import ./carrying { stands }
 import ./collapse { Collapse }
 import ./factor { Factor }
 import ./geometry { Span }
@@ -33,6 +34,8 @@ pub fn check_ranges(loads: [MovableLoad], skyline: Skyline) {
 }
 
 pub fn Worst.find(trial: Trial) -> Worst {
+  proved require stands(trial.structure)
+
   weakest = search(trial)
   if weakest.floor.is_unlimited() { return :out_of_reach }
 
@@ -47,6 +50,8 @@ pub fn Worst.find(trial: Trial) -> Worst {
 // Keeps splitting the region that may hold the worst place, until that's a single place or can't
 // collapse. No place is ever dropped, and the other regions just wait behind it.
 fn search(trial: Trial) -> Estimate {
+  proved require stands(trial.structure)
+
   var tight = List<Size>(), waiting = Heap<Estimate>()
   var weakest = trial.estimate(Region.of(trial.load), edit tight)
   while not (weakest.region.is_one_place() or weakest.floor.is_unlimited()) {

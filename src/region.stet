@@ -15,6 +15,15 @@ pub type Region =
 
 pub type Stretch = Span where it.from < it.to
 
+pub spec fn Region.has(self, place: Span) -> Bool {
+  match self {
+    :points(span) => place.from == place.to and span.from <= place.from <= span.to
+    :stretches(span) => span.from <= place.from < place.to <= span.to
+    :between(ends) =>
+      ends.left.from <= place.from <= ends.left.to and ends.right.from <= place.to <= ends.right.to
+  }
+}
+
 // Every place that the load is allowed.
 pub fn Region.of(load: MovableLoad) -> Region {
   match load {

@@ -124,10 +124,22 @@ pub fn Skyline.change_at(self, x: Coordinate) -> (Size, Size)? {
   if right.from == x and left.block != right.block { (left.block, right.block) } else { none }
 }
 
+pub spec fn Strip.is_listed(self, span: Span, backs: [Span?]) -> Bool {
+  (from, to) = (max(@from, span.from), min(@to, span.to))
+  from > to
+    or (@block < backs.size and backs[@block] is some(back) and back.from <= from and to <= back.to)
+}
+
 // For each block, the part of this span where it's on top, even if that's only an end of it.
 pub fn Skyline.backs_in(self, span: Span, block_count: Size) -> List<Span?> {
+  require @left() <= span.from and span.to <= @right()
+  claim result.size == block_count and every strip in @strips { strip.is_listed(span, result) }
+
   var backs: List<Span?> = List.filled(block_count, none)
-  for strip in @strips {
+  for done, strip in @strips {
+    invariant backs.size == block_count
+      and every each in @strips[..done] { each.is_listed(span, backs) }
+
     (from, to) = (max(strip.from, span.from), min(strip.to, span.to))
     if from > to { continue }
     back = backs[strip.block] else Span { from, to }

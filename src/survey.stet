@@ -60,6 +60,13 @@ pub fn Load.title(self) -> Str {
   }
 }
 
+pub spec fn Load.place(self) -> Span {
+  match self {
+    :point(load) => Span { from: load.x.units, to: load.x.units }
+    :spread(load) => Span { from: load.from.units, to: load.to.units }
+  }
+}
+
 // A point that may stand anywhere in its range, or a spread that may cover any one stretch of it.
 pub type MovableLoad = point(MovablePoint) | spread(SpreadLoad)
 pub MovableLoad is Json { tag = :member("kind") }
@@ -89,8 +96,19 @@ pub fn MovableLoad.range(self) -> Span {
   }
 }
 
+// The ordinary load is of the same kind, and has the same force or pressure.
+pub spec fn MovableLoad.matches(self, placed: Load) -> Bool {
+  match self {
+    :point(load) => placed is :point(point) and point.force == load.force
+    :spread(load) => placed is :spread(spread) and spread.pressure == load.pressure
+  }
+}
+
 // The ordinary load that it is at one of its places.
 pub fn MovableLoad.at(self, place: Span) -> Load {
+  claim @matches(result)
+    and (result.place() == place or (self is :point(_) and place.from < place.to))
+
   (from, to) = (Position(Metres.units(place.from)), Position(Metres.units(place.to)))
   match self {
     :point(load) => :point(PointLoad { name: @title(), x: from, force: load.force })
