@@ -31,6 +31,18 @@ pub type Assessment {
   claim @structure.friction == @survey.stone.friction
   claim @today.is_right(@structure, :today) and @proposed.is_right(@structure, :proposed)
   claim @collapse.is_right(@structure)
+  claim @worst.size == @survey.movable_loads.size and every at, load in @survey.movable_loads {
+    if @today is :falls(_) or @proposed is :falls(_) {
+      @worst[at] is :falls_without_it
+    } else {
+      @worst[at].is_right(Trial {
+        structure: @structure,
+        skyline: @skyline,
+        width: @survey.width,
+        load,
+      })
+    }
+  }
 
 pub fn Assessment.new(survey: Survey) -> Assessment {
   claim if succeeds { result.survey == survey }
@@ -76,7 +88,31 @@ pub fn Assessment.stands(self) -> Bool {
   @today is :stands(_, _) and @proposed is :stands(_, _)
 }
 
-pub fn Assessment.carries_movable_loads(self) -> Bool { @worst.all(worst => worst.stands()) }
+// With the proposed loads built, a safe line carries each movable load at each of its places.
+pub spec fn Assessment.has_safe_line_everywhere(self) -> Bool {
+  every load in @survey.movable_loads {
+    movable.is_carried_everywhere(Trial {
+      structure: @structure,
+      skyline: @skyline,
+      width: @survey.width,
+      load,
+    })
+  }
+}
+
+pub fn Assessment.carries_movable_loads(self) -> Bool {
+  claim if @has_safe_lines() { result == @has_safe_line_everywhere() }
+
+  prove every at, load in @survey.movable_loads {
+    if @has_safe_lines() {
+      @worst[at].stands() == movable.is_carried_everywhere(@trial(load))
+    }
+  } by {
+    movable.verdict_is_true_everywhere(@worst[at], @trial(load))
+  }
+
+  @worst.all(worst => worst.stands())
+}
 
 pub fn Assessment.trial(self, load: MovableLoad) -> Trial {
   Trial { structure: @structure, skyline: @skyline, width: @survey.width, load }

@@ -34,7 +34,7 @@ fn run(options: Options) -> u8 {
     last survey.parse returned surveyed
       and last Assessment.new returned found
       and found.survey == surveyed
-      and (result == 0) == found.has_safe_lines()
+      and (result == 0) == (found.has_safe_lines() and found.has_safe_line_everywhere())
   }
 
   // Nothing is saved over a survey.

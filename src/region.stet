@@ -1,7 +1,7 @@
 // Sets of places for a movable load, which a search can divide until a single place is left. A
 // place is the Span that the load covers, so a point's has no length.
 import ./geometry { Span }
-import ./survey { MovableLoad }
+import ./survey { Load, MovableLoad }
 
 // The stretches that run from anywhere in `left` to anywhere in `right`.
 pub data Ends { left: Span, right: Span } where left.to < right.from
@@ -26,14 +26,28 @@ pub spec fn Region.has(self, place: Span) -> Bool {
 
 // Every place that the load is allowed.
 pub fn Region.of(load: MovableLoad) -> Region {
+  claim every placed: Load {
+    load.allows(placed) == (load.matches(placed) and result.has(placed.place()))
+  }
+
   match load {
     :point(_) => :points(load.range())
     :spread(_) => :stretches(load.range())
   }
 }
 
-// The place that would win a tie: the shortest, and then the leftmost.
+// A tie goes to the shortest stretch, and then to the leftmost place.
+pub spec fn wins_tie(place: Span, other: Span) -> Bool {
+  extra = (other.to - other.from) - (place.to - place.from)
+  extra > 0 or (extra == 0 and place.from < other.from)
+}
+
+// The place that would win a tie.
 pub fn Region.first(self) -> Span {
+  claim @has(result) and every place: Span {
+    if @has(place) { not wins_tie(place, result) }
+  }
+
   match self {
     :points(span) => Span { from: span.from, to: span.from }
     :stretches(span) => Span { from: span.from, to: span.from + 1 }
@@ -51,6 +65,11 @@ pub fn Region.is_one_place(self) -> Bool {
 
 // Divides it near the middle. If each end has a range of its own, `end` says which to halve.
 pub fn Region.split(self, end: End) -> List<Region> {
+  // No place is lost or added.
+  claim every place: Span {
+    @has(place) == any part in result { part.has(place) }
+  }
+
   match self {
     :points(span) => halves(span).map(half => Region.points(half))
     :stretches(span) => {

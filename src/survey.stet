@@ -104,6 +104,14 @@ pub spec fn MovableLoad.matches(self, placed: Load) -> Bool {
   }
 }
 
+// The ordinary load is this one, at one of the places that it's allowed.
+pub spec fn MovableLoad.allows(self, placed: Load) -> Bool {
+  @matches(placed) and match self {
+    :point(load) => placed is :point(point) and load.from <= point.x <= load.to
+    :spread(load) => placed is :spread(spread) and load.from <= spread.from and spread.to <= load.to
+  }
+}
+
 // The ordinary load that it is at one of its places.
 pub fn MovableLoad.at(self, place: Span) -> Load {
   claim @matches(result)
