@@ -23,7 +23,3 @@ pub spec fn Multiple.times(self, count: Int) -> Multiple {
 
   Multiple { ..self, numerator: @numerator * count }
 }
-
-pub proof fn is_transitive(low: Multiple, middle: Multiple, high: Multiple) {
-  claim if low.is_at_most(middle) and middle.is_at_most(high) { low.is_at_most(high) }
-}

@@ -136,10 +136,7 @@ pub fn Skyline.backs_in(self, span: Span, block_count: Size) -> List<Span?> {
   claim result.size == block_count and every strip in @strips { strip.is_listed(span, result) }
 
   var backs: List<Span?> = List.filled(block_count, none)
-  for done, strip in @strips {
-    invariant backs.size == block_count
-      and every each in @strips[..done] { each.is_listed(span, backs) }
-
+  for strip in @strips {
     (from, to) = (max(strip.from, span.from), min(strip.to, span.to))
     if from > to { continue }
     back = backs[strip.block] else Span { from, to }

@@ -83,10 +83,6 @@ pub fn Structure.built_with(self, weights: [Weight]) -> Structure {
 
   var sections = List<Section>(), growing = Weight {}
   for joint, section in @sections {
-    invariant sections.size == joint and every done, built in sections {
-      built.is_built_with(@sections[done], as_pieces(weights)[..done])
-    }
-
     invariant growing.force == as_pieces(weights)[..max(joint - 1, 0)].sum(piece => piece.force)
     invariant growing.moment == as_pieces(weights)[..max(joint - 1, 0)].sum(piece => piece.moment)
 
@@ -162,17 +158,6 @@ pub proof fn safe_lines_blend(
   }
 
   prove section.pressing(both) == m * section.pressing(u) + n * section.pressing(v)
-  prove section.shearing(both) == m * section.shearing(u) + n * section.shearing(v)
-  prove every limit: Limit { section.margin(both, friction, limit) >= 0 } by {
-    prove section.margin(u, friction, limit) >= 0 and section.margin(v, friction, limit) >= 0
-    prove section.margin(both, friction, limit)
-      == m * section.margin(u, friction, limit) + n * section.margin(v, friction, limit)
-  }
-
-  prove section.margin(both, friction, :inner_edge) >= 0
-  prove section.margin(both, friction, :outer_edge) >= 0
-  prove section.margin(both, friction, :inward_slip) >= 0
-  prove section.margin(both, friction, :outward_slip) >= 0
 }
 
 // The forces across a block's two joints balance its own weight and what rests on it, both upward

@@ -111,18 +111,11 @@ fn Trial.floor_of_points(self, span: Span, edit tight: List<Size>) -> Factor {
   backs = @skyline.backs_in(span, @block_count())
   var floor = Factor.unlimited()
   for block, slot in backs {
-    invariant every done in 0..block {
-      if backs[done] is some(each) {
-        @has_room(as_pieces(nothing.weights), done, each, force, floor.value())
-      }
-    }
-
     back = slot else continue
     probed = @probe(nothing, block, back, force, edit tight)
     spec before = floor.value()
     floor = floor.lesser(probed)
     proof room_for_less(self, as_pieces(nothing.weights), force, before, floor.value())
-    proof room_for_less(self, as_pieces(nothing.weights), force, probed.value(), floor.value())
   }
 
   prove every placed: Load {
@@ -196,6 +189,7 @@ fn Trial.floor_with_spread(
   spec tally = Tally { core: as_pieces(core.weights), span, backs, times: times * count }
   proof tally_starts(self, tally, floor.value())
   for block, slot in backs {
+    // The floor is safe for the sum of the loads that have been probed so far.
     invariant tally.is_carried(self, block, floor.value())
 
     proof tally_skips(self, tally, block, floor.value())
@@ -225,21 +219,7 @@ fn Trial.probe(
   right = @factor_for(with_point(core.weights, block, force, back.to), edit tight)
   least = core.factor.lesser(left).lesser(right)
   spec (load, safe) = (as_pieces(core.weights), least.value())
-  proof fraction.is_transitive(safe, core.factor.lesser(left).value(), core.factor.value())
-  proof fraction.is_transitive(safe, core.factor.lesser(left).value(), left.value())
   proof carrying.carries_less(@structure, load, core.factor.value(), safe)
-  proof carrying.carries_less(
-    @structure,
-    with_piece(load, block, point_at(back.from, force)),
-    left.value(),
-    safe,
-  )
-  proof carrying.carries_less(
-    @structure,
-    with_piece(load, block, point_at(back.to, force)),
-    right.value(),
-    safe,
-  )
   proof probes_show_room(self, load, block, back, force, safe)
   least
 }

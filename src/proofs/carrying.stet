@@ -109,6 +109,7 @@ proof fn these_lines_add(
     statics.safe_lines_blend(section, arch.friction, p, left, q, right)
   }
 
+  // So the blended line carries the sum.
   shown_by(arch, sum, both)
 }
 
@@ -175,6 +176,7 @@ pub proof fn carries_both(
   (one, other) = (Burden { load: u, multiple: of_u }, Burden { load: v, multiple: of_v })
   both = Burden { load: sum, multiple: of_u.together(of_v) }
   if of_u.numerator == 0 {
+    // None of either is carried, so the first load's line will do.
     lines_add(arch, 1, both, 1, one, 0, other)
   } else {
     lines_add(arch, 1, both, of_v.numerator, one, of_u.numerator, other)
@@ -218,6 +220,7 @@ pub proof fn carries_between(
   claim carries(arch, load, multiple)
 
   if piece.force == 0 {
+    // A piece with no force has no moment either.
     prove load == core
   } else if span.from == span.to {
     carries_blend(arch, multiple, load, piece.force, left, 0, right, force - piece.force, core)

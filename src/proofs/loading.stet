@@ -83,11 +83,6 @@ pub proof fn name_is_ignored(
   prove every strip: Strip {
     piece(one, width, strip, skyline) == piece(other, width, strip, skyline)
   }
-
-  prove every block in 0..block_count {
-    share(block, one, width, skyline.strips, skyline)
-      == share(block, other, width, skyline.strips, skyline)
-  }
 }
 
 // A spread load in whole units. Unlike one in a survey, it may have no length.
@@ -126,11 +121,6 @@ pub proof fn shares_of_spread(
   prove every strip: Strip {
     piece(:spread(load), width, strip, skyline) == cover.piece(strip)
   }
-
-  prove every block in 0..block_count {
-    share(block, :spread(load), width, skyline.strips, skyline)
-      == cover.share(block, skyline.strips)
-  }
 }
 
 // One end of a stretch has moved outward, within the span.
@@ -162,7 +152,6 @@ proof fn piece_grows(force_per_mm: Int, before: Span, after: Span, span: Span, s
 
   (a, b) = (after.from.clamp(strip.from, strip.to), before.from.clamp(strip.from, strip.to))
   (c, d) = (before.to.clamp(strip.from, strip.to), after.to.clamp(strip.from, strip.to))
-  prove small == cut(force_per_mm, b, c) and large == cut(force_per_mm, a, d)
   if a < b {
     cuts_join(force_per_mm, a, b, c)
     gain_widens(small, large, force_per_mm, a, b, from, to)
@@ -186,9 +175,6 @@ proof fn cuts_join(force_per_mm: Int, a: Int, b: Int, c: Int) {
   claim if a < b {
     gains_within(cut(force_per_mm, b, c), cut(force_per_mm, a, c), force_per_mm, a, b)
   }
-
-  prove if a < b { force_per_mm * (b - a) * (b - a) >= 1 }
-  prove if b < c { force_per_mm * (c - b) * (c - b) >= 1 }
 }
 
 proof fn gain_widens(

@@ -62,9 +62,6 @@ proof fn weakest_leads(trial: Trial, estimates: [Estimate], first: Span, least: 
     }
   } by {
     prove is_waiting(placed.place(), estimates)
-    prove every each in estimates {
-      if each.region.has(placed.place()) { trails(trial, placed, each.floor.value(), first, least) }
-    }
   }
 }
 
@@ -91,15 +88,6 @@ proof fn none_is_worse(trial: Trial, place: Span, least: Multiple, line: Vector)
   require found.is_at_most(least)
 
   claim is_worst(trial, place, line)
-
-  prove every placed: Load {
-    every known: Multiple {
-      if trails(trial, placed, known, place, least) { is_no_worse(trial, placed, place, line) }
-    }
-  } by {
-    fraction.is_transitive(found, least, known)
-    fraction.is_transitive(known, found, least)
-  }
 }
 
 proof fn place_is_allowed(
@@ -135,7 +123,6 @@ pub proof fn verdict_is_true_everywhere(worst: Worst, trial: Trial) {
 
   :at(place, line, failures) = worst else return
   once = Multiple { numerator: 1, denominator: 1 }
-  prove line.d.value() >= 0 and line.scale.value() > 0
   found = Multiple { numerator: line.d.value(), denominator: line.scale.value() }
   if once.is_at_most(found) {
     prove every placed: Load {
@@ -143,11 +130,8 @@ pub proof fn verdict_is_true_everywhere(worst: Worst, trial: Trial) {
         if trial.carries(placed, known) and found.is_at_most(known) { trial.carries(placed, once) }
       }
     } by {
-      fraction.is_transitive(once, found, known)
       carrying.carries_less(trial.structure, trial.shares(placed), known, once)
     }
-
-    prove is_worst(trial, place, line)
   } else {
     prove every placed: Load {
       every built: Structure {

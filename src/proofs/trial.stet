@@ -98,7 +98,6 @@ proof fn point_is_carried(
   strip = trial.skyline.strips[at]
   piece = point_at(point.x.units, trial.exact_unit_force())
   loading.shares_of_point(point, trial.width, trial.skyline, nothing.size, at)
-  prove strip.is_listed(span, backs)
   prove backs[strip.block] is some(back)
     and carrying.is_within(piece, back, trial.exact_unit_force())
   prove trial.shares(placed) == with_piece(nothing, strip.block, piece)
@@ -192,23 +191,6 @@ proof fn gain_fits(trial: Trial, tally: Tally, block: Int, growth: Growth) {
   )
 }
 
-proof fn total_steps(tally: Tally, gain: [Piece], block: Int) {
-  require 0 <= block < gain.size, tally.backs.size == gain.size == tally.core.size
-  require tally.backs[block] is not none or gain[block] == Piece { force: 0, moment: 0 }
-
-  spec (before, after) = (tally.total(gain, block), tally.total(gain, block + 1))
-  spec added = with_piece(tally.core, block, scaled(gain[block], tally.times))
-  claim if tally.backs[block] is none {
-    after == before
-  } else {
-    carrying.is_mix(1, after, 1, before, 1, added)
-  }
-
-  prove tally.backs[..block + 1].count(slot => slot is not none)
-    == tally.backs[..block].count(slot => slot is not none)
-      + (if tally.backs[block] is none { 0 } else { 1 })
-}
-
 spec fn scaled(piece: Piece, times: Int) -> Piece {
   Piece { force: times * piece.force, moment: times * piece.moment }
 }
@@ -229,7 +211,6 @@ proof fn tally_skips(trial: Trial, tally: Tally, block: Int, multiple: Multiple)
     }
   } by {
     gain_fits(trial, tally, block, growth)
-    total_steps(tally, trial.gain(growth), block)
   }
 }
 
@@ -260,7 +241,6 @@ proof fn tally_grows(
     spec added = with_piece(tally.core, block, scaled(gain[block], tally.times))
     gain_fits(trial, tally, block, growth)
     scaled_is_within(gain[block], back, force, tally.times)
-    total_steps(tally, gain, block)
     carrying.carries_both(
       trial.structure,
       tally.total(gain, block + 1),
@@ -286,7 +266,6 @@ proof fn tally_ends(trial: Trial, tally: Tally, times: Int, count: Int, multiple
     }
   } by {
     spec gain = trial.gain(growth)
-    prove tally.backs[..tally.backs.size] == tally.backs
     carrying.carries_part(
       trial.structure,
       mix(1, tally.core, times, gain),
@@ -360,12 +339,9 @@ proof fn ends_are_carried(
   })
 
   shares_are_spread(trial, inner)
-  shares_are_spread(trial, placed)
-  prove core == trial.spread_over(middle)
 
   leftward = Growth { before: middle, after: Span { ..middle, from: placed.place().from } }
   rightward = Growth { before: leftward.after, after: placed.place() }
-  prove leftward.is_in(ends.left) and rightward.is_in(ends.right)
   (u, v) = (mix(1, core, 2, trial.gain(leftward)), mix(1, core, 2, trial.gain(rightward)))
   carrying.carries_both(trial.structure, mix(1, u, 1, v), u, left, v, right)
   carrying.carries_part(
