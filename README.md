@@ -1,6 +1,6 @@
 # Abbey Arch Thrust Lines
 
-`thrust` finds whether a line of compression fits inside a stone arch and its piers. It reports the least and greatest outward push, today and under proposed loads, and the load at which the arch would collapse, with a drawing of the hinges.
+`thrust` finds whether a line of compression fits inside a stone arch and its piers. It reports the least and greatest outward push, today and under proposed loads, and the load at which the arch would collapse, with a drawing of the hinges. It can also find the worst place for a load that moves.
 
     stet build -o tmp/thrust
     tmp/thrust examples/passage.json
@@ -22,9 +22,9 @@ It prints this, and then a sketch of the arch:
       arch joint 10       hinges on its inner edge, at (2.762, 2.811)
       right pier joint 1  hinges on its outer edge, at (3.700, 0.000)
 
-`--details` adds each block's loads and each line's path, and `--drawing` saves a scale drawing, though never over a survey. The exit code is 0 if the arch stands both today and with the proposed loads, 1 if it doesn't, 2 if the survey is refused, and 3 if the output can't be written.
+`--details` adds each block's loads and each line's path, and `--drawing` saves a scale drawing, though never over a survey. The exit code is 0 if the arch stands today, with the proposed loads, and with each movable load at its worst place, 1 if it doesn't, 2 if the survey is refused, and 3 if the output can't be written.
 
-The blocks are rigid, and their joints take no tension. Stone never crushes, the ground never gives, and **no margin of safety is applied**. The proposed loads all grow together where they were entered, and a floor that's full on one side can be worse. If a collapse involves sliding, the real one may come sooner, and the report says so.
+The blocks are rigid, and their joints take no tension. Stone never crushes, the ground never gives, and **no margin of safety is applied**. The proposed loads all grow together where they were entered, and a floor that's full on one side can be worse, so try it as a movable load. If a collapse involves sliding, the real one may come sooner, and the report says so.
 
 Rubble only weighs: it doesn't push sideways or spread a load. None is counted on a pier's battered back or under an overhang. A spread load is cut at the blocks, and each piece goes to one block.
 
@@ -41,6 +41,29 @@ A survey is a JSON file, like [examples/passage.json](examples/passage.json). Le
 | `fill` | The `level` of the rubble's top, and its `unit_weight`. |
 | `proposed_loads` | Loads, each with a `name` and a `kind`. A `"point"` has an `x` and a `force` in kN. A `"spread"` runs `from` one x `to` another, with a `pressure` in kN/m². |
 | `existing_loads` | The same, for what's there today. These don't grow toward collapse. |
+| `movable_loads` | Loads, each with a `name`, a `kind` and a range, `from` one x `to` a greater one, over the masonry. A `"point"` has a `force`, and a `"spread"` has a `pressure`. |
+
+## Movable loads
+Guests and furniture move. Add this to the example's survey:
+
+    "movable_loads": [
+      { "kind": "spread", "name": "guests", "from": -0.7, "to": 3.7, "pressure": 2 },
+      { "kind": "point", "name": "bath", "from": -0.7, "to": 3.7, "force": 5 }
+    ]
+
+Each gets a paragraph, which goes on to list the joints that give way:
+
+    Movable load 1 (guests) is worst from x = 0.238 to 2.147, where the arch STANDS.
+      Collapse load: 8.39 kN/m², which is 4.197 times the load.
+
+    Movable load 2 (bath) is worst at x = 1.244, where the arch STANDS.
+      Collapse load: 8.01 kN, which is 1.602 times the load.
+
+A point may stand at any whole millimetre of its range, and a spread may cover any stretch of it, from one whole millimetre to a later one. It goes on top of the existing and proposed loads, and only it grows. The worst place has the least collapse factor, and the arch FALLS if that's below 1. A tie goes to the leftmost point, or to the shortest stretch and then the leftmost. There's no worst place if the arch falls without the load, or if no multiple of it makes the arch hinge or slide.
+
+The load with the least factor is shown in the sketch, and in a last panel of the drawing. Movable loads get no warnings, and aren't in `--details`. One load of each kind takes a second or two on a typical arch of 50 blocks, and about a minute on 500.
+
+**Only one movable load is tried at a time, on one unbroken stretch.** The guests and the bath together, or guests in two separate places, can be worse than anything that's reported.
 
 ## Warnings
 A survey can make the arch look stronger than it is. The report warns of three signs of that, whether the arch stands or falls:
@@ -65,7 +88,9 @@ A *safe line* passes within every joint, and exceeds no joint's friction limit. 
 - Safe lines carry the collapse load and every smaller multiple of the proposed loads, and none carries more. If no multiple is said to make the arch hinge or slide, safe lines carry every multiple.
 - At collapse, each listed joint is at the listed limit on every safe line that carries that load, and no limit that all those lines reach is left out. A joint that comes apart stands for all of its limits.
 - For an arch that falls, every line breaks one of the listed limits, so those joints are enough to bring it down. None is listed needlessly: with any one left out, the rest wouldn't be enough.
-- The exit code for a survey is 0 only if it has a safe line both today and with the proposed loads, and 1 only if it hasn't.
+- A movable load's worst place is one that it's allowed. No allowed place has a smaller collapse factor, and none with the same factor should have won the tie. The factor and the listed joints are those of an ordinary load there, on top of the existing and proposed loads.
+- If the arch is found to stand under a movable load, a safe line carries it at every place, and if it's found to fall, there's a place with none. If no multiple is found to bring a collapse, safe lines carry every multiple at every place. The arch is found to fall without the load just when it falls today or with the proposed loads.
+- The exit code for a survey is 0 only if it has a safe line today, with the proposed loads, and with each movable load at each of its places, and 1 only if it hasn't.
 
 The program also checks that no stone is above the edge that it takes as the top, and refuses the survey if any is. That check is proved to miss nothing, and the edge is proved to belong to the block that gets the loads there.
 
@@ -85,6 +110,7 @@ The program also checks that no stone is above the edge that it takes as the top
 - The weights of stone and fill, and where they act. These are compared with hand calculations, and with a sum over millimetre columns on generated arches and piers.
 - That a joint which leaves the stone is refused, so that no blocks overlap.
 - The printed report and the drawings. On generated arches and piers, their verdicts, figures and hinges are read back and looked up in the survey, and the listed joints have to form a mechanism.
+- Printing the movable loads' paragraphs, and choosing and drawing the one that's pictured.
 - Printing the warnings, and the names of the blocks in them. On generated arches and piers, the paragraph is compared with one that's worked out from the survey alone.
 
-The tests also compare with the known least thickness of a semicircular arch, and with a search of all four-hinge mechanisms by virtual work.
+The tests also compare with the known least thickness of a semicircular arch, and with a search of all four-hinge mechanisms by virtual work. On arches a few centimetres across, the worst place is compared with writing a survey for every place.
