@@ -18,10 +18,14 @@ None.
 9. A warning changes no verdict, figure, hinge, picture, refusal or exit code.
 10. No place that a movable load is allowed has a smaller collapse factor than the one reported, so STANDS and "no multiple" are true of every place.
 11. A movable load's factor and hinges are exactly those of the reported place.
+12. A half survey, which is one with a `centre_line`, gets the same answer as the whole survey that it stands for. Every other rule here is about that whole survey.
 
 ## Other rules
 - Only the joints in the survey can hinge or slide, and a line is tested only there. What lies between two joints is one rigid block, so list a pier's real bed joints.
 - Each arch joint comes strictly after the one before on both outlines. Outlines that touch, repeat a point or run right to left are refused, and so is a joint that leaves the stone or crosses another.
+- In a half survey, each outline goes on through its reflected points, and a last point that's exactly on the centre line is shared. The joints are reflected and numbered on. The last is the crown joint if both its ends are on the centre line, and otherwise a keystone spans the middle. With just one end there, it touches its own reflection, which is refused as out of order.
+- A half survey's right pier is the reflection of its left. Beds in its `right_pier` are refused, but an empty list is allowed. So that nothing is guessed, a joint is refused if it names a point that's only in the reflected half.
+- A half survey's existing loads are each put on the other side too, with the same name, and numbered after the entered ones in the same order. There's no exception: one on the centre line counts twice, one that crosses it overlaps its reflection, and one on the right is reflected to the left. Proposed and movable loads aren't reflected.
 - A pier's top bed is below the springing's outer end, and no higher than its inner end.
 - A pier that's thicker than the arch rises plumb from its top bed to a shoulder, level with the springing's outer end. A thinner one slopes straight to that end.
 - Fill and loads rest on the topmost block under them, over the arch and the shoulders. No rubble is counted and no load rests under an overhang or on a pier's battered back, and a load that reaches past the shoulders is refused.
@@ -42,5 +46,5 @@ None.
 - A warning numbers a load from 1 in its own list, counting spread loads too, and loads are warned of in that order. It names the two blocks as `--details` does, left first.
 - A spread load gets no warning. Nor does a point load at the far edge of the masonry, or a side with no pier.
 - Pushes are rounded to the nearest 0.01 kN, and a negative one is inward. The collapse load and its factor are rounded down.
-- Coordinates are within 10,000 m of the origin. The width, unit weights and friction are above 0 and at most 1,000, and forces and pressures are above 0 and at most 1,000,000.
+- Coordinates are within 10,000 m of the origin, and that includes the centre line and every reflection. The width, unit weights and friction are above 0 and at most 1,000, and forces and pressures are above 0 and at most 1,000,000.
 - The drawing replaces a file of its name, unless that begins with `{` as a survey does. Then nothing is saved or printed, and the exit code is 2.
