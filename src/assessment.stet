@@ -9,11 +9,12 @@ import ./movable { Worst }
 import ./skyline { Skyline }
 import ./statics { Structure }
 import ./survey { MovableLoad, Survey }
+import ./symmetry
 import ./trial { Trial }
 import ./verdict { Verdict, judge }
 
 pub type Assessment {
-  pub readonly survey: Survey,
+  pub readonly survey: Survey,  // the whole arch, even if only half was entered
   pub readonly masonry: Masonry,
   pub readonly skyline: Skyline,
   pub readonly loading: Loading,
@@ -44,9 +45,10 @@ pub type Assessment {
     }
   }
 
-pub fn Assessment.new(survey: Survey) -> Assessment {
-  claim if succeeds { result.survey == survey }
+pub fn Assessment.new(entered: Survey) -> Assessment {
+  claim if succeeds { result.survey == entered }
 
+  survey = symmetry.whole_survey(entered)
   masonry = Masonry(survey)
   skyline = Skyline(masonry)
   loading = Loading(survey, masonry, skyline)

@@ -141,6 +141,48 @@ test "an empty list of movable loads changes nothing" with scenarios {
   })
 }
 
+fn half_gable() -> Text {
+  gable
+    .replace(", [4, 0]", "")
+    .replace(", [5, 0]", "")
+    .replace(", [3, 3]", "")
+    .replace(`"width"`, `"centre_line": 2, "width"`)
+}
+
+test "half a survey is answered as the whole is, tables and drawing included" with scenarios {
+  with_tool(() => {
+    expect run_command("- --details --drawing half.svg", input: half_gable())
+      == run_command("gable.json --details --drawing whole.svg")
+    expect read_file("half.svg") == drawing.svg(Assessment(survey.parse(gable)))
+  })
+}
+
+test "a half survey may have an empty right pier, but no beds in it" with scenarios {
+  with_tool(() => {
+    input = half_gable().replace(`"width"`, `"right_pier": [], "width"`)
+    expect run_command("-", input: input) == run_command("gable.json")
+    expect run_command("-", input: input.replace("[]", `[{ "level": -1, "inner": 4, "outer": 5 }]`))
+      == refused(
+        "a survey with a centre_line can't list beds in right_pier: "
+          + "it's the reflection of left_pier"
+      )
+  })
+}
+
+test "the centre line and the reflections have a coordinate's limits" with scenarios {
+  with_tool(() => {
+    (centre, message) = each(
+      ("10000.001", `"centre_line": must be -10000 to 10000`),
+      ("-10000.001", `"centre_line": must be -10000 to 10000`),
+      ("5000", "the reflection of x = -1.000 in the centre_line must be -10000 to 10000"),
+      ("-5000", "the reflection of x = 2.000 in the centre_line must be -10000 to 10000"),
+    )
+
+    input = half_gable().replace(`"centre_line": 2`, `"centre_line": ` + centre)
+    expect run_command("-", input: input) == refused(message)
+  })
+}
+
 test "a damaged survey is refused or assessed, and never panics" (
   at: u16,
   byte: u8,

@@ -329,12 +329,7 @@ fn check_joints(survey: Survey) {
 
   joints = survey.joints
   if joints.size < 2 { fail Refusal.too_few_joints }
-
-  for i, (inner, outer) in joints {
-    if not (1 <= inner <= survey.inner.size and 1 <= outer <= survey.outer.size) {
-      fail Refusal.no_such_point(i + 1)
-    }
-  }
+  check_joints_name_points(survey)
 
   for i in 1..joints.size {
     if joints[i].0 <= joints[i - 1].0 or joints[i].1 <= joints[i - 1].1 {
@@ -344,6 +339,14 @@ fn check_joints(survey: Survey) {
 
   if joints.first() != (1, 1) or joints.last() != (survey.inner.size, survey.outer.size) {
     fail Refusal.springing_without_joint
+  }
+}
+
+pub fn check_joints_name_points(survey: Survey) {
+  for i, (inner, outer) in survey.joints {
+    if not (1 <= inner <= survey.inner.size and 1 <= outer <= survey.outer.size) {
+      fail Refusal.no_such_point(i + 1)
+    }
   }
 }
 

@@ -11,6 +11,8 @@ pub table Feature | title: Str {
 pub data Line { feature: Feature, segment: Segment }
 
 pub type Refusal =
+  | right_pier_in_half
+  | reflection_out_of_range(x: Metres)
   | too_few_joints
   | no_such_point(joint: Int)
   | joint_out_of_order(joint: Int)
@@ -26,6 +28,10 @@ pub type Refusal =
 
 pub fn Refusal.message(self) -> Text {
   match self {
+    :right_pier_in_half =>
+      "a survey with a centre_line can't list beds in right_pier: it's the reflection of left_pier"
+    :reflection_out_of_range(x) =>
+      "the reflection of x = {x} in the centre_line must be -10000 to 10000"
     :too_few_joints => "an arch needs at least two joints, one at each springing"
     :no_such_point(joint) => "joint {joint} names a point that its outline doesn't have"
     :joint_out_of_order(joint) =>

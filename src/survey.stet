@@ -19,6 +19,9 @@ pub data Survey is Json {
   width: Width,  // how much of the passage's length is analysed
   stone: Stone,
 
+  // The x of a symmetric arch's axis. With it, the survey gives only the left half.
+  centre_line: Position? = none,
+
   // Both outlines run from the left springing to the right.
   inner: List<(Position, Position)>,
   outer: List<(Position, Position)>,

@@ -1,0 +1,112 @@
+import ./assessment { Assessment }
+import ./samples { bath, floor, gable, guests, post }
+import ./survey { Fill }
+
+fn half_gable() -> Survey {
+  Survey {
+    ..gable(),
+    centre_line: 2,
+    inner: [(0, 0), (2, 2)],
+    outer: [(-1, 0), (2, 3)],
+    joints: [(1, 1), (2, 2)],
+  }
+}
+
+test "a survey with no centre line is left as it is" (entered: Survey) {
+  whole = Survey { ..entered, centre_line: none }
+  expect whole_survey(whole) == whole
+}
+
+test "a last joint along the centre line is the crown joint" {
+  expect whole_survey(half_gable()) == gable()
+}
+
+test "a keystone spans the middle, even if it's the only block" {
+  expect whole_survey(Survey { ..half_gable(), joints: [(1, 1)] })
+    == Survey { ..gable(), joints: [(1, 1), (3, 3)] }
+}
+
+test "a last point that's a millimetre short of the centre line isn't shared" {
+  expect whole_survey(Survey { ..half_gable(), centre_line: 2.001 }) == Survey {
+    ..gable(),
+    inner: [(0, 0), (2, 2), (2.002, 2), (4.002, 0)],
+    outer: [(-1, 0), (2, 3), (2.002, 3), (5.002, 0)],
+    joints: [(1, 1), (2, 2), (3, 3), (4, 4)],
+  }
+}
+
+test "one outline may have a crown where the other has none" {
+  half = Survey {
+    ..half_gable(),
+    inner: [(0, 0), (1, 1)],
+    outer: [(-1, 0), (-0.5, 1), (0, 2), (2, 3)],
+    joints: [(1, 1), (2, 3)],
+  }
+
+  expect whole_survey(half) == Survey {
+    ..gable(),
+    inner: [(0, 0), (1, 1), (3, 1), (4, 0)],
+    outer: [(-1, 0), (-0.5, 1), (0, 2), (2, 3), (4, 2), (4.5, 1), (5, 0)],
+    joints: [(1, 1), (2, 3), (3, 5), (4, 7)],
+  }
+}
+
+test "the right pier reflects the left, from its foot up" {
+  left_pier: List<Bed> = [
+    Bed { level: -3, inner: 0.5, outer: -3 },
+    Bed { level: -1, inner: 0, outer: -2 },
+  ]
+  expect whole_survey(Survey { ..half_gable(), left_pier }) == Survey {
+    ..gable(),
+    left_pier,
+    right_pier: [Bed { level: -3, inner: 3.5, outer: 7 }, Bed { level: -1, inner: 4, outer: 6 }],
+  }
+}
+
+test "the fill, and proposed and movable loads on either side, stay as they were entered" {
+  whole = Survey {
+    ..gable(),
+    fill: Fill { level: 4, unit_weight: 18 },
+    proposed_loads: [post(1, 10), floor(3, 5, 2)],
+    movable_loads: [bath(2.5, 5, 1), guests(-1, 1, 2)],
+  }
+
+  Survey { centre_line, inner, outer, joints, .. } = half_gable()
+  expect whole_survey(Survey { ..whole, centre_line, inner, outer, joints }) == whole
+}
+
+test "a joint has to name points of the half that was entered" {
+  point = each(Int.min_value(), 0, 3, Int.max_value())
+  joint = each((point, 2), (2, point))
+  expect whole_survey(Survey { ..half_gable(), joints: [(1, 1), joint] }) fails :no_such_point(2)
+}
+
+test "a half is refused for whatever its whole would be" {
+  empty = Survey { ..half_gable(), inner: [], outer: [], joints: [] }
+  expect Assessment(empty) fails :too_few_joints
+
+  backward = Survey { ..half_gable(), joints: [(2, 2), (1, 1)] }
+  expect Assessment(backward) fails :joint_out_of_order(2)
+
+  // These run past the centre line, lie to its right, and give both halves.
+  expect Assessment(Survey { ..half_gable(), centre_line: 1.999 }) fails :crossing(_, _)
+  expect Assessment(Survey { ..half_gable(), centre_line: -2 }) fails :not_left_to_right
+  expect Assessment(Survey { ..gable(), centre_line: 2 }) fails :repeated_point(_)
+}
+
+test "a last joint with just one end on the centre line shares it with its reflection" {
+  half = each(
+    Survey { ..half_gable(), inner: [(0, 0), (1, 2)] },
+    Survey { ..half_gable(), outer: [(-1, 0), (1, 3)] },
+  )
+
+  expect Assessment(half) fails :joint_out_of_order(3)
+}
+
+test "a reflection may reach the limit of a coordinate, but not pass it" {
+  far = Survey { ..half_gable(), centre_line: 4999.5 }
+  expect whole_survey(far).outer[3].0 == 10_000
+
+  on_pier = Survey { ..far, left_pier: [Bed { level: -1, inner: 0, outer: -1.001 }] }
+  expect whole_survey(on_pier) fails :reflection_out_of_range(_)
+}
