@@ -1,7 +1,7 @@
 // Turns a survey of the left half of a symmetric arch into the whole survey that it stands for.
 import ./masonry
 import ./refusal { Refusal }
-import ./survey { Bed, Position, Survey }
+import ./survey { Bed, Load, PointLoad, Position, SpreadLoad, Survey }
 
 // A survey with no centre line is whole already.
 pub fn whole_survey(entered: Survey) -> Survey {
@@ -11,6 +11,7 @@ pub fn whole_survey(entered: Survey) -> Survey {
 
   inner = whole_outline(entered.inner, centre)
   outer = whole_outline(entered.outer, centre)
+  reflected_loads = entered.existing_loads.map(load => reflect_load(load, centre))
   Survey {
     ..entered,
     centre_line: none,
@@ -18,6 +19,7 @@ pub fn whole_survey(entered: Survey) -> Survey {
     outer,
     joints: whole_joints(entered, centre, inner.size, outer.size),
     right_pier: entered.left_pier.map(bed => reflect_bed(bed, centre)),
+    existing_loads: entered.existing_loads + reflected_loads,
   }
 }
 
@@ -27,6 +29,16 @@ fn reflect(x: Position, centre: Position) -> Position {
 
 fn reflect_bed(bed: Bed, centre: Position) -> Bed {
   Bed { level: bed.level, inner: reflect(bed.inner, centre), outer: reflect(bed.outer, centre) }
+}
+
+fn reflect_load(load: Load, centre: Position) -> Load {
+  match load {
+    :point(point) => :point(PointLoad { ..point, x: reflect(point.x, centre) })
+    :spread(spread) => {
+      (from, to) = (reflect(spread.to, centre), reflect(spread.from, centre))
+      :spread(SpreadLoad { ..spread, from, to })
+    }
+  }
 }
 
 fn whole_outline(half: [(Position, Position)], centre: Position) -> List<(Position, Position)> {

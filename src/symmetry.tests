@@ -56,11 +56,34 @@ test "the right pier reflects the left, from its foot up" {
     Bed { level: -3, inner: 0.5, outer: -3 },
     Bed { level: -1, inner: 0, outer: -2 },
   ]
+
   expect whole_survey(Survey { ..half_gable(), left_pier }) == Survey {
     ..gable(),
     left_pier,
     right_pier: [Bed { level: -3, inner: 3.5, outer: 7 }, Bed { level: -1, inner: 4, outer: 6 }],
   }
+}
+
+fn existing_loads_for(take existing_loads: List<Load>) -> List<Load> {
+  whole_survey(Survey { ..half_gable(), existing_loads }).existing_loads
+}
+
+test "existing loads on either side are followed by their reflections, in the same order" {
+  expect existing_loads_for([post(0.5, 3), floor(-1, 1, 2), post(4.5, 7)])
+    == [post(0.5, 3), floor(-1, 1, 2), post(4.5, 7), post(3.5, 3), floor(3, 5, 2), post(-0.5, 7)]
+}
+
+test "an existing load on or across the centre line is reflected like any other" {
+  expect existing_loads_for([post(2, 3)]) == [post(2, 3), post(2, 3)]
+  expect existing_loads_for([floor(1, 2.5, 2)]) == [floor(1, 2.5, 2), floor(1.5, 3, 2)]
+}
+
+test "an existing load that's off the masonry is refused, however far" {
+  off = Survey { ..half_gable(), existing_loads: [post(-1.001, 3)] }
+  expect Assessment(off) fails :load_off_masonry("post", -1000, 5000)
+
+  far_off = each(post(-10_000, 3), floor(-10_000, 0, 2))
+  expect existing_loads_for([far_off]) fails :reflection_out_of_range(_)
 }
 
 test "the fill, and proposed and movable loads on either side, stay as they were entered" {
