@@ -259,9 +259,9 @@ fn case_file(name: Str) -> Text {
   contents.utf8() else panic("{name} isn't text")
 }
 
-fn check_case(name: Str, exit_code: u8) {
+fn check_case(name: Str, exit_code: u8, command: Str = "-") {
   with_tool(() => {
-    expect run_command("-", input: case_file("{name}.json"))
+    expect run_command(command, input: case_file("{name}.json"))
       == CommandResult { exit_code, stdout: case_file("{name}.txt") }
   })
 }
@@ -327,5 +327,37 @@ test "the bath's range can't reach past a shoulder, or be a single place" with s
 
     input = case_file("guests_and_bath.json").replace(`"from": -0.7, "to": 3.7, "force"`, range)
     expect run_command("-", input: input) == refused(message)
+  })
+}
+
+test "half of the passage has a keystone, and proposed loads over the whole arch" with scenarios {
+  check_case("half_passage", exit_code: 0)
+}
+
+test "a half with a crown joint has its existing loads on both sides of the tables" with scenarios {
+  check_case("half_crown_joint", exit_code: 0, command: "- --details")
+}
+
+test "half of a pointed arch has a movable load on its right" with scenarios {
+  check_case("half_pointed", exit_code: 0)
+}
+
+test "a reflected post over a joint is warned of by its own number" with scenarios {
+  check_case("half_posts", exit_code: 1)
+}
+
+test "half of the passage can't have its own right pier, or a load past that shoulder"
+    with scenarios {
+  with_tool(() => {
+    half = case_file("half_passage.json")
+    beds = `{"level": 0, "inner": 3, "outer": 3.7}, {"level": 1, "inner": 3, "outer": 3.7}`
+    expect run_command("-", input: half.replace(`"fill"`, `"right_pier": [` + beds + `], "fill"`))
+      == refused(
+        "a survey with a centre_line can't list beds in right_pier: "
+          + "it's the reflection of left_pier"
+      )
+    expect run_command("-", input: half.replace(`"to": 3.7`, `"to": 3.701`)) == refused(
+      `the load "guest room floor" must lie over the masonry, which runs from x = -0.700 to 3.700`
+    )
   })
 }
