@@ -188,7 +188,7 @@ test "a damaged survey is refused or assessed, and never panics" (
   byte: u8,
   is_digit: Bool,
 ) {
-  var source = copy gable.bytes
+  var source = each(gable, half_gable()).into_bytes()
   digits = List.filled_by(source.size, i => i).filter(i => source[i].is_digit())
   if is_digit {
     source[digits[at % digits.size]] = '0' + byte % 10

@@ -1,6 +1,10 @@
 import ./assessment { Assessment }
+import ./details
+import ./drawing
+import ./report
 import ./samples { bath, floor, gable, guests, post }
-import ./survey { Fill }
+import ./sketch
+import ./survey { Fill, Metres }
 
 fn half_gable() -> Survey {
   Survey {
@@ -132,4 +136,91 @@ test "a reflection may reach the limit of a coordinate, but not pass it" {
 
   on_pier = Survey { ..far, left_pier: [Bed { level: -1, inner: 0, outer: -1.001 }] }
   expect whole_survey(on_pier) fails :reflection_out_of_range(_)
+}
+
+type Centre = Int where -9_990_000 <= it <= 9_990_000
+type Blocks = Int where 1 <= it <= 8
+type Edges = Int where 2 <= it <= 5
+type Thickness = Int where 200 <= it <= 700
+type Degrees = Int where 45 <= it <= 110
+type BedCount = Int where 0 <= it <= 3
+type Offset = Int where -1400 <= it <= 1400
+
+// A round arch of 2 m inner radius, which is laid out whole and then cut in half. Lengths are in
+// millimetres, and angles are from the crown.
+data Symmetric {
+  centre: Centre,
+  blocks: Blocks,
+  inner_edges: Edges,  // to each block
+  outer_edges: Edges,
+  thickness: Thickness,
+  springing: Degrees,
+  beds: BedCount,
+  offsets: [Offset; 3],
+}
+
+fn metres(mm: Int) -> Position { Position(Metres.units(mm)) }
+
+fn whole_mm(length: F64) -> Int { length.round().to_int() else panic("it's finite") }
+
+fn Symmetric.x(self, offset: Int) -> Position { metres(@centre + offset) }
+
+fn Symmetric.arc(self, radius: Int, edges: Size) -> List<(Position, Position)> {
+  List.filled_by(edges + 1, i => {
+    angle = F64(@springing).to_radians() * F64(2 * i - edges) / F64(edges)
+    (@x(whole_mm(F64(radius) * angle.sin())), metres(whole_mm(F64(radius) * angle.cos())))
+  })
+}
+
+fn Symmetric.pier(self, outward: Int) -> List<Bed> {
+  inner = whole_mm(2000 * F64(@springing).to_radians().sin())
+  List.filled_by(@beds, i => Bed {
+    level: metres(500 * i - 2000),
+    inner: @x(outward * inner),
+    outer: @x(outward * (inner + 1500 - 100 * i)),
+  })
+}
+
+fn Symmetric.whole(self) -> Survey {
+  [a, b, c] = @offsets
+  Survey {
+    ..gable(),
+    inner: @arc(2000, @blocks * @inner_edges),
+    outer: @arc(2000 + @thickness, @blocks * @outer_edges),
+    joints: List.filled_by(@blocks + 1, i => (i * @inner_edges + 1, i * @outer_edges + 1)),
+    left_pier: @pier(-1),
+    right_pier: @pier(1),
+    fill: Fill { level: 2.5, unit_weight: 18 },
+    existing_loads: [
+      post(@x(a), 2),
+      floor(@x(-1500), @x(b), 1),
+      post(@x(-a), 2),
+      floor(@x(-b), @x(1500), 1),
+    ],
+    proposed_loads: [post(@x(c), 30)],
+  }
+}
+
+fn Symmetric.half(self) -> Survey {
+  (whole, centre) = (@whole(), @x(0))
+  Survey {
+    ..whole,
+    centre_line: centre,
+    inner: whole.inner.filter(((x, _)) => x <= centre),
+    outer: whole.outer.filter(((x, _)) => x <= centre),
+    joints: whole.joints.filter(((inner, _)) => whole.inner[inner - 1].0 <= centre),
+    right_pier: [],
+    existing_loads: whole.existing_loads[..2],
+  }
+}
+
+// Coarse outlines may cross, and then the answer is a refusal.
+fn answer(survey: Survey) -> List<Text> {
+  found = Assessment(survey) catch refusal { return [refusal.message()] }
+  [report.text(found), sketch.text(found), details.text(found), drawing.svg(found)]
+}
+
+test "half of a symmetric arch gets the answer of the whole" (arch: Symmetric) {
+  expect whole_survey(arch.half()) == arch.whole()
+  expect answer(arch.half()) == answer(arch.whole())
 }

@@ -44,3 +44,23 @@ grep -qF 'which is 2.763 times the proposed loads' out
 "$PROGRAM" posts.json > out
 [ "$(grep -c 'is between' out)" = 4999 ]
 grep -qF 'existing load 5000 is between arch block 4999 and arch block 5000.' out
+
+# The left half of that arch, with a post on each of its points, is answered as the whole would be.
+# Each list of points or joints is cut after the crown, and each post is reflected by its sign.
+left_half() {
+  awk -F '\\], ' '/^"(inner|outer|joints)"/ {
+    for (i = 1; i <= 2501; i++) printf "%s]%s", $i, i < 2501 ? ", " : "],\n"
+    next
+  } 1' large.json
+}
+
+posts=$(left_half | sed -n 's/^"outer": \[\(.*\)\],$/\1/p' |
+  sed 's/\[\([-0-9.]*\), [-0-9.]*\]/{ "kind": "point", "name": "post", "x": \1, "force": 1000000 }/g')
+reflections=$(echo "$posts" | sed 's/"x": -/"x": /g')
+{ echo "{ \"centre_line\": 0, \"existing_loads\": [$posts],"; left_half | sed 1d; } > half.json
+{ echo "{ \"existing_loads\": [$posts, $reflections],"; sed 1d large.json; } > whole.json
+
+"$PROGRAM" half.json --details --drawing half.svg > half.out
+"$PROGRAM" whole.json --details --drawing whole.svg > whole.out
+cmp half.out whole.out
+cmp half.svg whole.svg
