@@ -46,9 +46,14 @@ pub type Assessment {
   }
 
 pub fn Assessment.new(entered: Survey) -> Assessment {
-  claim if succeeds { result.survey == entered }
+  claim if succeeds { symmetry.stands_for(entered, result.survey) }
 
-  survey = symmetry.whole_survey(entered)
+  assess(symmetry.whole_survey(entered))
+}
+
+fn assess(survey: Survey) -> Assessment {
+  claim if succeeds { result.survey == survey }
+
   masonry = Masonry(survey)
   skyline = Skyline(masonry)
   loading = Loading(survey, masonry, skyline)

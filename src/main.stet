@@ -10,6 +10,7 @@ import ./refusal { Refusal }
 import ./report
 import ./sketch
 import ./survey
+import ./symmetry
 
 // Finds whether a line of thrust fits inside a stone arch and its piers, and what added load would
 // make it collapse. Exits with 0 if the arch stands today, with the proposed loads, and with each
@@ -29,11 +30,11 @@ const exit_refused: u8 = 2
 const exit_output_lost: u8 = 3
 
 fn run(options: Options) -> u8 {
-  // 0 means that the survey which was read has its safe lines, and 1 that it hasn't.
+  // 0 means that the whole arch which was surveyed has its safe lines, and 1 that it hasn't.
   claim if succeeds and result <= 1 {
     last survey.parse returned surveyed
       and last Assessment.new returned found
-      and found.survey == surveyed
+      and symmetry.stands_for(surveyed, found.survey)
       and (result == 0) == (found.has_safe_lines() and found.has_safe_line_everywhere())
   }
 

@@ -3,8 +3,116 @@ import ./masonry
 import ./refusal { Refusal }
 import ./survey { Bed, Load, PointLoad, Position, SpreadLoad, Survey }
 
-// A survey with no centre line is whole already.
+// A survey with no centre line is whole already. A half keeps all that was entered, and gains only
+// the reflections of its stonework and its existing loads.
+pub spec fn stands_for(entered: Survey, whole: Survey) -> Bool {
+  centre = entered.centre_line else return whole == entered
+  whole.centre_line is none
+    and completes_outline(whole.inner, entered.inner, centre)
+    and completes_outline(whole.outer, entered.outer, centre)
+    and completes_joints(whole, entered, centre)
+    and whole.left_pier == entered.left_pier
+    and are_opposite_piers(whole.left_pier, whole.right_pier, centre)
+    and completes_loads(whole.existing_loads, entered.existing_loads, centre)
+    and whole.width == entered.width
+    and whole.stone == entered.stone
+    and whole.fill == entered.fill
+    and whole.proposed_loads == entered.proposed_loads
+    and whole.movable_loads == entered.movable_loads
+}
+
+spec fn are_opposite(one: Position, other: Position, centre: Position) -> Bool {
+  centre.units - one.units == other.units - centre.units
+}
+
+spec fn are_opposite_points(
+  one: (Position, Position),
+  other: (Position, Position),
+  centre: Position,
+) -> Bool {
+  are_opposite(one.0, other.0, centre) and one.1 == other.1
+}
+
+spec fn completes_outline(
+  whole: [(Position, Position)],
+  half: [(Position, Position)],
+  centre: Position,
+) -> Bool {
+  shared = if half.size > 0 and half[half.size - 1].0 == centre { 1 } else { 0 }
+  whole.size == 2 * half.size - shared and every i, point in half {
+    whole[i] == point and are_opposite_points(point, whole[whole.size - 1 - i], centre)
+  }
+}
+
+spec fn lies_along(joint: (Int, Int), survey: Survey, centre: Position) -> Bool {
+  survey.inner.get(joint.0 - 1)?.0 == centre and survey.outer.get(joint.1 - 1)?.0 == centre
+}
+
+// A joint's reflection names the points that are as far from the outlines' other ends.
+spec fn completes_joints(whole: Survey, half: Survey, centre: Position) -> Bool {
+  has_crown = half.joints.last() is some(last) and lies_along(last, half, centre)
+  paired = half.joints.size - if has_crown { 1 } else { 0 }
+  whole.joints.size == half.joints.size + paired
+    and every i, joint in half.joints { whole.joints[i] == joint }
+    and every i in 0..paired {
+      (left, right) = (half.joints[i], whole.joints[whole.joints.size - 1 - i])
+      left.0 - 1 == whole.inner.size - right.0 and left.1 - 1 == whole.outer.size - right.1
+    }
+}
+
+spec fn are_opposite_piers(left: [Bed], right: [Bed], centre: Position) -> Bool {
+  left.size == right.size and every i, bed in left {
+    bed.level == right[i].level
+      and are_opposite(bed.inner, right[i].inner, centre)
+      and are_opposite(bed.outer, right[i].outer, centre)
+  }
+}
+
+spec fn are_opposite_loads(one: Load, other: Load, centre: Position) -> Bool {
+  one.title() == other.title() and match one {
+    :point(a) => other is :point(b) and a.force == b.force and are_opposite(a.x, b.x, centre)
+    :spread(a) => other is :spread(b)
+      and a.pressure == b.pressure
+      and are_opposite(a.from, b.to, centre)
+      and are_opposite(a.to, b.from, centre)
+  }
+}
+
+spec fn completes_loads(whole: [Load], half: [Load], centre: Position) -> Bool {
+  whole.size == 2 * half.size and every i, load in half {
+    whole[i] == load and are_opposite_loads(load, whole[half.size + i], centre)
+  }
+}
+
+// Both ends of each joint face those of the joint that's as far from the other springing.
+spec fn has_symmetric_joints(whole: Survey, centre: Position) -> Bool {
+  every i, joint in whole.joints {
+    other = whole.joints[whole.joints.size - 1 - i]
+    are_opposite_ends(whole.inner, joint.0, other.0, centre)
+      and are_opposite_ends(whole.outer, joint.1, other.1, centre)
+  }
+}
+
+spec fn are_opposite_ends(
+  outline: [(Position, Position)],
+  one: Int,
+  other: Int,
+  centre: Position,
+) -> Bool {
+  1 <= one <= outline.size
+    and 1 <= other <= outline.size
+    and are_opposite_points(outline[one - 1], outline[other - 1], centre)
+}
+
 pub fn whole_survey(entered: Survey) -> Survey {
+  claim if succeeds { stands_for(entered, result) }
+  claim if entered.centre_line is none { succeeds }
+
+  // A right pier that was measured is never passed over, and the arch is never lopsided.
+  claim if succeeds and entered.centre_line is some(centre) {
+    entered.right_pier.is_empty() and has_symmetric_joints(result, centre)
+  }
+
   centre = entered.centre_line else return entered
   if not entered.right_pier.is_empty() { fail Refusal.right_pier_in_half }
   masonry.check_joints_name_points(entered)
