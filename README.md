@@ -42,6 +42,38 @@ A survey is a JSON file, like [examples/passage.json](examples/passage.json). Le
 | `proposed_loads` | Loads, each with a `name` and a `kind`. A `"point"` has an `x` and a `force` in kN. A `"spread"` runs `from` one x `to` another, with a `pressure` in kN/m². |
 | `existing_loads` | The same, for what's there today. These don't grow toward collapse. |
 | `movable_loads` | Loads, each with a `name`, a `kind` and a range, `from` one x `to` a greater one, over the masonry. A `"point"` has a `force`, and a `"spread"` has a `pressure`. |
+| `centre_line` | The x of a symmetric arch's upright axis. With it, the survey gives only the left half. |
+
+## Half a symmetric arch
+If an arch was measured on one side, give its `centre_line` and its left half. This gets the same answer as the example:
+
+    {
+      "width": 1,
+      "stone": { "unit_weight": 22, "friction": 0.6 },
+      "centre_line": 1.5,
+      "inner": [[0, 2], [0.061, 2.423], [0.238, 2.811], [0.518, 3.134], [0.877, 3.364], [1.287, 3.485]],
+      "outer": [[-0.3, 2], [-0.227, 2.507], [-0.014, 2.973], [0.321, 3.36], [0.752, 3.637], [1.244, 3.782]],
+      "joints": [[1, 1], [2, 2], [3, 3], [4, 4], [5, 5], [6, 6]],
+      "left_pier": [
+        { "level": 0, "inner": 0, "outer": -0.7 },
+        { "level": 1, "inner": 0, "outer": -0.7 }
+      ],
+      "fill": { "level": 4, "unit_weight": 18 },
+      "proposed_loads": [
+        { "kind": "spread", "name": "guest room floor", "from": -0.7, "to": 3.7, "pressure": 3 },
+        { "kind": "point", "name": "partition", "x": 0.9, "force": 6 }
+      ]
+    }
+
+- `inner` and `outer` run from the left springing toward the crown, and go on through their reflections. A last point on the centre line is the crown of both halves.
+- `joints` are reflected and numbered on. A last joint that lies along the centre line is the crown joint. Otherwise a keystone spans the middle, as it does here.
+- The right pier is the reflection of `left_pier`, and beds in `right_pier` are refused.
+
+**Existing loads are reflected. Proposed and movable loads are not,** and may be anywhere over the whole arch. The fill covers both sides, as usual.
+
+Every existing load is also put on the other side, with the same name and force or pressure. The reflections are numbered after the entered loads, in the same order. So **a point load on the centre line counts twice:** enter half its force. Stop a spread load at the centre line, or it will overlap its reflection. If today's loads aren't symmetric, survey the whole arch.
+
+The report, warnings, tables and pictures show the whole arch. Its limits and refusals are those of any survey, so a message may name a reflected point or joint.
 
 ## Movable loads
 Guests and furniture move. Add this to the example's survey:
@@ -95,6 +127,7 @@ A *safe line* passes within every joint, and exceeds no joint's friction limit. 
 The program also checks that no stone is above the edge that it takes as the top, and refuses the survey if any is. That check is proved to miss nothing, and the edge is proved to belong to the block that gets the loads there.
 
 **Proved.**
+- A half survey that's accepted is analysed as its whole: what was entered, and the exact reflections of its outlines, joints, pier and existing loads, with nothing else changed. Every joint faces its opposite number across the centre line, and beds in `right_pier` are never passed over. A survey with no `centre_line` is analysed as it was entered. Elsewhere in this section, "the survey" means the whole one.
 - The joints that are analysed are exactly those in the survey, on the arch and the piers, in order and with their own numbers.
 - Each joint bears the stone, fill and loads of the blocks on its left, each counted once, and a line keeps every block in balance.
 - The blocks' shares of the existing and proposed loads add up to exactly what was entered. A point load goes whole to one block, and acts at its own x. Each piece of a spread load goes to the block on top there, and acts at the piece's middle, to within a micronewton millimetre.
@@ -105,6 +138,7 @@ The program also checks that no stone is above the edge that it takes as the top
 
 **Only tested.**
 - That a sound survey is accepted, that the search always finds an answer, and the other refusals.
+- That a half survey is accepted or refused as its whole would be. On generated symmetric arches, the two give the same report, tables and pictures, or the same refusal.
 - Telling a survey from a file that the drawing may replace.
 - Reading the JSON, the piers' shapes between their beds and the springing, and how far across the shoulders fill and loads may rest.
 - The weights of stone and fill, and where they act. These are compared with hand calculations, and with a sum over millimetre columns on generated arches and piers.
