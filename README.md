@@ -112,7 +112,9 @@ A survey can make the arch look stronger than it is. The report warns of three s
 A warning changes no verdict, figure or exit code. The program can't see what wasn't measured, so **a survey with no warning may still lack a joint.**
 
 ## What's proved, and what's tested
-A *safe line* passes within every joint, and exceeds no joint's friction limit. All of this is about the weights that the program works out for the stone and the fill, and working those out is only tested.
+A *safe line* passes within every joint in the survey, and exceeds no joint's friction limit. Between joints, it may leave the stone. For a half survey, "the survey" means the whole one that it stands for.
+
+All of this rests on the shapes that the program gives the piers, and the weights that it works out for the stone and the fill. Those are only tested, and so are reading the survey and printing the answers.
 
 **Checked on every run.** The search offers evidence with each answer, and the program panics if the evidence is wrong. The check uses exact arithmetic, and it's proved that answers which pass mean that:
 - If the arch is found to stand, there's a safe line, and it pulls on no joint. If it's found to fall, there's none.
@@ -124,24 +126,24 @@ A *safe line* passes within every joint, and exceeds no joint's friction limit. 
 - If the arch is found to stand under a movable load, a safe line carries it at every place, and if it's found to fall, there's a place with none. If no multiple is found to bring a collapse, safe lines carry every multiple at every place. The arch is found to fall without the load just when it falls today or with the proposed loads.
 - The exit code for a survey is 0 only if it has a safe line today, with the proposed loads, and with each movable load at each of its places, and 1 only if it hasn't.
 
-The program also checks that no stone is above the edge that it takes as the top, and refuses the survey if any is. That check is proved to miss nothing, and the edge is proved to belong to the block that gets the loads there.
+The program also checks that no stone is above the surface that it rests loads on, and refuses the survey if any is. That check is proved to miss nothing, and each part of that surface is proved to belong to the block that gets the loads there.
 
 **Proved.**
-- A half survey that's accepted is analysed as its whole: what was entered, and the exact reflections of its outlines, joints, pier and existing loads, with nothing else changed. Every joint faces its opposite number across the centre line, and beds in `right_pier` are never passed over. A survey with no `centre_line` is analysed as it was entered. Elsewhere in this section, "the survey" means the whole one.
+- A half survey that's accepted is analysed as its whole: what was entered, and the exact reflections of its outlines, joints, pier and existing loads, with nothing else changed. Its joints are symmetric about the centre line. A half that lists beds in `right_pier` is refused. A survey with no `centre_line` is analysed as it was entered.
 - The joints that are analysed are exactly those in the survey, on the arch and the piers, in order and with their own numbers.
-- Each joint bears the stone, fill and loads of the blocks on its left, each counted once, and a line keeps every block in balance.
+- On any thrust line, the forces at a block's two joints balance its stone, fill and loads, each counted once.
 - The blocks' shares of the existing and proposed loads add up to exactly what was entered. A point load goes whole to one block, and acts at its own x. Each piece of a spread load goes to the block on top there, and acts at the piece's middle, to within a micronewton millimetre.
 - Joints out of order along the arch, or up a pier, are refused.
 - In an accepted survey, piers included, the inner and outer outlines have no point in common, and neither crosses or touches itself. A joint meets the outlines only at its own ends, and another joint only at a shared inner end.
-- Rounding never overstates the collapse load.
-- Exactly one warning is found for each block, pier and load that meets one of the three rules, and none for any other. They're in order: arch blocks from left to right, the left pier, the right pier, existing loads, and then proposed loads. Finding them never panics.
+- The collapse load and its factor are rounded down. Putting them in the printed units is only tested.
+- Exactly one warning is found for each block, pier and load that meets one of the three rules under Warnings, and none for any other. They're in order: arch blocks from left to right, the left pier, the right pier, existing loads, and then proposed loads. Finding them never panics.
 
 **Only tested.**
 - That a sound survey is accepted, that the search always finds an answer, and the other refusals.
 - That a half survey is accepted or refused as its whole would be. On generated symmetric arches, the two give the same report, tables and pictures, or the same refusal.
 - Telling a survey from a file that the drawing may replace.
 - Reading the JSON, the piers' shapes between their beds and the springing, and how far across the shoulders fill and loads may rest.
-- The weights of stone and fill, and where they act. These are compared with hand calculations, and with a sum over millimetre columns on generated arches and piers.
+- The weights of stone and fill, and where they act. These are compared with hand calculations, and with a sum over millimetre columns on generated arches and piers. Those generated piers are all flush with the springing on their inner face.
 - That a joint which leaves the stone is refused, so that no blocks overlap.
 - The printed report and the drawings. On generated arches and piers, their verdicts, figures and hinges are read back and looked up in the survey, and the listed joints have to form a mechanism.
 - Printing the movable loads' paragraphs, and choosing and drawing the one that's pictured.
