@@ -31,3 +31,30 @@ Earlier tickets accepted these two gaps:
 - **Odd surveys:** a centre line on, inside and far from the last joint, a right half, a whole with a centre line, empty lists, misspelt and repeated fields, a file cut short, doubled or nested, and markup and control characters in names.
 - **Files:** a drawing aimed at the survey by name and through links, at a folder and at a pipe; a full disk for the report; and the program piped into itself.
 - **Time:** 600 arches of up to 45 blocks, with a movable load of each kind, each took under 3 s. 500 blocks took 61 s, as README.md says. With no movable load, 10,000 blocks, outlines of 20,000 points and 100,000 loads each took under 6 s.
+
+## 2027-01-08, a second review, at 0fb0f35
+One new bug was found. It's the lesser of the two, since it changed no verdict or collapse load. The pier's bug above is still there.
+
+### Bug: a symmetric arch loses hinges on one side, and its ties go to the right
+**Input.** Take the example, with a `width` of 1.25 and a stone `unit_weight` of 22.5. Remove the partition, so that the arch and its loads are exactly symmetric. Add the guests and the bath from README.md.
+
+**The right answer.** The floor's collapse has six hinges: both piers' feet, and arch joints 3, 6, 7 and 10. NOTES.md says that "every joint that has to be at its limit is listed". The guests are worst from x = 0.238 to 2.147, and the bath at 1.244, since each ties with its reflection and "a tie goes to the leftmost". An independent calculation in exact fractions gives the six hinges and both ties. So does the program, if 1.5 is taken from every x.
+
+**What the program did.** It lists and draws four hinges, leaving out arch joint 7 and the right pier's foot. It puts the guests from 0.853 to 2.762, and the bath at 1.756. So all three collapses tip the left pier, and the report never names the right one, which is just as weak. With a width of 1.35, it names only the right pier. The half does the same at 1.25.
+
+Hinges were lost in 75 of 155 tries, with widths from 0.5 to 2 in steps of 0.05, and unit weights from 20.5 to 24.5 in steps of 1. None was lost in the tries with a width of 1 or a unit weight of 22.
+
+### For the owner to decide
+Each of these follows the rules as they're written, but could hurt a user. None gets a warning.
+
+1. **A point load is shared by the whole `width`, however long.** On the example, a movable 10 kN over the whole back FALLS at 0.801. With a width of 10, it STANDS at 11.567. A surveyor could well enter the passage's full length, and README.md doesn't say that this flatters a bath or a post.
+2. **A pier that's forgotten, or entered without its foot, is taken for solid ground.** With just 20 kN proposed, at x = 0.9, the example FALLS at 0.948. Leave out `right_pier`, or both beds at level 0, and it STANDS at 1.520. Only the pictures and tables show it. Should the report say what each side stands on?
+3. **Proposed loads may stand only if they're built together.** With just 40 kN at each of x = 0.6 and 2.4, the example STANDS at 1.747. The first alone FALLS at 0.610.
+4. **The report's pushes leave out the movable loads.** With a movable 8 kN/m² over its whole back, the example STANDS, and the greatest push that's printed is 17.72 kN. With that floor full, even the least push is 19.75 kN, and the greatest is 22.56 kN.
+5. **The sketch can show the safest collapse.** With just 18.9 kN proposed, at x = 0.9, the example stands at 1.003. Add a movable 1 kN from 2.3 to 2.6, and the only sketch is "At collapse: 25.044 times movable load 1", with the other pier tipping.
+
+### What else was tried, with no bug found
+- **2,000 generated whole surveys, in shapes that the last review left out:** uneven springings, stepped and level backs, tapering rings, gables, corbels and sloping flat arches, on unequal, battered or missing piers. 53 were rightly refused, for a bed with no width. On the rest, an independent model in exact fractions agreed on the weights, verdicts, pushes and factors. Each worst place gave the same factor as an ordinary load, every percentage in `--details` was from 0 to 100, and every drawing parsed as XML. No drawing was looked at as a picture.
+- **Rounding the fill's corners to the millimetre.** 18 of those surveys agreed only once the model did that too. Over 168 levels of the example's fill, it overstated a collapse load by under 0.01%.
+- **Time:** 2,100 more of those arches, of up to 50 blocks and 24 pier beds, with a movable load of each kind. None panicked or took over 5 s.
+- **Odd numbers:** exponents, trailing zeros, a fourth decimal place, -0, a number in quotes, ones that overflow 64 bits, and a point with three coordinates. Each was read rightly or refused.
