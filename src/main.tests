@@ -361,3 +361,16 @@ test "half of the passage can't have its own right pier, or a load past that sho
     )
   })
 }
+
+test "piers that are set back have top blocks too light to hold the partition" with scenarios {
+  with_tool(() => {
+    outcome = run_command("- --details", input: case_file("set_back_piers.json"))
+    top_blocks = outcome.stdout.lines().filter(line => line.contains("pier block 2"))
+    expect top_blocks.map(line => line.words().get(4) == "13.20") == [true, true]
+    expect outcome.exit_code == 1 and outcome.stdout.contains("which is 0.972 times")
+  })
+}
+
+test "piers that stand proud have top blocks heavy enough to hold it" with scenarios {
+  check_case("proud_piers", exit_code: 0)
+}
