@@ -1,6 +1,6 @@
 import ./miniatures { by_hand }
 import ./samples { bath, flat, gable, guests, post, semicircle }
-import ./sites { Site, listed_marks }
+import ./sites { Site, listed_marks, plain_blocks }
 import ./statics { Failure, Mode }
 import ./survey { Bed, PointLoad, Survey }
 
@@ -36,6 +36,31 @@ fn read_points(list: Str) -> List<Spot> {
 }
 
 fn is_same_pixel(a: Spot, b: Spot) -> Bool { (a.x - b.x).abs() < 0.02 and (a.y - b.y).abs() < 0.02 }
+
+// Whether the spot is on one of the polygon's edges.
+fn is_on_outline(spot: Spot, corners: [Spot]) -> Bool {
+  for i, from in corners {
+    (edge, offset) = (corners[(i + 1) % corners.size] - from, spot - from)
+    along = (offset.x * edge.x + offset.y * edge.y) / (edge.x * edge.x + edge.y * edge.y)
+    if is_same_pixel(spot, from + edge * along.clamp(0, 1)) { return true }
+  }
+
+  false
+}
+
+test "each block is drawn with the shape that the survey gives it" (site: Site) {
+  found = Assessment(site.survey())
+  stones = between(svg(found), `stroke-width="0.8">`, "</g>")
+  drawn = stones.split_text("<polygon").map(stone => Text(stone))[1..]
+  blocks = plain_blocks(found.survey)
+  expect drawn.size == blocks.size
+  for block, corners in blocks {
+    expected = corners.map(((x, y)) => Frame(found).pixel(Spot { x: F64(x), y: F64(y) }))
+    outline = read_points(between(drawn[block], "points='", "'"))
+    expect expected.all(spot => is_on_outline(spot, outline))
+    expect outline.all(spot => is_on_outline(spot, expected))
+  }
+}
 
 test "each panel marks its own failures, and the line at collapse runs through its hinges" (
   site: Site,

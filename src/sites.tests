@@ -13,11 +13,22 @@ type BedCount = Int where 0 <= it <= 3
 type Course = Int where 100 <= it <= 1500
 type Breadth = Int where 200 <= it <= 1500
 type Batter = Int where 0 <= it <= 200
+type Inset = Int where -300 <= it <= 120
+type Drop = Int where 1 <= it <= 1200
 type Level = Int where -500 <= it <= 3500
 type Place = Int where -1400 <= it <= 1400
 pub type Grip = slippery | ordinary | keyed
 
-pub data PierPlan { beds: BedCount, course: Course, breadth: Breadth, batter: Batter }
+// How far a pier's inner face is set back from the springing's, and how far its beds are lowered.
+pub data Offset { inset: Inset, drop: Drop }
+
+pub data PierPlan {
+  beds: BedCount,
+  course: Course,
+  breadth: Breadth,
+  batter: Batter,
+  offset: Offset?,
+}
 
 // An arch of 2 m inner radius, whose blocks have six corners. It's a horseshoe if `springing` is
 // negative. Lengths are in millimetres.
@@ -77,13 +88,14 @@ fn PierPlan.beds_under(
   outer: (Position, Position),
   outward: Int,
 ) -> List<Bed> {
-  // Under a sloping springing, the top bed shares its inner end.
-  top = min(inner.1.units, outer.1.units - @course / 10)
+  // With no offset, the top bed under a sloping springing shares its inner end.
+  (inset, drop) = (@offset?.inset else 0, @offset?.drop else 0)
+  top = min(inner.1.units, outer.1.units - @course / 10) - drop
   List.filled_by(@beds, i => {
     depth = @beds - 1 - i
     Bed {
       level: metres(top - depth * @course),
-      inner: inner.0,
+      inner: metres(inner.0.units + outward * inset),
       outer: metres(inner.0.units + outward * (@breadth + depth * @batter)),
     }
   })
@@ -136,7 +148,11 @@ fn pier_blocks(beds: [PlainJoint], springing: PlainJoint, outward: Int) -> List<
   var blocks = List<List<Corner>>()
   for i, bed in beds {
     above = beds.get(i + 1) else springing
-    var corners: List<Corner> = [bed.outer, bed.inner, above.inner, above.outer]
+    var corners: List<Corner> = [bed.outer, bed.inner]
+    plumb_to = min(above.inner.1, above.outer.1) - 1
+    if i == beds.size - 1 and bed.inner.1 < plumb_to { corners.push((bed.inner.0, plumb_to)) }
+
+    corners.extend([above.inner, above.outer])
     if i == beds.size - 1 and (bed.outer.0 - above.outer.0) * outward > 0 {
       corners.push((bed.outer.0, above.outer.1))
     }
