@@ -19,6 +19,7 @@ None.
 10. No place that a movable load is allowed has a smaller collapse factor than the one reported, so STANDS and "no multiple" are true of every place.
 11. A movable load's factor and hinges are exactly those of the reported place.
 12. A half survey, which is one with a `centre_line`, gets the same answer as the whole survey that it stands for. Every other rule here is about that whole survey.
+13. Every pier is weighed and drawn with the same inner face, whether it's set back or stands proud. That rises plumb from its top bed to 1 mm below the springing's lower end, and then goes straight to the springing's inner end. From a top bed that's already so high, it goes straight there.
 
 ## Other rules
 - Only the joints in the survey can hinge or slide, and a line is tested only there. What lies between two joints is one rigid block, so list a pier's real bed joints.
@@ -27,7 +28,8 @@ None.
 - A half survey's right pier is the reflection of its left. Beds in its `right_pier` are refused, but an empty list is allowed. So that nothing is guessed, a joint is refused if it names a point that's only in the reflected half.
 - A half survey's existing loads are each put on the other side too, with the same name, and numbered after the entered ones in the same order. There's no exception: one on the centre line counts twice, one that crosses it overlaps its reflection, and one on the right is reflected to the left. Proposed and movable loads aren't reflected.
 - A pier's top bed is below the springing's outer end, and no higher than its inner end.
-- A pier that's thicker than the arch rises plumb from its top bed to a shoulder, level with the springing's outer end. A thinner one slopes straight to that end.
+- If a pier is thicker than the arch, its outer face rises plumb from its top bed to a shoulder, level with the springing's outer end. Otherwise it slopes straight to that end.
+- A pier's inner face is part of the inner outline, so the survey is refused if that face runs into other stone. That can happen if it's set back behind the whole of a springing that slopes down and outward.
 - Fill and loads rest on the topmost block under them, over the arch and the shoulders. No rubble is counted and no load rests under an overhang or on a pier's battered back, and a load that reaches past the shoulders is refused.
 - Rubble only weighs. It doesn't push sideways, and loads go straight down through it.
 - Masonry that curls over its own back is refused, since a load there wouldn't rest on the outer outline.

@@ -26,6 +26,8 @@ It prints this, and then a sketch of the arch:
 
 The blocks are rigid, and their joints take no tension. Stone never crushes, the ground never gives, and **no margin of safety is applied**. The proposed loads all grow together where they were entered, and a floor that's full on one side can be worse, so try it as a movable load. If a collapse involves sliding, the real one may come sooner, and the report says so.
 
+A pier's inner face rises plumb from its top bed to 1 mm below the springing's lower end, and then goes straight to the springing's inner end. **The whole springing still bears, which flatters one that overhangs its pier.** Listing a bed 1 mm under the springing keeps the line within the pier there.
+
 Rubble only weighs: it doesn't push sideways or spread a load. None is counted on a pier's battered back or under an overhang. A spread load is cut at the blocks, and each piece goes to one block.
 
 ## The survey
@@ -143,9 +145,9 @@ The program also checks that no stone is above the surface that it rests loads o
 - That a half survey is accepted or refused as its whole would be. On generated symmetric arches, the two give the same report, tables and pictures, or the same refusal.
 - Telling a survey from a file that the drawing may replace.
 - Reading the JSON, the piers' shapes between their beds and the springing, and how far across the shoulders fill and loads may rest.
-- The weights of stone and fill, and where they act. These are compared with hand calculations, and with a sum over millimetre columns on generated arches and piers. Those generated piers are all flush with the springing on their inner face.
+- The weights of stone and fill, and where they act. These are compared with hand calculations, and with a sum over millimetre columns on generated arches and piers. Those piers may be flush with the springing, set back or proud.
 - That a joint which leaves the stone is refused, so that no blocks overlap.
-- The printed report and the drawings. On generated arches and piers, their verdicts, figures and hinges are read back and looked up in the survey, and the listed joints have to form a mechanism.
+- The printed report and the drawings. On generated arches and piers, their verdicts, figures, blocks and hinges are read back and looked up in the survey, and the listed joints have to form a mechanism.
 - Printing the movable loads' paragraphs, and choosing and drawing the one that's pictured.
 - Printing the warnings, and the names of the blocks in them. On generated arches and piers, the paragraph is compared with one that's worked out from the survey alone.
 

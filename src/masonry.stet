@@ -225,7 +225,7 @@ type Pier { inner: List<Point>, outer: List<Point> }
 
 // It has both ends of every bed, unless the top one's inner end is the springing's.
 spec fn Pier.has_beds(self, beds: [Bed], springing: Point) -> Bool {
-  beds.size - 1 <= @inner.size <= beds.size
+  beds.size - 1 <= @inner.size <= 2 * beds.size
     and beds.size <= @outer.size <= 2 * beds.size
     and every i, bed in beds {
       is_at(@inner.get(i) else springing, bed.inner, bed.level)
@@ -245,6 +245,11 @@ fn Pier.new(part: Part, beds: [Bed], springing: Segment) -> Pier {
 
   // Under a sloping springing, the top bed may share its inner end.
   if inner.last() == springing.from { inner.truncate(inner.size - 1) }
+
+  // The inner face rises plumb to just under the springing, and only then steps across to it.
+  foot = Point { x: millimetres(top.inner), y: millimetres(top.level) }
+  plumb_to = min(springing.from.y, springing.to.y) - 1
+  if foot.x != springing.from.x and foot.y < plumb_to { inner.push(Point { ..foot, y: plumb_to }) }
 
   // A pier that's thicker than the arch rises plumb to a level shoulder behind it.
   shoulder = Point { x: millimetres(top.outer), y: springing.to.y }
