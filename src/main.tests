@@ -371,6 +371,10 @@ test "piers that are set back have top blocks too light to hold the partition" w
   })
 }
 
+test "piers that are set back are warned of" with scenarios {
+  check_case("set_back_piers", exit_code: 1)
+}
+
 test "piers that stand proud have top blocks heavy enough to hold it" with scenarios {
   check_case("proud_piers", exit_code: 0)
 }

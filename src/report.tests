@@ -214,6 +214,13 @@ fn plain_stone_warnings(survey: Survey) -> Text {
     if not beds.is_empty() and beds.all(bed => ends.all(end => end.1 - bed.level.units > 1000)) {
       lines.add("  {side} pier has no bed within 1 m of the springing. Is one missing?\n")
     }
+
+    // A Site's passage runs through x = 0.
+    if beds.last() is some(top)
+        and top.inner.units.abs() > springing.inner.0.abs()
+        and ends.all(end => end.1 - top.level.units > 1) {
+      lines.add("  {side} pier is set back. List a bed 1 mm under the springing.\n")
+    }
   }
 
   lines

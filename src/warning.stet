@@ -11,9 +11,10 @@ pub type LoadList = existing | proposed
 pub type Warning =
   | sharp_turn(number: Int)
   | low_top_bed(pier: Part)
+  | set_back(pier: Part)
   | load_between(list: LoadList, number: Int, blocks: (Size, Size))
 
-// The three rules, in terms of what the surveyor wrote.
+// The rules, in terms of what the surveyor wrote.
 spec fn Warning.is_due(self, survey: Survey, skyline: Skyline) -> Bool {
   match self {
     :sharp_turn(number) => surveyed_joint(survey, number) is some(a)
@@ -22,7 +23,10 @@ spec fn Warning.is_due(self, survey: Survey, skyline: Skyline) -> Bool {
     :low_top_bed(:left_pier) => stops_short(survey.left_pier, surveyed_joint(survey, 1))
     :low_top_bed(:right_pier) =>
       stops_short(survey.right_pier, surveyed_joint(survey, survey.joints.size))
-    :low_top_bed(:arch) => false
+    :set_back(:left_pier) => is_overhung(survey.left_pier, surveyed_joint(survey, 1), :left_pier)
+    :set_back(:right_pier) =>
+      is_overhung(survey.right_pier, surveyed_joint(survey, survey.joints.size), :right_pier)
+    :low_top_bed(:arch) | :set_back(:arch) => false
     :load_between(:existing, number, blocks) =>
       stands_between(survey.existing_loads, number, blocks, skyline)
     :load_between(:proposed, number, blocks) =>
@@ -31,7 +35,7 @@ spec fn Warning.is_due(self, survey: Survey, skyline: Skyline) -> Bool {
 }
 
 // `run` and `rise` go from the inner end to the outer.
-spec data SurveyedJoint { run: Int, rise: Int, lower_y: Int }
+spec data SurveyedJoint { run: Int, rise: Int, inner_x: Int, lower_y: Int }
 
 spec fn surveyed_joint(survey: Survey, number: Int) -> SurveyedJoint? {
   (i, o) = try survey.joints.get(number - 1)
@@ -39,12 +43,21 @@ spec fn surveyed_joint(survey: Survey, number: Int) -> SurveyedJoint? {
   SurveyedJoint {
     run: outer.0.units - inner.0.units,
     rise: outer.1.units - inner.1.units,
+    inner_x: inner.0.units,
     lower_y: min(inner.1.units, outer.1.units),
   }
 }
 
 spec fn stops_short(beds: [Bed], springing: SurveyedJoint?) -> Bool {
   beds.last() is some(top) and springing is some(joint) and top.level.units < joint.lower_y - 1000
+}
+
+spec fn is_overhung(beds: [Bed], springing: SurveyedJoint?, pier: Part) -> Bool {
+  outward = if pier is :left_pier { -1 } else { 1 }
+  beds.last() is some(top)
+    and springing is some(joint)
+    and (top.inner.units - joint.inner_x) * outward > 0
+    and top.level.units < joint.lower_y - 1
 }
 
 spec fn stands_between(loads: [Load], number: Int, blocks: (Size, Size), skyline: Skyline) -> Bool {
@@ -55,9 +68,10 @@ spec fn stands_between(loads: [Load], number: Int, blocks: (Size, Size), skyline
 spec fn Warning.subject(self) -> (Int, Int) {
   match self {
     :sharp_turn(number) => (1, number)
-    :low_top_bed(pier) => (2, if pier is :left_pier { 1 } else { 2 })
-    :load_between(:existing, number, _) => (3, number)
-    :load_between(:proposed, number, _) => (4, number)
+    :low_top_bed(pier) => (if pier is :left_pier { 2 } else { 3 }, 1)
+    :set_back(pier) => (if pier is :left_pier { 2 } else { 3 }, 2)
+    :load_between(:existing, number, _) => (4, number)
+    :load_between(:proposed, number, _) => (5, number)
   }
 }
 
@@ -81,22 +95,25 @@ pub fn find_all(found: Assessment) -> List<Warning> {
 
   faces = arch_faces(found)
   sharp_turns(faces)
-    + low_top_bed(:left_pier, found.survey.left_pier, faces[0])
-    + low_top_bed(:right_pier, found.survey.right_pier, faces[faces.size - 1])
+    + pier_warnings(:left_pier, found.survey.left_pier, faces[0])
+    + pier_warnings(:right_pier, found.survey.right_pier, faces[faces.size - 1])
     + loads_between(:existing, found.survey.existing_loads, found.skyline)
     + loads_between(:proposed, found.survey.proposed_loads, found.skyline)
+}
+
+spec fn as_surveyed(face: Segment) -> SurveyedJoint {
+  SurveyedJoint {
+    run: face.to.x - face.from.x,
+    rise: face.to.y - face.from.y,
+    inner_x: face.from.x,
+    lower_y: min(face.from.y, face.to.y),
+  }
 }
 
 // The arch's joints, from the left springing to the right.
 fn arch_faces(found: Assessment) -> List<Segment> {
   claim result.size == found.survey.joints.size
-  claim every i, face in result {
-    surveyed_joint(found.survey, i + 1) == SurveyedJoint {
-      run: face.to.x - face.from.x,
-      rise: face.to.y - face.from.y,
-      lower_y: min(face.from.y, face.to.y),
-    }
-  }
+  claim every i, face in result { surveyed_joint(found.survey, i + 1) == as_surveyed(face) }
 
   (masonry, first) = (found.masonry, found.survey.left_pier.size)
   List.filled_by(found.survey.joints.size, i => masonry.face(masonry.joints[first + i]))
@@ -121,10 +138,25 @@ fn sharp_turns(faces: [Segment]) -> List<Warning> {
   warnings
 }
 
-fn low_top_bed(pier: Part, beds: [Bed], springing: Segment) -> List<Warning> {
+fn pier_warnings(pier: Part, beds: [Bed], springing: Segment) -> List<Warning> {
+  claim are_in_order(result)
+  claim every warning: Warning {
+    result.has(warning) == match warning {
+      :low_top_bed(its_pier) => its_pier == pier and stops_short(beds, as_surveyed(springing))
+      :set_back(its_pier) => its_pier == pier and is_overhung(beds, as_surveyed(springing), pier)
+      else => false
+    }
+  }
+
   top = beds.last() else return []
   drop_mm = min(springing.from.y, springing.to.y) - millimetres(top.level)
-  if drop_mm > 1000 { [:low_top_bed(pier)] } else { [] }
+  shift_mm = millimetres(top.inner) - springing.from.x
+  is_set_back = if pier is :left_pier { shift_mm < 0 } else { shift_mm > 0 }
+
+  var warnings = List<Warning>()
+  if drop_mm > 1000 { warnings.push(:low_top_bed(pier)) }
+  if drop_mm > 1 and is_set_back { warnings.push(:set_back(pier)) }
+  warnings
 }
 
 fn loads_between(list: LoadList, loads: [Load], skyline: Skyline) -> List<Warning> {
@@ -150,6 +182,7 @@ pub fn Warning.message(self, masonry: Masonry) -> Text {
   match self {
     :sharp_turn(number) => "arch block {number} turns by more than 30 degrees. Is a joint missing?"
     :low_top_bed(pier) => "{pier.title} has no bed within 1 m of the springing. Is one missing?"
+    :set_back(pier) => "{pier.title} is set back. List a bed 1 mm under the springing."
     :load_between(list, number, (left, right)) => "{list.name} load {number} is between "
       + "{masonry.block_name(left)} and {masonry.block_name(right)}. Try it 1 mm to the left."
   }

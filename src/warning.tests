@@ -50,6 +50,34 @@ test "each pier is measured from its own springing" {
   expect warnings_for(Survey { ..ramp, right_pier: [] }) == []
 }
 
+fn pier_warnings_for(outer_y: Metres, level: Metres, inset: Metres) -> List<Warning> {
+  warnings_for(Survey {
+    ..gable(),
+    outer: [(-1, outer_y), (2, 3), (5, outer_y)],
+    left_pier: [Bed { level: -9, inner: -1, outer: -2 }, Bed { level, inner: -inset, outer: -2 }],
+    right_pier: [Bed { level, inner: 4 + inset, outer: 6 }],
+  }).filter(warning => warning is not :sharp_turn(_))
+}
+
+test "a top bed that's set back is warned of, unless it's within 1 mm of the springing's lower end" {
+  outer_y = Metres.units(each(-300, 0, 300))
+  lower = min(outer_y, 0)
+  expect pier_warnings_for(outer_y, lower - 0.002, 0.001)
+    == [:set_back(:left_pier), :set_back(:right_pier)]
+  expect pier_warnings_for(outer_y, lower - 0.001, 0.001) == []
+  expect pier_warnings_for(outer_y, lower - 0.002, 0) == []
+  expect pier_warnings_for(outer_y, lower - 0.002, -0.001) == []
+}
+
+test "a pier's set-back comes after its other warning" {
+  expect pier_warnings_for(0, -2, 0.1) == [
+    :low_top_bed(:left_pier),
+    :set_back(:left_pier),
+    :low_top_bed(:right_pier),
+    :set_back(:right_pier),
+  ]
+}
+
 test "each load over a joint is warned of, by its place in its own list" {
   survey = Survey {
     ..flat(),
