@@ -1,5 +1,6 @@
 // These tests run the real main on a simulated machine.
 import server/scenarios { CommandResult, read_file, run_command, write_file }
+import ./samples
 
 const gable = """
   \{
@@ -377,4 +378,41 @@ test "piers that are set back are warned of" with scenarios {
 
 test "piers that stand proud have top blocks heavy enough to hold it" with scenarios {
   check_case("proud_piers", exit_code: 0)
+}
+
+fn with_existing(source: Str, fields: Str) -> Text {
+  source.replace(`"joints"`, `"existing_loads": [{ ` + fields + ` }], "joints"`)
+}
+
+test "a post on a half's centre line counts once" with scenarios {
+  with_tool(() => {
+    post = `"kind": "point", "name": "post", "x": 1.5, "force": 6`
+    outcome = run_command("-", input: with_existing(case_file("half_passage.json"), post))
+    expect outcome.exit_code == 0 and outcome.stdout.contains("which is 1.749 times")
+  })
+}
+
+test "paving that's centred on a half's centre line counts once" with scenarios {
+  check_case("half_paving", exit_code: 0)
+}
+
+test "that paving isn't heavy enough to steady a load on the haunch" {
+  half = survey.parse(case_file("half_paving.json"))
+  found = Assessment(survey.Survey {
+    ..half,
+    existing_loads: [samples.floor(-0.7, 3.7, 4)],
+    proposed_loads: [samples.post(0.238, 77.5)],
+  })
+
+  expect not found.stands() and report.text(found).contains("which is 0.996 times")
+}
+
+test "other paving that crosses the centre line is refused by name" with scenarios {
+  with_tool(() => {
+    paving = `"kind": "spread", "name": "paving", "from": -0.7, "to": 1.501, "pressure": 4`
+    expect run_command("-", input: with_existing(case_file("half_passage.json"), paving))
+      == refused(
+        `the existing load "paving" crosses the centre_line: it must end there, or be centred on it`
+      )
+  })
 }
