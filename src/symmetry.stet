@@ -104,6 +104,12 @@ spec fn are_opposite_ends(
     and are_opposite_points(outline[one - 1], outline[other - 1], centre)
 }
 
+// Some of their weight is in the same place. Spreads that only meet at an end don't overlap.
+spec fn overlap(one: Load, other: Load) -> Bool {
+  (a, b) = (one.place(), other.place())
+  a == b or (a.from < b.to and b.from < a.to)
+}
+
 pub fn whole_survey(entered: Survey) -> Survey {
   claim if succeeds { stands_for(entered, result) }
   claim if entered.centre_line is none { succeeds }
@@ -111,6 +117,15 @@ pub fn whole_survey(entered: Survey) -> Survey {
   // A right pier that was measured is never passed over, and the arch is never lopsided.
   claim if succeeds and entered.centre_line is some(centre) {
     entered.right_pier.is_empty() and has_symmetric_joints(result, centre)
+  }
+
+  // No load is counted twice: each one that's added reflects an entered load, and is clear of it.
+  claim if succeeds and entered.centre_line is some(centre) {
+    every at, added in result.existing_loads {
+      at < entered.existing_loads.size or any load in entered.existing_loads {
+        are_opposite_loads(load, added, centre) and not overlap(load, added)
+      }
+    }
   }
 
   centre = entered.centre_line else return entered

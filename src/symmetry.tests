@@ -82,6 +82,41 @@ test "an existing load on or across the centre line is reflected like any other"
   expect existing_loads_for([floor(1, 2.5, 2)]) == [floor(1, 2.5, 2), floor(1.5, 3, 2)]
 }
 
+// Millimetres from the half gable's centre line.
+type Near = Int where -3 <= it <= 3
+
+// Whether the load stands at this many half millimetres from that line. Only points are at even
+// ones.
+fn stands_at(load: Load, halves: Int) -> Bool {
+  x = 4000 + halves
+  match load {
+    :point(point) => 2 * point.x.units == x
+    :spread(spread) => x % 2 == 1 and 2 * spread.from.units < x < 2 * spread.to.units
+  }
+}
+
+test "each load stands once at its own places and their reflections, or is refused" (
+  places: [(Near, Near); 3],
+) {
+  entered = places[..each(1..4)].map(((a, b)) => {
+    (from, to) = (metres(2000 + min(a, b)), metres(2000 + max(a, b)))
+    if a == b { post(from, 3) } else { floor(from, to, 2) }
+  })
+
+  is_lopsided = places[..entered.size].any(((a, b)) => a * b < 0 and a != -b)
+  whole = existing_loads_for(entered) catch refusal {
+    expect is_lopsided and refusal.message().contains(`"floor"`)
+    return
+  }
+
+  for at in -7..=7 {
+    expect whole.count(load => stands_at(load, at))
+      == entered.count(load => stands_at(load, at) or stands_at(load, -at))
+  }
+
+  expect not is_lopsided
+}
+
 test "an existing load that's off the masonry is refused, however far" {
   off = Survey { ..half_gable(), existing_loads: [post(-1.001, 3)] }
   expect Assessment(off) fails :load_off_masonry("post", -1000, 5000)
