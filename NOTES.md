@@ -21,13 +21,14 @@ None.
 11. A movable load's factor and hinges are exactly those of the reported place.
 12. A half survey, which is one with a `centre_line`, gets the same answer as the whole survey that it stands for. Every other rule here is about that whole survey.
 13. Every pier is weighed and drawn with the same inner face, whether it's set back or stands proud. That rises plumb from its top bed to 1 mm below the springing's lower end, and then goes straight to the springing's inner end. From a top bed that's already so high, it goes straight there.
+14. No load in a half survey is lost or counted twice, and a reflection never overlaps its own load.
 
 ## Other rules
 - Only the joints in the survey can hinge or slide, and a line is tested only there. What lies between two joints is one rigid block, so list a pier's real bed joints.
 - Each arch joint comes strictly after the one before on both outlines. Outlines that touch, repeat a point or run right to left are refused, and so is a joint that leaves the stone or crosses another.
 - In a half survey, each outline goes on through its reflected points, and a last point that's exactly on the centre line is shared. The joints are reflected and numbered on. The last is the crown joint if both its ends are on the centre line, and otherwise a keystone spans the middle. With just one end there, it touches its own reflection, which is refused as out of order.
 - A half survey's right pier is the reflection of its left. Beds in its `right_pier` are refused, but an empty list is allowed. So that nothing is guessed, a joint is refused if it names a point that's only in the reflected half.
-- A half survey's existing loads are each put on the other side too, with the same name, and numbered after the entered ones in the same order. There's no exception: one on the centre line counts twice, one that crosses it overlaps its reflection, and one on the right is reflected to the left. Proposed and movable loads aren't reflected.
+- A half survey's existing loads are each put on the other side too, with the same name, and numbered after the entered ones in the same order. One on the right is reflected to the left. A point on the centre line, or a spread that's centred on it, is its own reflection and adds no number. Any other spread that crosses the line is refused by name, but one may end there. Proposed and movable loads aren't reflected.
 - A pier's top bed is below the springing's outer end, and no higher than its inner end.
 - If a pier is thicker than the arch, its outer face rises plumb from its top bed to a shoulder, level with the springing's outer end. Otherwise it slopes straight to that end.
 - A pier's inner face is part of the inner outline, so the survey is refused if that face runs into other stone. That can happen if it's set back behind the whole of a springing that slopes down and outward.

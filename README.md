@@ -73,7 +73,7 @@ If an arch was measured on one side, give its `centre_line` and its left half. T
 
 **Existing loads are reflected. Proposed and movable loads are not,** and may be anywhere over the whole arch. The fill covers both sides, as usual.
 
-Every existing load is also put on the other side, with the same name and force or pressure. The reflections are numbered after the entered loads, in the same order. So **a point load on the centre line counts twice:** enter half its force. Stop a spread load at the centre line, or it will overlap its reflection. If today's loads aren't symmetric, survey the whole arch.
+An existing load is also put on the other side, with the same name and force or pressure. The reflections are numbered after the entered loads, in the same order. **A load that's its own reflection counts once,** and adds no number. That's a point on the centre line, or a spread that's centred on it. Any other existing spread may end at the line, but is refused if it crosses it. If today's loads aren't symmetric, survey the whole arch.
 
 The report, warnings, tables and pictures show the whole arch. Its limits and refusals are those of any survey, so a message may name a reflected point or joint.
 
@@ -133,7 +133,7 @@ All of this rests on the shapes that the program gives the piers, and the weight
 The program also checks that no stone is above the surface that it rests loads on, and refuses the survey if any is. That check is proved to miss nothing, and each part of that surface is proved to belong to the block that gets the loads there.
 
 **Proved.**
-- A half survey that's accepted is analysed as its whole: what was entered, and the exact reflections of its outlines, joints, pier and existing loads, with nothing else changed. Its joints are symmetric about the centre line. A half that lists beds in `right_pier` is refused. A survey with no `centre_line` is analysed as it was entered.
+- A half survey that's accepted is analysed as its whole: what was entered, and the exact reflections of its outlines, joints, pier and existing loads, with nothing else changed. A load that's its own reflection counts once, and no reflection overlaps its own load. Its joints are symmetric about the centre line. A half that lists beds in `right_pier` is refused. A survey with no `centre_line` is analysed as it was entered.
 - The joints that are analysed are exactly those in the survey, on the arch and the piers, in order and with their own numbers.
 - On any thrust line, the forces at a block's two joints balance its stone, fill and loads, each counted once.
 - The blocks' shares of the existing and proposed loads add up to exactly what was entered. A point load goes whole to one block, and acts at its own x. Each piece of a spread load goes to the block on top there, and acts at the piece's middle, to within a micronewton millimetre.

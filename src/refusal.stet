@@ -13,6 +13,7 @@ pub data Line { feature: Feature, segment: Segment }
 pub type Refusal =
   | right_pier_in_half
   | reflection_out_of_range(x: Metres)
+  | load_across_centre(name: Text)
   | too_few_joints
   | no_such_point(joint: Int)
   | joint_out_of_order(joint: Int)
@@ -32,6 +33,8 @@ pub fn Refusal.message(self) -> Text {
       "a survey with a centre_line can't list beds in right_pier: it's the reflection of left_pier"
     :reflection_out_of_range(x) =>
       "the reflection of x = {x} in the centre_line must be -10000 to 10000"
+    :load_across_centre(name) => "the existing load \"{name}\" crosses the centre_line: "
+      + "it must end there, or be centred on it"
     :too_few_joints => "an arch needs at least two joints, one at each springing"
     :no_such_point(joint) => "joint {joint} names a point that its outline doesn't have"
     :joint_out_of_order(joint) =>

@@ -78,10 +78,12 @@ spec fn are_opposite_loads(one: Load, other: Load, centre: Position) -> Bool {
   }
 }
 
+// A load that's its own reflection gains no other.
 spec fn completes_loads(whole: [Load], half: [Load], centre: Position) -> Bool {
-  whole.size == 2 * half.size and every i, load in half {
-    whole[i] == load and are_opposite_loads(load, whole[half.size + i], centre)
-  }
+  paired = half.filter(load => not are_opposite_loads(load, load, centre))
+  whole.size == half.size + paired.size
+    and every i, load in half { whole[i] == load }
+    and every i, load in paired { are_opposite_loads(load, whole[half.size + i], centre) }
 }
 
 // Both ends of each joint face those of the joint that's as far from the other springing.
@@ -134,7 +136,9 @@ pub fn whole_survey(entered: Survey) -> Survey {
 
   inner = whole_outline(entered.inner, centre)
   outer = whole_outline(entered.outer, centre)
-  reflected_loads = entered.existing_loads.map(load => reflect_load(load, centre))
+  reflected_loads = entered.existing_loads
+    .filter(load => not is_centred(load, centre))
+    .map(load => reflect_load(load, centre))
   Survey {
     ..entered,
     centre_line: none,
@@ -154,10 +158,18 @@ fn reflect_bed(bed: Bed, centre: Position) -> Bed {
   Bed { level: bed.level, inner: reflect(bed.inner, centre), outer: reflect(bed.outer, centre) }
 }
 
+fn is_centred(load: Load, centre: Position) -> Bool {
+  match load {
+    :point(point) => point.x == centre
+    :spread(spread) => spread.from + spread.to == 2 * centre
+  }
+}
+
 fn reflect_load(load: Load, centre: Position) -> Load {
   match load {
     :point(point) => :point(PointLoad { ..point, x: reflect(point.x, centre) })
     :spread(spread) => {
+      if spread.from < centre < spread.to { fail Refusal.load_across_centre(spread.name) }
       (from, to) = (reflect(spread.to, centre), reflect(spread.from, centre))
       :spread(SpreadLoad { ..spread, from, to })
     }

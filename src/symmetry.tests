@@ -77,9 +77,18 @@ test "existing loads on either side are followed by their reflections, in the sa
     == [post(0.5, 3), floor(-1, 1, 2), post(4.5, 7), post(3.5, 3), floor(3, 5, 2), post(-0.5, 7)]
 }
 
-test "an existing load on or across the centre line is reflected like any other" {
-  expect existing_loads_for([post(2, 3)]) == [post(2, 3), post(2, 3)]
-  expect existing_loads_for([floor(1, 2.5, 2)]) == [floor(1, 2.5, 2), floor(1.5, 3, 2)]
+test "an existing load that's its own reflection adds nothing to the list" {
+  centred = each(post(2, 3), floor(1, 3, 2))
+  expect existing_loads_for([centred, post(1, 3), centred])
+    == [centred, post(1, 3), centred, post(3, 3)]
+}
+
+test "any other spread may end on the centre line, but not cross it" {
+  expect existing_loads_for([floor(1, 2, 2), floor(2, 4, 1)])
+    == [floor(1, 2, 2), floor(2, 4, 1), floor(2, 3, 2), floor(0, 2, 1)]
+
+  across = each(floor(1, 2.5, 2), floor(1.999, 3, 2), floor(-10_000, 2.001, 2))
+  expect existing_loads_for([across]) fails :load_across_centre("floor")
 }
 
 // Millimetres from the half gable's centre line.
@@ -216,8 +225,17 @@ fn Symmetric.pier(self, outward: Int) -> List<Bed> {
   })
 }
 
+// The existing loads that a half lists, and then those on the other side.
+fn Symmetric.loads(self) -> (List<Load>, List<Load>) {
+  [a, b, _] = @offsets
+  var others = List<Load>()
+  if a != 0 { others.push(post(@x(-a), 2)) }
+  if b <= 0 { others.push(floor(@x(-b), @x(1500), 1)) }
+  ([post(@x(a), 2), floor(@x(if b <= 0 { -1500 } else { -b }), @x(b), 1)], others)
+}
+
 fn Symmetric.whole(self) -> Survey {
-  [a, b, c] = @offsets
+  (listed, others) = @loads()
   Survey {
     ..gable(),
     inner: @arc(2000, @blocks * @inner_edges),
@@ -226,13 +244,8 @@ fn Symmetric.whole(self) -> Survey {
     left_pier: @pier(-1),
     right_pier: @pier(1),
     fill: Fill { level: 2.5, unit_weight: 18 },
-    existing_loads: [
-      post(@x(a), 2),
-      floor(@x(-1500), @x(b), 1),
-      post(@x(-a), 2),
-      floor(@x(-b), @x(1500), 1),
-    ],
-    proposed_loads: [post(@x(c), 30)],
+    existing_loads: listed + others,
+    proposed_loads: [post(@x(@offsets[2]), 30)],
   }
 }
 

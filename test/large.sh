@@ -46,7 +46,8 @@ grep -qF 'which is 2.763 times the proposed loads' out
 grep -qF 'existing load 5000 is between arch block 4999 and arch block 5000.' out
 
 # The left half of that arch, with a post on each of its points, is answered as the whole would be.
-# Each list of points or joints is cut after the crown, and each post is reflected by its sign.
+# Each list of points or joints is cut after the crown, and each post is reflected by its sign,
+# except for the last, which is on the centre line.
 left_half() {
   awk -F '\\], ' '/^"(inner|outer|joints)"/ {
     for (i = 1; i <= 2501; i++) printf "%s]%s", $i, i < 2501 ? ", " : "],\n"
@@ -56,7 +57,7 @@ left_half() {
 
 posts=$(left_half | sed -n 's/^"outer": \[\(.*\)\],$/\1/p' |
   sed 's/\[\([-0-9.]*\), [-0-9.]*\]/{ "kind": "point", "name": "post", "x": \1, "force": 1000000 }/g')
-reflections=$(echo "$posts" | sed 's/"x": -/"x": /g')
+reflections=$(echo "$posts" | sed 's/, {[^{]*$//; s/"x": -/"x": /g')
 { echo "{ \"centre_line\": 0, \"existing_loads\": [$posts],"; left_half | sed 1d; } > half.json
 { echo "{ \"existing_loads\": [$posts, $reflections],"; sed 1d large.json; } > whole.json
 
