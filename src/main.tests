@@ -416,3 +416,11 @@ test "other paving that crosses the centre line is refused by name" with scenari
       )
   })
 }
+
+test "a half that lacks its centre line is warned of" with scenarios {
+  check_case("no_centre_line", exit_code: 0)
+}
+
+test "a missing left pier is warned of before the right one's bed" with scenarios {
+  check_case("no_left_pier", exit_code: 0)
+}
