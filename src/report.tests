@@ -209,7 +209,12 @@ fn plain_stone_warnings(survey: Survey) -> Text {
   }
 
   piers = [("left", survey.left_pier, arch[0]), ("right", survey.right_pier, arch[arch.size - 1])]
+  has_pier = plain_joints(survey).any(joint => joint.name.contains("pier"))
   for (side, beds, springing) in piers {
+    if has_pier and beds.is_empty() {
+      lines.add("  {side} side springs from solid ground. Is a pier or the centre line missing?\n")
+    }
+
     ends = [springing.inner, springing.outer]
     if not beds.is_empty() and beds.all(bed => ends.all(end => end.1 - bed.level.units > 1000)) {
       lines.add("  {side} pier has no bed within 1 m of the springing. Is one missing?\n")
