@@ -13,6 +13,7 @@ None.
 7. The hinges that are listed and drawn are at the joints and edges where the arch gives way.
 8. Each of these is warned of exactly once, and nothing else is:
    - An arch block whose two joints, each taken from its inner end to its outer, differ in direction by more than 30 degrees, either way.
+   - A side with no beds, if the other side has some.
    - A pier whose top bed is more than 1 m below the lower end of its springing.
    - A pier whose top bed's inner end is set back from the springing's, if that bed is more than 1 mm below the springing's lower end.
    - A point load, existing or proposed, that stands exactly where the block on top changes, shoulders included.
@@ -46,9 +47,9 @@ None.
 - No margin of safety is applied. A thrust line may touch the edge of a joint, and a joint may be exactly at its friction limit.
 - The collapse load is the whole added load at collapse, and not what's spare beyond the proposal. An arch that falls today has none, even if the proposed loads would steady it.
 - At collapse, every joint that has to be at its limit is listed, so a symmetric arch may show five hinges. For an arch that falls, one of the ways that it can give is listed, where a joint that slides may also part. Today's list doesn't depend on what's proposed.
-- Warnings form one paragraph, just before "Forces are for a width of", whether the arch stands or falls. With none, there's no paragraph. The order is arch blocks from left to right, the left pier, the right pier, existing loads, and then proposed loads. A pier's set-back comes after its other warning.
+- Warnings form one paragraph, just before "Forces are for a width of", whether the arch stands or falls. With none, there's no paragraph. The order is arch blocks from left to right, the left pier, the right pier, existing loads, and then proposed loads. A side with no beds takes its pier's place, and a pier's set-back comes after its other warning.
 - A warning numbers a load from 1 in its own list, counting spread loads too, and loads are warned of in that order. It names the two blocks as `--details` does, left first.
-- A spread load gets no warning. Nor does a point load at the far edge of the masonry, or a side with no pier.
+- A spread load gets no warning. Nor does a point load at the far edge of the masonry.
 - Pushes are rounded to the nearest 0.01 kN, and a negative one is inward. The collapse load and its factor are rounded down.
 - Coordinates are within 10,000 m of the origin, and that includes the centre line and every reflection. The width, unit weights and friction are above 0 and at most 1,000, and forces and pressures are above 0 and at most 1,000,000.
 - The drawing replaces a file of its name, unless that begins with `{` as a survey does. Then nothing is saved or printed, and the exit code is 2.

@@ -100,20 +100,22 @@ The load with the least factor is shown in the sketch, and in a last panel of th
 **Only one movable load is tried at a time, on one unbroken stretch.** The guests and the bath together, or guests in two separate places, can be worse than anything that's reported.
 
 ## Warnings
-A survey can make the arch look stronger than it is. The report warns of four signs of that, whether the arch stands or falls:
+A survey can make the arch look stronger than it is. The report warns of five signs of that, whether the arch stands or falls:
 
     Check the survey:
       arch block 2 turns by more than 30 degrees. Is a joint missing?
       left pier has no bed within 1 m of the springing. Is one missing?
       left pier is set back. List a bed 1 mm under the springing.
+      right side springs from solid ground. Is a pier or the centre line missing?
       proposed load 1 is between arch block 7 and arch block 8. Try it 1 mm to the left.
 
 1. **An arch block whose two joints differ in direction by more than 30 degrees,** either way. Each joint is taken from its inner end to its outer. Only listed joints can give way, so a missing one can hide a collapse.
 2. **A pier whose top bed is more than 1 m below the lower end of its springing.** A pier rises plumb from that bed, which flatters one that tapers.
 3. **A pier whose top bed's inner end is set back from the springing's,** if that bed is more than 1 mm below the springing's lower end. The springing bears even where it overhangs.
-4. **A point load, existing or proposed, that stands exactly where the block on top changes,** shoulders included. It goes to the block on its right, which may be the stronger. Loads are numbered from 1 in their own list, counting spread loads too, and blocks are named as in `--details`.
+4. **A side with no beds, when the other side has some.** It's taken for solid ground, which flatters the arch if a pier or the `centre_line` was forgotten.
+5. **A point load, existing or proposed, that stands exactly where the block on top changes,** shoulders included. It goes to the block on its right, which may be the stronger. Loads are numbered from 1 in their own list, counting spread loads too, and blocks are named as in `--details`.
 
-A warning changes no verdict, figure or exit code. The program can't see what wasn't measured, so **a survey with no warning may still lack a joint.**
+A warning changes no verdict, figure or exit code. The program can't see what wasn't measured, so **a survey with no warning may still lack a joint.** Nothing warns when both piers are left out, or a pier's foot. Nor does anything warn of a forgotten `centre_line` on a half with no pier.
 
 ## What's proved, and what's tested
 A *safe line* passes within every joint in the survey, and exceeds no joint's friction limit. Between joints, it may leave the stone. For a half survey, "the survey" means the whole one that it stands for.
@@ -140,7 +142,7 @@ The program also checks that no stone is above the surface that it rests loads o
 - Joints out of order along the arch, or up a pier, are refused.
 - In an accepted survey, piers included, the inner and outer outlines have no point in common, and neither crosses or touches itself. A joint meets the outlines only at its own ends, and another joint only at a shared inner end.
 - The collapse load and its factor are rounded down. Putting them in the printed units is only tested.
-- Exactly one warning is found for each rule under Warnings that a block, pier or load meets, and there are no others. They're in order: arch blocks from left to right, the left pier, the right pier, existing loads, and then proposed loads. A pier's set-back comes after its other warning. Finding them never panics.
+- Exactly one warning is found for each rule under Warnings that a block, side or load meets, and there are no others. They're in order: arch blocks from left to right, the left side, the right side, existing loads, and then proposed loads. A pier's set-back comes after its other warning. Finding them never panics.
 
 **Only tested.**
 - That a sound survey is accepted, that the search always finds an answer, and the other refusals.

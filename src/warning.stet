@@ -10,6 +10,7 @@ pub type LoadList = existing | proposed
 // `number` counts from 1, as the surveyor does. `blocks` are positions in the masonry, left first.
 pub type Warning =
   | sharp_turn(number: Int)
+  | missing_pier(pier: Part)
   | low_top_bed(pier: Part)
   | set_back(pier: Part)
   | load_between(list: LoadList, number: Int, blocks: (Size, Size))
@@ -20,13 +21,15 @@ spec fn Warning.is_due(self, survey: Survey, skyline: Skyline) -> Bool {
     :sharp_turn(number) => surveyed_joint(survey, number) is some(a)
       and surveyed_joint(survey, number + 1) is some(b)
       and are_over_30_degrees_apart(a.run, a.rise, b.run, b.rise)
+    :missing_pier(:left_pier) => survey.left_pier.size == 0 and survey.right_pier.size > 0
+    :missing_pier(:right_pier) => survey.right_pier.size == 0 and survey.left_pier.size > 0
     :low_top_bed(:left_pier) => stops_short(survey.left_pier, surveyed_joint(survey, 1))
     :low_top_bed(:right_pier) =>
       stops_short(survey.right_pier, surveyed_joint(survey, survey.joints.size))
     :set_back(:left_pier) => is_overhung(survey.left_pier, surveyed_joint(survey, 1), :left_pier)
     :set_back(:right_pier) =>
       is_overhung(survey.right_pier, surveyed_joint(survey, survey.joints.size), :right_pier)
-    :low_top_bed(:arch) | :set_back(:arch) => false
+    :missing_pier(:arch) | :low_top_bed(:arch) | :set_back(:arch) => false
     :load_between(:existing, number, blocks) =>
       stands_between(survey.existing_loads, number, blocks, skyline)
     :load_between(:proposed, number, blocks) =>
@@ -68,7 +71,7 @@ spec fn stands_between(loads: [Load], number: Int, blocks: (Size, Size), skyline
 spec fn Warning.subject(self) -> (Int, Int) {
   match self {
     :sharp_turn(number) => (1, number)
-    :low_top_bed(pier) => (if pier is :left_pier { 2 } else { 3 }, 1)
+    :missing_pier(pier) | :low_top_bed(pier) => (if pier is :left_pier { 2 } else { 3 }, 1)
     :set_back(pier) => (if pier is :left_pier { 2 } else { 3 }, 2)
     :load_between(:existing, number, _) => (4, number)
     :load_between(:proposed, number, _) => (5, number)
@@ -94,9 +97,10 @@ pub fn find_all(found: Assessment) -> List<Warning> {
   claim never panics
 
   faces = arch_faces(found)
+  (left, right) = (found.survey.left_pier[..], found.survey.right_pier[..])
   sharp_turns(faces)
-    + pier_warnings(:left_pier, found.survey.left_pier, faces[0])
-    + pier_warnings(:right_pier, found.survey.right_pier, faces[faces.size - 1])
+    + pier_warnings(:left_pier, left, right, faces[0])
+    + pier_warnings(:right_pier, right, left, faces[faces.size - 1])
     + loads_between(:existing, found.survey.existing_loads, found.skyline)
     + loads_between(:proposed, found.survey.proposed_loads, found.skyline)
 }
@@ -138,17 +142,18 @@ fn sharp_turns(faces: [Segment]) -> List<Warning> {
   warnings
 }
 
-fn pier_warnings(pier: Part, beds: [Bed], springing: Segment) -> List<Warning> {
+fn pier_warnings(pier: Part, beds: [Bed], opposite: [Bed], springing: Segment) -> List<Warning> {
   claim are_in_order(result)
   claim every warning: Warning {
     result.has(warning) == match warning {
+      :missing_pier(its_pier) => its_pier == pier and beds.size == 0 and opposite.size > 0
       :low_top_bed(its_pier) => its_pier == pier and stops_short(beds, as_surveyed(springing))
       :set_back(its_pier) => its_pier == pier and is_overhung(beds, as_surveyed(springing), pier)
       else => false
     }
   }
 
-  top = beds.last() else return []
+  top = beds.last() else return if opposite.is_empty() { [] } else { [:missing_pier(pier)] }
   drop_mm = min(springing.from.y, springing.to.y) - millimetres(top.level)
   shift_mm = millimetres(top.inner) - springing.from.x
   is_set_back = if pier is :left_pier { shift_mm < 0 } else { shift_mm > 0 }
@@ -181,6 +186,8 @@ fn loads_between(list: LoadList, loads: [Load], skyline: Skyline) -> List<Warnin
 pub fn Warning.message(self, masonry: Masonry) -> Text {
   match self {
     :sharp_turn(number) => "arch block {number} turns by more than 30 degrees. Is a joint missing?"
+    :missing_pier(pier) => "{if pier is :left_pier { "left" } else { "right" }} side springs from "
+      + "solid ground. Is a pier or the centre line missing?"
     :low_top_bed(pier) => "{pier.title} has no bed within 1 m of the springing. Is one missing?"
     :set_back(pier) => "{pier.title} is set back. List a bed 1 mm under the springing."
     :load_between(list, number, (left, right)) => "{list.name} load {number} is between "

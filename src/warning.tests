@@ -47,7 +47,8 @@ test "each pier is measured from its own springing" {
   }
 
   expect warnings_for(ramp) == [:low_top_bed(:right_pier)]
-  expect warnings_for(Survey { ..ramp, right_pier: [] }) == []
+  expect warnings_for(Survey { ..ramp, right_pier: [] }) == [:missing_pier(:right_pier)]
+  expect warnings_for(Survey { ..ramp, left_pier: [], right_pier: [] }) == []
 }
 
 fn pier_warnings_for(outer_y: Metres, level: Metres, inset: Metres) -> List<Warning> {
@@ -100,5 +101,5 @@ test "the block on top changes at the tip of an overhang, and not over a joint t
   })
 
   expect warnings.filter(warning => warning is not :sharp_turn(_))
-    == [:load_between(:proposed, 2, (1, 3))]
+    == [:missing_pier(:right_pier), :load_between(:proposed, 2, (1, 3))]
 }
