@@ -343,7 +343,8 @@ test "half of a pointed arch has a movable load on its right" with scenarios {
   check_case("half_pointed", exit_code: 0)
 }
 
-test "a reflected post over a joint is warned of by its own number" with scenarios {
+test "a reflected post over a joint is warned of by its own number, and names the entered one"
+    with scenarios {
   check_case("half_posts", exit_code: 1)
 }
 
@@ -423,4 +424,27 @@ test "a half that lacks its centre line is warned of" with scenarios {
 
 test "a missing left pier is warned of before the right one's bed" with scenarios {
   check_case("no_left_pier", exit_code: 0)
+}
+
+test "a reflection names its own load, though one before that has no reflection" with scenarios {
+  check_case("half_centre_post", exit_code: 0)
+}
+
+fn half_with_post_at(x: survey.Position) -> Text {
+  report.text(Assessment(survey.Survey {
+    ..survey.parse(case_file("half_passage.json")),
+    stone: survey.Stone { unit_weight: 22, friction: 0.4 },
+    existing_loads: [samples.post(x, 6)],
+    proposed_loads: [samples.post(2.1, 10)],
+  }))
+}
+
+test "the advice on a post and its reflection leads to the weaker side" {
+  expect half_with_post_at(0.752).contains(
+    "  existing load 1 is between arch block 4 and arch block 5. Try it 1 mm to the left.\n"
+      + "  existing load 2 is between arch block 7 and arch block 8. "
+      + "It reflects load 1: try that 1 mm to the right.\n"
+  )
+  expect half_with_post_at(0.751).contains("which is 1.555 times")
+  expect half_with_post_at(0.753).contains("which is 0.789 times")
 }

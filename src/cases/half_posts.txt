@@ -16,7 +16,7 @@ Collapse load: 15.96 kN, which is 0.638 times the proposed loads.
 
 Check the survey:
   existing load 1 is between arch block 4 and arch block 5. Try it 1 mm to the left.
-  existing load 3 is between arch block 7 and arch block 8. Try it 1 mm to the left.
+  existing load 3 is between arch block 7 and arch block 8. It reflects load 1: try that 1 mm to the right.
 
 Forces are for a width of 1.000 m. No margin of safety is applied,
 and neither crushing nor the ground is checked.
