@@ -272,3 +272,31 @@ test "half of a symmetric arch gets the answer of the whole" (arch: Symmetric) {
   expect whole_survey(arch.half()) == arch.whole()
   expect answer(arch.half()) == answer(arch.whole())
 }
+
+fn number_after(label: Str, line: Str) -> Int? {
+  (_, rest) = line.cut_text(label)
+  (try rest).words().first()?.trim_suffix(":").to_int()
+}
+
+fn post_x(load: Load) -> Position {
+  :point(point) = load else panic("only a post is warned of")
+  point.x
+}
+
+test "following a half's advice moves the load that it warns of to the left" (arch: Symmetric) {
+  var half = arch.half()
+  corners = arch.whole().outer.map(((x, _)) => post(x, 0.1))
+  half.existing_loads = [post(arch.x(0), 1)] + half.existing_loads + corners + corners[..3]
+  before = whole_survey(half).existing_loads
+  for line in answer(half)[0].lines() {
+    warned = number_after("existing load", line) else continue
+    named = number_after("reflects load", line) else warned
+    expect named <= half.existing_loads.size
+
+    var moved = copy half
+    step: Metres = if line.ends_with("1 mm to the right.") { 0.001 } else { -0.001 }
+    moved.existing_loads[named - 1] = post(post_x(half.existing_loads[named - 1]) + step, 0.1)
+    expect post_x(whole_survey(moved).existing_loads[warned - 1])
+      == post_x(before[warned - 1]) - 0.001
+  }
+}
