@@ -1,7 +1,7 @@
 # Notes
 
 ## Open questions
-None.
+1. What should a half survey say of an existing point load on its crown joint? It gets its whole's advice, "Try it 1 mm to the left", since only a reflection's wording may differ. But 1 mm off the centre line it's reflected, so the arch then carries two. README.md says to try that in a whole survey.
 
 ## Rules that must always hold
 1. The arch is said to stand only when a thrust line passes within every joint, and no joint exceeds its friction limit.
@@ -20,7 +20,7 @@ None.
 9. A warning changes no verdict, figure, hinge, picture, refusal or exit code.
 10. No place that a movable load is allowed has a smaller collapse factor than the one reported, so STANDS and "no multiple" are true of every place.
 11. A movable load's factor and hinges are exactly those of the reported place.
-12. A half survey, which is one with a `centre_line`, gets the same answer as the whole survey that it stands for. Every other rule here is about that whole survey.
+12. A half survey, which is one with a `centre_line`, gets the same answer as the whole survey that it stands for, but for the wording of a reflection's warning. Every other rule here is about that whole survey.
 13. Every pier is weighed and drawn with the same inner face, whether it's set back or stands proud. That rises plumb from its top bed to 1 mm below the springing's lower end, and then goes straight to the springing's inner end. From a top bed that's already so high, it goes straight there.
 14. No load in a half survey is lost or counted twice, and a reflection never overlaps its own load.
 
@@ -49,6 +49,7 @@ None.
 - At collapse, every joint that has to be at its limit is listed, so a symmetric arch may show five hinges. For an arch that falls, one of the ways that it can give is listed, where a joint that slides may also part. Today's list doesn't depend on what's proposed.
 - Warnings form one paragraph, just before "Forces are for a width of", whether the arch stands or falls. With none, there's no paragraph. The order is arch blocks from left to right, the left pier, the right pier, existing loads, and then proposed loads. A side with no beds takes its pier's place, and a pier's set-back comes after its other warning.
 - A warning numbers a load from 1 in its own list, counting spread loads too, and loads are warned of in that order. It names the two blocks as `--details` does, left first.
+- A reflection's warning has its own number and blocks, but says to move the entered load 1 mm to the right, whichever side that's on.
 - A spread load gets no warning. Nor does a point load at the far edge of the masonry.
 - Pushes are rounded to the nearest 0.01 kN, and a negative one is inward. The collapse load and its factor are rounded down.
 - Coordinates are within 10,000 m of the origin, and that includes the centre line and every reflection. The width, unit weights and friction are above 0 and at most 1,000, and forces and pressures are above 0 and at most 1,000,000.

@@ -75,7 +75,11 @@ If an arch was measured on one side, give its `centre_line` and its left half. T
 
 An existing load is also put on the other side, with the same name and force or pressure. The reflections are numbered after the entered loads, in the same order. **A load that's its own reflection counts once,** and adds no number. That's a point on the centre line, or a spread that's centred on it. Any other existing spread may end at the line, but is refused if it crosses it. If today's loads aren't symmetric, survey the whole arch.
 
-The report, warnings, tables and pictures show the whole arch. Its limits and refusals are those of any survey, so a message may name a reflected point or joint.
+The report, warnings, tables and pictures show the whole arch. Its limits and refusals are those of any survey, so a message may name a reflected point or joint. The one difference is that a reflection's warning names the load that you entered:
+
+    existing load 2 is between arch block 7 and arch block 8. It reflects load 1: try that 1 mm to the right.
+
+An existing point that's moved off the centre line gains a reflection. So if one is warned of on a crown joint, try moving it in a whole survey.
 
 ## Movable loads
 Guests and furniture move. Add this to the example's survey:
@@ -146,13 +150,13 @@ The program also checks that no stone is above the surface that it rests loads o
 
 **Only tested.**
 - That a sound survey is accepted, that the search always finds an answer, and the other refusals.
-- That a half survey is accepted or refused as its whole would be. On generated symmetric arches, the two give the same report, tables and pictures, or the same refusal.
+- That a half survey is accepted or refused as its whole would be. On generated symmetric arches, the two give the same report, tables and pictures, or the same refusal, but for the advice on a reflection.
 - Telling a survey from a file that the drawing may replace.
 - Reading the JSON, the piers' shapes between their beds and the springing, and how far across the shoulders fill and loads may rest.
 - The weights of stone and fill, and where they act. These are compared with hand calculations, and with a sum over millimetre columns on generated arches and piers. Those piers may be flush with the springing, set back or proud.
 - That a joint which leaves the stone is refused, so that no blocks overlap.
 - The printed report and the drawings. On generated arches and piers, their verdicts, figures, blocks and hinges are read back and looked up in the survey, and the listed joints have to form a mechanism.
 - Printing the movable loads' paragraphs, and choosing and drawing the one that's pictured.
-- Printing the warnings, and the names of the blocks in them. On generated arches and piers, the paragraph is compared with one that's worked out from the survey alone.
+- Printing the warnings, and the names of the blocks in them. On generated arches and piers, the paragraph is compared with one that's worked out from the survey alone. On generated halves, each piece of advice is followed, and has to move the load that it warns of.
 
 The tests also compare with the known least thickness of a semicircular arch, and with a search of all four-hinge mechanisms by virtual work. On arches a few centimetres across, the worst place is compared with writing a survey for every place.

@@ -14,7 +14,8 @@ import ./trial { Trial }
 import ./verdict { Verdict, judge }
 
 pub type Assessment {
-  pub readonly survey: Survey,  // the whole arch, even if only half was entered
+  pub readonly survey: Survey,            // the whole arch, even if only half was entered
+  pub readonly originals: Map<Int, Int>,  // which existing load each reflection is of, by number
   pub readonly masonry: Masonry,
   pub readonly skyline: Skyline,
   pub readonly loading: Loading,
@@ -48,10 +49,10 @@ pub type Assessment {
 pub fn Assessment.new(entered: Survey) -> Assessment {
   claim if succeeds { symmetry.stands_for(entered, result.survey) }
 
-  assess(symmetry.whole_survey(entered))
+  assess(symmetry.whole_survey(entered), symmetry.originals(entered))
 }
 
-fn assess(survey: Survey) -> Assessment {
+fn assess(survey: Survey, take originals: Map<Int, Int>) -> Assessment {
   claim if succeeds { result.survey == survey }
 
   masonry = Masonry(survey)
@@ -67,7 +68,18 @@ fn assess(survey: Survey) -> Assessment {
     Worst.find(Trial { structure, skyline, width: survey.width, load })
   })
 
-  Assessment { survey, masonry, skyline, loading, structure, today, proposed, collapse, worst }
+  Assessment {
+    survey,
+    originals,
+    masonry,
+    skyline,
+    loading,
+    structure,
+    today,
+    proposed,
+    collapse,
+    worst,
+  }
 }
 
 // One safe line carries today's loads, and one carries the proposed loads as well.

@@ -101,7 +101,7 @@ fn failure_row(found: Assessment, failure: Failure) -> List<Text> {
 }
 
 fn warnings_paragraph(found: Assessment) -> Text? {
-  lines = warning.find_all(found).map(each => "  {each.message(found.masonry)}\n")
+  lines = warning.find_all(found).map(each => "  {each.message(found)}\n")
   if lines.is_empty() { none } else { "Check the survey:\n" + lines.join("") }
 }
 

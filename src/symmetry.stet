@@ -150,6 +150,18 @@ pub fn whole_survey(entered: Survey) -> Survey {
   }
 }
 
+// From the number of each existing load that `whole_survey` adds, to that of the one it reflects.
+pub fn originals(entered: Survey) -> Map<Int, Int> {
+  var numbers = Map<Int, Int>()
+  centre = entered.centre_line else return numbers
+  for i, load in entered.existing_loads {
+    reflection = entered.existing_loads.size + numbers.size + 1
+    if not is_centred(load, centre) { numbers[reflection] = i + 1 }
+  }
+
+  numbers
+}
+
 fn reflect(x: Position, centre: Position) -> Position {
   Position.of(2 * centre - x) else fail Refusal.reflection_out_of_range(x)
 }

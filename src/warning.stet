@@ -1,7 +1,7 @@
 // The signs that a survey may make the arch look stronger than it is.
 import ./assessment { Assessment }
 import ./geometry { Segment, are_over_30_degrees_apart }
-import ./masonry { Masonry, Part }
+import ./masonry { Part }
 import ./skyline { Skyline }
 import ./survey { Bed, Load, Survey, millimetres }
 
@@ -183,7 +183,7 @@ fn loads_between(list: LoadList, loads: [Load], skyline: Skyline) -> List<Warnin
   warnings
 }
 
-pub fn Warning.message(self, masonry: Masonry) -> Text {
+pub fn Warning.message(self, found: Assessment) -> Text {
   match self {
     :sharp_turn(number) => "arch block {number} turns by more than 30 degrees. Is a joint missing?"
     :missing_pier(pier) => "{if pier is :left_pier { "left" } else { "right" }} side springs from "
@@ -191,6 +191,16 @@ pub fn Warning.message(self, masonry: Masonry) -> Text {
     :low_top_bed(pier) => "{pier.title} has no bed within 1 m of the springing. Is one missing?"
     :set_back(pier) => "{pier.title} is set back. List a bed 1 mm under the springing."
     :load_between(list, number, (left, right)) => "{list.name} load {number} is between "
-      + "{masonry.block_name(left)} and {masonry.block_name(right)}. Try it 1 mm to the left."
+      + "{found.masonry.block_name(left)} and {found.masonry.block_name(right)}. "
+      + advice(list, number, found)
+  }
+}
+
+// A reflection can only be moved by way of the load that was entered, which goes the other way.
+fn advice(list: LoadList, number: Int, found: Assessment) -> Text {
+  if list is :existing and found.originals.get(number) is some(original) {
+    "It reflects load {original}: try that 1 mm to the right."
+  } else {
+    "Try it 1 mm to the left."
   }
 }

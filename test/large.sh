@@ -63,5 +63,9 @@ reflections=$(echo "$posts" | sed 's/, {[^{]*$//; s/"x": -/"x": /g')
 
 "$PROGRAM" half.json --details --drawing half.svg > half.out
 "$PROGRAM" whole.json --details --drawing whole.svg > whole.out
-cmp half.out whole.out
+
+# Only the advice on each reflection differs. Post 2501 is on the centre line.
+awk '$1 == "existing" && $3 > 2501 {
+  sub(/Try it 1 mm to the left/, "It reflects load " ($3 - 2501) ": try that 1 mm to the right")
+} 1' whole.out | cmp half.out -
 cmp half.svg whole.svg
