@@ -2,6 +2,7 @@ import random
 import ./figures
 import ./samples { floor, gable, post, semicircle }
 import ./sites { crossings, plain_blocks }
+import ./statics { Failure }
 import ./survey { Bed, Fill, Metres, Position, Ratio, Stone }
 
 type Nudge = Int where -100 <= it <= 100
@@ -67,6 +68,51 @@ fn findings(survey: Survey) -> List<Text> {
 
 test "the findings are the same from either end of the passage" (arch: Rough) {
   expect findings(arch.survey()) == findings(from_behind(arch.survey()))
+}
+
+const six_hinges: [u8] = embed "cases/six_hinges.json"
+
+// The example in README.md, with just its floor proposed.
+fn passage() -> Survey {
+  Survey {
+    ..survey.parse(six_hinges),
+    width: 1,
+    stone: Stone { unit_weight: 22, friction: 0.6 },
+    movable_loads: [],
+  }
+}
+
+fn collapses_symmetrically(found: Assessment) -> Bool {
+  :at(_, failures) = found.collapse else return false
+  last = found.masonry.joints.size - 1
+  failures.all(failure => failures.has(Failure { ..failure, joint: last - failure.joint }))
+}
+
+test "a floor whose pieces weigh an odd number of micronewtons loses no hinge" {
+  arch = Survey { ..passage(), width: 0.999, proposed_loads: [floor(-0.7, 3.7, 3.001)] }
+  expect collapses_symmetrically(Assessment(arch))
+}
+
+test "fill that runs out at a half millimetre loses no hinge, with the axis at another" {
+  var arch = passage()
+  arch.fill = Fill { level: 2.74, unit_weight: 18 }
+  arch.proposed_loads = [floor(-0.7, 3.701, 3)]
+  for edit (x, _) in arch.inner[6..] { x += 0.001 }
+  for edit (x, _) in arch.outer[6..] { x += 0.001 }
+  for edit bed in arch.right_pier { bed = Bed { ..bed, inner: 3.001, outer: 3.701 } }
+
+  expect collapses_symmetrically(Assessment(arch))
+}
+
+test "an extra point on one straight edge, where the fill runs out, loses no hinge" {
+  var arch = passage()
+  arch.fill = Fill { level: 2.4, unit_weight: 18 }
+  arch.outer[1] = (-0.228, 2.508)
+  arch.outer[10] = (3.228, 2.508)
+  arch.outer.insert(1, (-0.264, 2.254))
+  for edit (_, outer) in arch.joints[1..] { outer += 1 }
+
+  expect collapses_symmetrically(Assessment(arch))
 }
 
 test "the verdict agrees with the collapse load" (arch: Rough) {

@@ -448,3 +448,8 @@ test "the advice on a post and its reflection leads to the weaker side" {
   expect half_with_post_at(0.751).contains("which is 1.555 times")
   expect half_with_post_at(0.753).contains("which is 0.789 times")
 }
+
+test "a symmetric arch of any width has hinges on both sides, and its ties go to the left"
+    with scenarios {
+  check_case("six_hinges", exit_code: 0)
+}
