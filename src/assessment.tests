@@ -1,5 +1,6 @@
 import random
 import ./figures
+import ./mirrors { Mirror }
 import ./samples { floor, gable, post, semicircle }
 import ./sites { crossings, plain_blocks }
 import ./statics { Failure }
@@ -113,6 +114,14 @@ test "an extra point on one straight edge, where the fill runs out, loses no hin
   for edit (_, outer) in arch.joints[1..] { outer += 1 }
 
   expect collapses_symmetrically(Assessment(arch))
+}
+
+test "a symmetric arch collapses symmetrically, and a tie goes to the left" (mirror: Mirror) {
+  found = Assessment(mirror.survey())
+  if found.collapse is :at(_, _) { expect collapses_symmetrically(found) }
+  if found.worst.first() is some(:at(place, _, _)) {
+    expect place.from + place.to <= mirror.twice_axis()
+  }
 }
 
 test "the verdict agrees with the collapse load" (arch: Rough) {

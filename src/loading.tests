@@ -1,3 +1,4 @@
+import ./mirrors { Mirror }
 import ./samples { floor, gable, horseshoe, post }
 import ./sites { Site, crossings, plain_blocks }
 import ./survey { Bed, Fill, Metres, Position, UnitWeight }
@@ -91,6 +92,17 @@ test "cutting a load doesn't move its centre" (a: Over, b: Over) {
   if a == b { return }
   weights = proposing([floor(Metres.units(min(a, b)), Metres.units(max(a, b)), 2)])
   expect 2 * weights.sum(weight => weight.moment) == weights.sum(weight => weight.force) * (a + b)
+}
+
+test "opposite blocks of a symmetric arch balance exactly about its axis" (mirror: Mirror) {
+  loading = loading_of(mirror.survey())
+  for weights in [loading.stone[..], loading.fill[..], loading.proposed[..]] {
+    for block, weight in weights {
+      opposite = weights[weights.size - 1 - block]
+      expect weight.force == opposite.force
+      expect weight.moment + opposite.moment == weight.force * mirror.twice_axis()
+    }
+  }
 }
 
 // A weight in micronewtons that's added up from columns a millimetre wide.
