@@ -142,7 +142,7 @@ The program also checks that no stone is above the surface that it rests loads o
 - A half survey that's accepted is analysed as its whole: what was entered, and the exact reflections of its outlines, joints, pier and existing loads, with nothing else changed. A load that's its own reflection counts once, and no reflection overlaps its own load. Its joints are symmetric about the centre line. A half that lists beds in `right_pier` is refused. A survey with no `centre_line` is analysed as it was entered.
 - The joints that are analysed are exactly those in the survey, on the arch and the piers, in order and with their own numbers.
 - On any thrust line, the forces at a block's two joints balance its stone, fill and loads, each counted once.
-- The blocks' shares of the existing and proposed loads add up to exactly what was entered. A point load goes whole to one block, and acts at its own x. Each piece of a spread load goes to the block on top there, and acts at the piece's middle, to within a micronewton millimetre.
+- The blocks' shares of the existing and proposed loads add up to exactly what was entered. A point load goes whole to one block, and acts at its own x. Each piece of a spread load goes to the block on top there, and acts at exactly the piece's middle.
 - Joints out of order along the arch, or up a pier, are refused.
 - In an accepted survey, piers included, the inner and outer outlines have no point in common, and neither crosses or touches itself. A joint meets the outlines only at its own ends, and another joint only at a shared inner end.
 - The collapse load and its factor are rounded down. Putting them in the printed units is only tested.

@@ -1,11 +1,12 @@
 // Rounds exact results for people to read.
 import big { Integer }
 import ./linear { Vector }
+import ./weight { specks_per_newton }
 
-const micronewtons_per_hundredth_kn = 10_000_000
+const specks_per_hundredth_kn = 10 * specks_per_newton
 
-pub fn kilonewtons(micronewtons: i128) -> Text {
-  nearest_kilonewtons(Integer.from_i128(micronewtons), Integer.from_int(1))
+pub fn kilonewtons(specks: i128) -> Text {
+  nearest_kilonewtons(Integer.from_i128(specks), Integer.from_int(1))
 }
 
 // A line's outward push, in kN. All loads are vertical, so it's the same at every joint.
@@ -16,7 +17,7 @@ pub fn carried_factor(line: Vector) -> Text { with_places(carried(line, 1000, 1)
 
 // The added load that a line carries, in kN.
 pub fn carried_load(line: Vector, proposed_force: i128) -> Text {
-  with_places(carried(line, proposed_force, micronewtons_per_hundredth_kn), 2)
+  with_places(carried(line, proposed_force, specks_per_hundredth_kn), 2)
 }
 
 // The same for a load that's given in thousandths of a kN, or of a kN/m².
@@ -36,11 +37,9 @@ fn carried(line: Vector, amount: i128, unit: Int) -> Integer {
     else panic("a line's scale is positive")
 }
 
-fn nearest_kilonewtons(scaled_micronewtons: Integer, scale: Integer) -> Text {
-  hundredths = scaled_micronewtons.div_rounded(
-    scale.mul_int(micronewtons_per_hundredth_kn),
-    :half_even,
-  ) else panic("a line's scale is positive")
+fn nearest_kilonewtons(scaled_specks: Integer, scale: Integer) -> Text {
+  hundredths = scaled_specks.div_rounded(scale.mul_int(specks_per_hundredth_kn), :half_even)
+    else panic("a line's scale is positive")
   with_places(hundredths, 2)
 }
 
@@ -51,7 +50,7 @@ fn with_places(units: Integer, places: Size) -> Text {
 }
 
 expect kilonewtons(0) == "0.00"
-expect push(Vector(-200_000_000, 0, 0, 0, 3)) == "-0.07"
+expect push(Vector(-200 * specks_per_newton, 0, 0, 0, 3)) == "-0.07"
 expect carried_factor(Vector(0, 0, 0, 99_999, 100_000)) == "0.999"
-expect carried_load(Vector(0, 0, 0, 2, 3), 100_000_000_000) == "66.66"
+expect carried_load(Vector(0, 0, 0, 2, 3), 100_000 * specks_per_newton) == "66.66"
 expect carried_amount(Vector(0, 0, 0, 2, 3), 100_000) == "66.66"

@@ -138,8 +138,7 @@ pub fn measure(corners: [Point]) -> Measure {
   total
 }
 
-// Divides to the nearest whole number. Rounding toward zero would make a symmetric arch lopsided,
-// and show its hinges on one side only.
+// Divides to the nearest whole number.
 pub fn nearest(numerator: i128, denominator: Int) -> i128 {
   numerator.div_round(denominator, :half_even) else panic("the denominator isn't zero")
 }

@@ -6,7 +6,7 @@ import ./masonry { Masonry }
 import ./refusal { Refusal }
 import ./skyline { Skyline, Strip, strips_are_in_order }
 import ./survey { Load, MovableLoad, PointLoad, SpreadLoad, Survey, Width, millimetres }
-import ./weight { Weight, total_force }
+import ./weight { Weight, specks_per_micronewton, specks_per_newton, total_force }
 
 // Each list has a weight for every block.
 pub data Loading {
@@ -71,12 +71,16 @@ fn weigh_fill(survey: Survey, skyline: Skyline, block_count: Size) -> List<Weigh
   weights
 }
 
-// A load's force as the surveyor gave it, in micronewtons.
+// A load's force as the surveyor gave it, in specks.
 spec fn whole_force(load: Load, width: Width) -> Int {
   match load {
-    :point(point) => point.force.units * 1_000_000
-    :spread(spread) => spread.pressure.units * width.units * (spread.to.units - spread.from.units)
+    :point(point) => point.force.units * specks_per_newton
+    :spread(spread) => exact_force_per_mm(spread, width) * (spread.to.units - spread.from.units)
   }
+}
+
+pub spec fn exact_force_per_mm(spread: SpreadLoad, width: Width) -> Int {
+  spread.pressure.units * width.units * specks_per_micronewton
 }
 
 spec fn lie_over(loads: [Load], skyline: Skyline) -> Bool {
@@ -95,8 +99,7 @@ pub spec fn as_pieces(weights: [Weight]) -> [Piece] {
 }
 
 // The part of a load that stands over one strip. A point load that's on the line between two
-// belongs to the one on the right. A spread load's piece acts at its middle, and its moment is cut
-// to a whole number of micronewton millimetres.
+// belongs to the one on the right. A spread load's piece acts at its middle.
 spec fn piece(load: Load, width: Width, strip: Strip, skyline: Skyline) -> Piece {
   match load {
     :point(point) => {
@@ -108,10 +111,17 @@ spec fn piece(load: Load, width: Width, strip: Strip, skyline: Skyline) -> Piece
     :spread(spread) => {
       (start, end) = (max(spread.from.units, strip.from), min(spread.to.units, strip.to))
       if start >= end { return Piece { force: 0, moment: 0 } }
-      force = spread.pressure.units * width.units * (end - start)
+      force = exact_force_per_mm(spread, width) * (end - start)
       Piece { force, moment: force * (start + end) / 2 }
     }
   }
+}
+
+// Halving never rounds a piece's moment, so it acts at exactly its middle.
+pub proof fn piece_is_centred(spread: SpreadLoad, width: Width, strip: Strip, skyline: Skyline) {
+  spec part = piece(:spread(spread), width, strip, skyline)
+  claim 2 * part.moment
+    == part.force * (max(spread.from.units, strip.from) + min(spread.to.units, strip.to))
 }
 
 // The pieces of a load over those of these strips that the block is on top in.
@@ -178,7 +188,7 @@ fn assign_point(load: PointLoad, skyline: Skyline, edit weights: List<Weight>) -
       strip.from <= load.x.units <= strip.to
         and strip.block < weights.size
         and weights[strip.block].force
-          == (old weights)[strip.block].force + load.force.units * 1_000_000
+          == (old weights)[strip.block].force + load.force.units * specks_per_newton
         and every block in 0..weights.size {
           block == strip.block or weights[block] == (old weights)[block]
         }
@@ -186,7 +196,7 @@ fn assign_point(load: PointLoad, skyline: Skyline, edit weights: List<Weight>) -
   }
 
   claim if result {
-    total_force(weights) == total_force(old weights) + load.force.units * 1_000_000
+    total_force(weights) == total_force(old weights) + load.force.units * specks_per_newton
   }
 
   claim every width: Width {
@@ -209,7 +219,7 @@ fn assign_point(load: PointLoad, skyline: Skyline, edit weights: List<Weight>) -
     only_one_strip_bears(load, width, skyline, at, block)
   }
 
-  force = i128(load.force.units) * 1_000_000
+  force = i128(load.force.units) * specks_per_newton
   weights[strip.block] = weights[strip.block].plus(Weight { force, moment: force * x })
   true
 }
@@ -235,7 +245,7 @@ fn assign_spread(
   (from, to) = (millimetres(load.from), millimetres(load.to))
   if from < skyline.left() or to > skyline.right() { return false }
 
-  force_per_mm = i128(load.pressure.units) * width.units
+  force_per_mm = i128(load.pressure.units) * width.units * specks_per_micronewton
   var start = from
   for at, strip in skyline.strips {
     invariant start == if at == 0 { from } else { skyline.strips[at - 1].to.clamp(from, to) }

@@ -8,7 +8,9 @@ fn loading_of(survey: Survey) -> Loading {
   Loading(survey, masonry, Skyline(masonry))
 }
 
-fn newtons(weights: [Weight]) -> List<i128> { weights.map(weight => weight.force / 1_000_000) }
+fn newtons(weights: [Weight]) -> List<i128> {
+  weights.map(weight => weight.force / specks_per_newton)
+}
 
 test "a block weighs its volume, at its centroid" {
   stone = loading_of(Survey { ..gable(), width: 2 }).stone
@@ -114,10 +116,12 @@ fn Tally.add(edit self, force: F64, x: F64) {
   @columns += 1
 }
 
+fn micronewtons(specks: i128) -> F64 { F64(specks) / F64(specks_per_micronewton) }
+
 // No x at a Site is as much as 5 m from the origin.
 fn Tally.is_near(self, weight: Weight, tolerance: F64) -> Bool {
-  (F64(weight.force) - @force).abs() <= tolerance
-    and (F64(weight.moment) - @moment).abs() <= tolerance * 5000
+  (micronewtons(weight.force) - @force).abs() <= tolerance
+    and (micronewtons(weight.moment) - @moment).abs() <= tolerance * 5000
 }
 
 data BlockTally { stone: Tally, fill: Tally, existing: Tally, proposed: Tally }

@@ -23,7 +23,7 @@ pub data Miniature {
   has_fill: Bool,
   has_loads: Bool,
   is_point: Bool,
-  is_faint: Bool,  // One micronewton on each millimetre, so that rounding its moment matters most.
+  is_faint: Bool,  // One micronewton on each millimetre, which is the least that can be entered.
   range: (Percent, Percent)?,
 }
 

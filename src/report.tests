@@ -4,6 +4,7 @@ import ./simplex { maximize }
 import ./sites { Corner, PlainJoint, Site, crossings, plain_blocks, plain_joints }
 import ./statics { Mode }
 import ./survey { Force, Load, Metres, MovablePoint, Stone, Survey }
+import ./weight { specks_per_newton }
 
 fn overloaded_gable() -> Survey {
   Survey {
@@ -109,8 +110,8 @@ fn is_printed_as(extreme: Extreme, label: Str, paragraph: Str) -> Bool {
     return paragraph.replace("    ", " ").contains("{label} no limit")
   }
 
-  micronewtons = extreme.line.a.divide_to_float(extreme.line.scale) else return false
-  (figure_after(label, paragraph) - micronewtons / 1e9).abs() <= 0.005_001
+  specks = extreme.line.a.divide_to_float(extreme.line.scale) else return false
+  (figure_after(label, paragraph) - specks / F64(1000 * specks_per_newton)).abs() <= 0.005_001
 }
 
 test "each verdict is printed with its own pushes, or its own joints" (site: Site) {

@@ -1,12 +1,14 @@
 import ./samples { gable, structure_of }
 import ./survey { Stone, Survey }
+import ./weight { specks_per_newton }
 
 // Each half of the gable weighs 50 kN, at x = 0.733. A line that pushes with H kN, and leaves the
 // foot at x, meets the crown's joint at a height of 50 (0.733 - x) / H, which must be from 2 to 3.
 fn is_accepted(friction: Friction, push_kn: i128, foot_mm: i128) -> Bool {
   structure = structure_of(Survey { ..gable(), stone: Stone { unit_weight: 20, friction } })
-  lift: i128 = 50_000_000_000
-  linear.satisfies(structure.rows(), Vector(push_kn * 1_000_000_000, lift, lift * foot_mm, 0, 1))
+  kilonewton: i128 = 1000 * specks_per_newton
+  lift = 50 * kilonewton
+  linear.satisfies(structure.rows(), Vector(push_kn * kilonewton, lift, lift * foot_mm, 0, 1))
 }
 
 test "a line must pass within every joint" {

@@ -15,7 +15,7 @@ import ./region { End, Ends, Region, Stretch }
 import ./skyline { Skyline }
 import ./statics { Structure }
 import ./survey { Load, Metres, MovableLoad, SpreadLoad, Width }
-import ./weight { Weight }
+import ./weight { Weight, specks_per_micronewton, specks_per_newton }
 
 // The structure stands with its proposed loads, and the load's range is over the masonry.
 pub data Trial { structure: read Structure, skyline: read Skyline, width: Width, load: MovableLoad }
@@ -241,12 +241,12 @@ fn Trial.factor_for(self, weights: [Weight], edit tight: List<Size>) -> Factor {
   found
 }
 
-// A point's force, or a spread's on each millimetre, in micronewtons.
+// A point's force, or a spread's on each millimetre, in specks.
 fn Trial.unit_force(self) -> i128 {
   claim result == @exact_unit_force()
 
   match @load {
-    :point(point) => i128(point.force.units) * 1_000_000
-    :spread(spread) => i128(spread.pressure.units) * @width.units
+    :point(point) => i128(point.force.units) * specks_per_newton
+    :spread(spread) => i128(spread.pressure.units) * @width.units * specks_per_micronewton
   }
 }

@@ -1,12 +1,16 @@
 import ./samples { flat, gable, post, semicircle, structure_of }
 import ./sites { Site }
 import ./survey { Bed, Stone, Survey }
+import ./weight { specks_per_newton }
 
 fn today(survey: Survey) -> Verdict { judge(structure_of(survey), :today) }
 
 fn newtons(extreme: Extreme) -> Int? {
   if not extreme.is_limit { return none }
-  (try extreme.line.a.div_rounded(extreme.line.scale.mul_int(1_000_000), :half_even)).to_int()
+  (try extreme.line.a.div_rounded(
+    extreme.line.scale.mul_int(specks_per_newton),
+    :half_even,
+  )).to_int()
 }
 
 fn pushes(verdict: Verdict) -> (Int?, Int?) {

@@ -18,7 +18,7 @@ spec fn gained(
 }
 
 spec fn whole_piece(load: PointLoad) -> Piece {
-  force = load.force.units * 1_000_000
+  force = load.force.units * specks_per_newton
   Piece { force, moment: force * load.x.units }
 }
 
@@ -114,7 +114,7 @@ pub proof fn shares_of_spread(
   block_count: Int,
   cover: Cover,
 ) {
-  require cover.force_per_mm == load.pressure.units * width.units
+  require cover.force_per_mm == exact_force_per_mm(load, width)
   require cover.span.from == load.from.units, cover.span.to == load.to.units
   claim shares(:spread(load), width, skyline, block_count) == cover.shares(skyline, block_count)
 
@@ -141,7 +141,6 @@ pub spec fn gains_within(
   0 <= force <= force_per_mm * (to - from) and force * from <= moment <= force * to
 }
 
-// This holds even though each moment is cut to a whole number.
 proof fn piece_grows(force_per_mm: Int, before: Span, after: Span, span: Span, strip: Strip) {
   require force_per_mm > 0, has_grown(before, after, span)
 

@@ -5,8 +5,8 @@ spec fn Trial.exact_unit_force(self) -> Int {
   claim result > 0
 
   match @load {
-    :point(point) => point.force.units * 1_000_000
-    :spread(spread) => spread.pressure.units * @width.units
+    :point(point) => point.force.units * specks_per_newton
+    :spread(spread) => loading.exact_force_per_mm(spread, @width)
   }
 }
 
