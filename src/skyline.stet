@@ -188,8 +188,10 @@ pub fn Strip.space_below(self, level: Coordinate) -> List<Point> {
   (top_left, top_right) = (Point { x: @from, y: level }, Point { x: @to, y: level })
   if left.y <= level and right.y <= level { return [left, right, top_right, top_left] }
 
-  // The stone comes up through the level partway across.
-  x = nearest(@from * (right.y - level) + @to * (level - left.y), right.y - left.y)
-  shore = Point { x: Coordinate(x), y: level }
+  // The stone comes up through the level partway across. That's measured from the fill's deep end,
+  // so that it rounds alike on both sides of an arch, wherever the origin is.
+  (low, high) = if left.y < level { (left, right) } else { (right, left) }
+  reach = nearest((high.x - low.x) * (level - low.y), high.y - low.y)
+  shore = Point { x: Coordinate(low.x + reach), y: level }
   if left.y < level { [left, shore, top_left] } else { [shore, right, top_right] }
 }
