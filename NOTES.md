@@ -23,6 +23,7 @@
 12. A half survey, which is one with a `centre_line`, gets the same answer as the whole survey that it stands for, but for the wording of a reflection's warning. Every other rule here is about that whole survey.
 13. Every pier is weighed and drawn with the same inner face, whether it's set back or stands proud. That rises plumb from its top bed to 1 mm below the springing's lower end, and then goes straight to the springing's inner end. From a top bed that's already so high, it goes straight there.
 14. No load in a half survey is lost or counted twice, and a reflection never overlaps its own load.
+15. Symmetric masonry, with loads shared symmetrically between its blocks, collapses symmetrically, wherever the origin lies.
 
 ## Other rules
 - Only the joints in the survey can hinge or slide, and a line is tested only there. What lies between two joints is one rigid block, so list a pier's real bed joints.
@@ -34,6 +35,7 @@
 - If a pier is thicker than the arch, its outer face rises plumb from its top bed to a shoulder, level with the springing's outer end. Otherwise it slopes straight to that end.
 - A pier's inner face is part of the inner outline, so the survey is refused if that face runs into other stone. That can happen if it's set back behind the whole of a springing that slopes down and outward.
 - Fill and loads rest on the topmost block under them, over the arch and the shoulders. No rubble is counted and no load rests under an overhang or on a pier's battered back, and a load that reaches past the shoulders is refused.
+- The fill's corners are rounded to the millimetre, alike on both sides, and a point that's in line on a block's back makes no corner. Weights aren't otherwise rounded.
 - Rubble only weighs. It doesn't push sideways, and loads go straight down through it.
 - Masonry that curls over its own back is refused, since a load there wouldn't rest on the outer outline.
 - A point load that's exactly over a joint goes to the block on its right.

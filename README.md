@@ -154,6 +154,7 @@ The program also checks that no stone is above the surface that it rests loads o
 - Telling a survey from a file that the drawing may replace.
 - Reading the JSON, the piers' shapes between their beds and the springing, and how far across the shoulders fill and loads may rest.
 - The weights of stone and fill, and where they act. These are compared with hand calculations, and with a sum over millimetre columns on generated arches and piers. Those piers may be flush with the springing, set back or proud.
+- That a symmetric arch collapses symmetrically. On generated ones, at any origin, opposite blocks have to balance exactly about the axis, and each listed joint needs its opposite.
 - That a joint which leaves the stone is refused, so that no blocks overlap.
 - The printed report and the drawings. On generated arches and piers, their verdicts, figures, blocks and hinges are read back and looked up in the survey, and the listed joints have to form a mechanism.
 - Printing the movable loads' paragraphs, and choosing and drawing the one that's pictured.

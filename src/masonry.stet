@@ -192,22 +192,49 @@ pub fn Masonry.corners(self, block: Size) -> List<Point> {
   @inner[before.inner..after.inner + 1] + @outer[before.outer..after.outer + 1].reversed()
 }
 
-// The segment is an edge of the outer outline, between this block's two joints.
+// The segment is a straight run of the outer outline, between this block's two joints.
 pub spec fn Masonry.is_back_of(self, block: Size, segment: Segment) -> Bool {
   @is_chain()
     and block + 1 < @joints.size
-    and any at in @joints[block].outer..@joints[block + 1].outer { edge(@outer, at) == segment }
+    and any first in @joints[block].outer..@joints[block + 1].outer {
+      any last in first + 1..=@joints[block + 1].outer {
+        runs_straight(@outer, first, last)
+          and segment == Segment { from: @outer[first], to: @outer[last] }
+      }
+    }
 }
 
-// Each edge that loads can rest on, after the block that it belongs to.
+spec fn runs_straight(outline: [Point], first: Int, last: Int) -> Bool {
+  0 <= first < last < outline.size
+    and every at in first + 2..last + 1 { edge(outline, first).side(outline[at]) == 0 }
+}
+
+// Where the outline next turns after its point at `first`, or else `limit`.
+fn next_corner(outline: [Point], first: Size, limit: Size) -> Size {
+  require first < limit < outline.size
+  claim result <= limit and runs_straight(outline, first, result)
+
+  start = Segment { from: outline[first], to: outline[first + 1] }
+  var last = first + 1
+  while last < limit and start.side(outline[last + 1]) == 0 { last += 1 }
+
+  last
+}
+
+// Each edge that loads can rest on, after the block that it belongs to. An edge runs on through any
+// points that are in line with it, so that the fill is cut and rounded by the stone's shape alone.
 pub fn Masonry.back_edges(self) -> List<(Size, Segment)> {
   proved require @is_chain()
   claim every (block, segment) in result { @is_back_of(block, segment) }
 
   var edges = List<(Size, Segment)>()
   for block in 0..@block_count() {
-    for at in max(@joints[block].outer, @back_first)..min(@joints[block + 1].outer, @back_last) {
-      edges.push((block, Segment { from: @outer[at], to: @outer[at + 1] }))
+    var at = max(@joints[block].outer, @back_first)
+    limit = min(@joints[block + 1].outer, @back_last)
+    while at < limit {
+      corner = next_corner(@outer, at, limit)
+      edges.push((block, Segment { from: @outer[at], to: @outer[corner] }))
+      at = corner
     }
   }
 

@@ -15,6 +15,18 @@ test "the strips run from shoulder to shoulder, and pass over what's hidden" {
   expect skyline.right() == 6000
 }
 
+test "a straight back is one strip, and is only cut at a joint" {
+  skyline = skyline_of(Survey {
+    ..gable(),
+    inner: [(0, 0), (2, 2), (3, 1), (4, 0)],
+    outer: [(-1, 0), (0, 1), (1, 2), (2, 3), (3, 2), (4, 1), (5, 0)],
+    joints: [(1, 1), (2, 4), (3, 6), (4, 7)],
+  })
+
+  expect skyline.strips.map(strip => (strip.from, strip.block))
+    == [(-1000, 0), (2000, 1), (4000, 2)]
+}
+
 // Loads on this one used to go to its lower limb, straight through the upper.
 test "masonry that curls over its own back is refused" {
   hook = Survey {
