@@ -73,9 +73,9 @@ If an arch was measured on one side, give its `centre_line` and its left half. T
 
 **Existing loads are reflected. Proposed and movable loads are not,** and may be anywhere over the whole arch. The fill covers both sides, as usual.
 
-An existing load is also put on the other side, with the same name and force or pressure. The reflections are numbered after the entered loads, in the same order. **A load that's its own reflection counts once,** and adds no number. That's a point on the centre line, or a spread that's centred on it. Any other existing spread may end at the line, but is refused if it crosses it. If today's loads aren't symmetric, survey the whole arch.
+An existing load is also put on the other side, with the same name and force or pressure. The reflections are numbered after the entered loads, in the same order. **A load that's its own reflection counts once,** and adds no number. That's a point on the centre line, or a spread that's centred on it. Any other existing spread may end at the line, but is refused by name if it crosses it. If today's loads aren't symmetric, survey the whole arch.
 
-The report, warnings, tables and pictures show the whole arch. Its limits and refusals are those of any survey, so a message may name a reflected point or joint. The one difference is that a reflection's warning names the load that you entered:
+The report, warnings, tables and pictures show the whole arch. The limits and refusals of any survey apply to that whole, so a message may name a reflected point or joint. The report differs from the whole's only in that a reflection's warning names the load that you entered:
 
     existing load 2 is between arch block 7 and arch block 8. It reflects load 1: try that 1 mm to the right.
 
