@@ -1,9 +1,5 @@
 # Notes
 
-## Open questions
-1. What should a half survey say of an existing point load on its crown joint? It gets its whole's advice, "Try it 1 mm to the left", since only a reflection's wording may differ. But 1 mm off the centre line it's reflected, so the arch then carries two. README.md says to try that in a whole survey.
-2. Should a survey be refused if its loads total more than 2.8 × 10¹⁸ kN? That's 140,000 spreads with every number at the top of its range. Exact weights can overflow beyond it, and the program then stops with exit code 101 and no verdict.
-
 ## Rules that must always hold
 1. The arch is said to stand only when a thrust line passes within every joint, and no joint exceeds its friction limit.
 2. The arch is said not to stand only when there's no such line.

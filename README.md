@@ -30,6 +30,8 @@ A pier's inner face rises plumb from its top bed to 1 mm below the springing's l
 
 Rubble only weighs: it doesn't push sideways or spread a load. None is counted on a pier's battered back or under an overhang. A spread load is cut at the blocks, and each piece goes to one block.
 
+If the loads total more than 2.8 × 10¹⁸ kN, the program may stop with exit code 101 and no verdict.
+
 ## The survey
 A survey is a JSON file, like [examples/passage.json](examples/passage.json). Lengths are in metres, with x to the right and y up. A number has at most three decimal places. The first five fields are required.
 
