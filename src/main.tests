@@ -453,3 +453,53 @@ test "a symmetric arch of any width has hinges on both sides, and its ties go to
     with scenarios {
   check_case("six_hinges", exit_code: 0)
 }
+
+test "a thin ring falls today, and another way with the proposed post" with scenarios {
+  check_case("thin_ring", exit_code: 1)
+}
+
+test "an arch that falls today has no collapse load, though the proposed loads steady it"
+    with scenarios {
+  check_case("steadied_gable", exit_code: 1)
+}
+
+test "a level row has no greatest push, so its tables show a sample line" with scenarios {
+  check_case("level_row", exit_code: 0, command: "- --details")
+}
+
+test "a post on a half's crown joint gets its whole's advice" with scenarios {
+  check_case("half_crown_post", exit_code: 0)
+}
+
+test "the passage is refused if its outlines cross, or two joints are swapped" with scenarios {
+  with_tool(() => {
+    expect run_command("-", input: samples.passage_json.replace("[1.287, 3.485]", "[1.287, 3.9]"))
+      == refused(
+        "the inner outline from (0.877, 3.364) to (1.287, 3.900) crosses or touches "
+          + "the outer outline from (0.752, 3.637) to (1.244, 3.782)"
+      )
+    expect run_command("-", input: samples.passage_json.replace("[4, 4], [5, 5]", "[5, 5], [4, 4]"))
+      == refused("joint 5 is out of order: it must come after joint 4 on both outlines")
+  })
+}
+
+test "a pier that's set back behind the whole of its springing is refused" with scenarios {
+  with_tool(() => {
+    input = gable
+      .replace("[-1, 0]", "[-1, -0.3]")
+      .replace(`"joints"`, `"left_pier": [{ "level": -2, "inner": -1.1, "outer": -2 }], "joints"`)
+    expect run_command("-", input: input) == refused(
+      "the inner outline from (-1.100, -0.301) to (0.000, 0.000) crosses or touches "
+        + "the outer outline from (-2.000, -0.300) to (-1.000, -0.300)"
+    )
+  })
+}
+
+test "the passage's survey is left as it was, if the drawing is given its name" with scenarios {
+  with_tool(() => {
+    write_file("passage.json", samples.passage_json)
+    expect run_command("passage.json --drawing passage.json")
+      == refused("the drawing would overwrite a survey")
+    expect read_file("passage.json") == samples.passage_json
+  })
+}

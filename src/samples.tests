@@ -9,6 +9,9 @@ import ./survey {
   Survey,
 }
 
+// The example in README.md.
+pub const passage_json: Str = embed "../examples/passage.json"
+
 // Two blocks that lean together over a 4 m span, simple enough to work by hand.
 pub fn gable() -> Survey {
   Survey {
