@@ -2,7 +2,7 @@
 // load here is a Piece for each block. All of this is for claims, and none of it runs.
 part proofs/carrying
 
-import ./collapse { Thrust, can_bear }
+import ./collapse { Thrust, carries_growing }
 import ./fraction { Fraction, Multiple }
 import ./geometry { Span }
 import ./linear { Bound, Values, blend }
@@ -10,16 +10,18 @@ import ./loading { Piece }
 import ./statics { Section, Structure }
 
 // Some line keeps within every joint's limits, under this multiple of the load.
-pub spec fn carries(arch: Structure, load: [Piece], multiple: Multiple) -> Bool {
+pub spec fn carries_added(arch: Structure, load: [Piece], multiple: Multiple) -> Bool {
   opaque
 
   claim if result { load.size + 1 == arch.sections.size }
 
-  any thrust: Thrust { holds(arch, load, thrust.carrying(multiple)) }
+  any thrust: Thrust {
+    is_within_limits_under(arch, load, thrust.carrying(multiple))
+  }
 }
 
 // The line's `d` multiplies the added load.
-spec fn holds(arch: Structure, load: [Piece], line: Values) -> Bool {
+spec fn is_within_limits_under(arch: Structure, load: [Piece], line: Values) -> Bool {
   load.size + 1 == arch.sections.size and every joint, section in arch.sections {
     section.is_safe(beyond(line, total(load, joint)), arch.friction)
   }
@@ -45,8 +47,9 @@ spec fn beyond(line: Values, passed: Piece) -> Values {
   }
 }
 
-// A safe line carries the existing and proposed loads.
-pub spec fn stands(arch: Structure) -> Bool {
+// The arch carries the existing and proposed loads together. It may still fall today, without the
+// proposed ones.
+pub spec fn carries_proposed(arch: Structure) -> Bool {
   any line: Values { arch.is_safe(line) and line.d == line.scale }
 }
 

@@ -1,4 +1,5 @@
-// How far the proposed loads can grow, and how the arch then gives way.
+// How far a structure's growing loads can be multiplied, and how the arch then gives way. Those are
+// the proposed loads, or else one movable load at one place.
 part proofs/collapse
 
 import ./factor { Factor }
@@ -6,47 +7,47 @@ import ./fraction { Fraction, Multiple }
 import ./linear { Bound, Values, Vector, is_as_good, is_solution, product, no_better_than }
 import ./simplex { maximize }
 import ./statics { Failure, Limit, Structure, lists, row_of }
-import ./verdict { holds_up, judge }
+import ./verdict { is_safe_at_stage, judge }
 
 pub type Collapse =
-  | already  // It doesn't stand today, so there's no load that it's safe up to.
+  | already  // It falls without them, so there's no load that it's safe up to.
   | at(line: Vector, failures: List<Failure>)
   | out_of_reach  // No multiple of the loads makes it hinge or slide.
 
-// Some safe line carries exactly this multiple of the proposed loads.
+// Some safe line carries exactly this multiple of the growing loads.
 pub spec fn can_carry(structure: Structure, factor: Fraction) -> Bool {
   any line: Values {
     structure.is_safe(line) and line.d * factor.denominator == factor.numerator * line.scale
   }
 }
 
-pub spec fn carries_as_much(structure: Structure, line: Values, other: Values) -> Bool {
+// The line is safe, under at least as much of the growing loads as the other.
+pub spec fn is_as_heavy(structure: Structure, line: Values, other: Values) -> Bool {
   structure.is_safe(line) and line.d * other.scale >= other.d * line.scale
 }
 
-// Each joint that's listed is at that limit, on this line and on any other that carries as much.
+// Each joint that's listed is at that limit, on this line and on any other that's as heavy.
 pub spec fn are_reached(structure: Structure, failures: [Failure], line: Values) -> Bool {
   every other: Values {
-    if carries_as_much(structure, other, line) {
+    if is_as_heavy(structure, other, line) {
       every failure in failures { structure.reaches(other, failure) }
     }
   }
 }
 
-// If a limit isn't listed, some line carries as much and keeps clear of it.
+// If a limit isn't listed, some line is as heavy and keeps clear of it.
 pub spec fn are_complete(structure: Structure, failures: [Failure], line: Values) -> Bool {
   every joint, section in structure.sections {
     every limit: Limit {
       lists(failures, joint, limit) or any other: Values {
-        carries_as_much(structure, other, line)
-          and section.margin(other, structure.friction, limit) > 0
+        is_as_heavy(structure, other, line) and section.margin(other, structure.friction, limit) > 0
       }
     }
   }
 }
 
-// The line is safe, no safe line carries more, and the arch doesn't give way under less.
-spec fn carries_most(structure: Structure, line: Values) -> Bool {
+// The line is safe, no safe line is heavier, and the arch doesn't give way under less.
+spec fn is_heaviest(structure: Structure, line: Values) -> Bool {
   structure.is_safe(line)
     and line.d >= 0
     and (every other: Values {
@@ -60,14 +61,14 @@ spec fn carries_most(structure: Structure, line: Values) -> Bool {
 }
 
 pub spec fn Collapse.is_right(self, structure: Structure) -> Bool {
-  stands_today = any line: Values { holds_up(structure, :today, line) }
+  stands_without = any line: Values { is_safe_at_stage(structure, :today, line) }
   match self {
-    :already => not stands_today
-    :at(line, failures) => stands_today
-      and carries_most(structure, line.values())
+    :already => not stands_without
+    :at(line, failures) => stands_without
+      and is_heaviest(structure, line.values())
       and are_reached(structure, failures, line.values())
       and are_complete(structure, failures, line.values())
-    :out_of_reach => stands_today and every factor: Fraction {
+    :out_of_reach => stands_without and every factor: Fraction {
       if factor.numerator >= 0 { can_carry(structure, factor) }
     }
   }
@@ -101,7 +102,7 @@ pub fn Collapse.find(structure: Structure) -> Collapse {
 
       :out_of_reach
     }
-    :impossible(_) => panic("it stands today")
+    :impossible(_) => panic("it stands without the growing loads")
   }
 }
 
@@ -120,26 +121,26 @@ pub spec fn Thrust.carrying(self, multiple: Multiple) -> Values {
   }
 }
 
-pub spec fn can_bear(structure: Structure, multiple: Multiple) -> Bool {
+pub spec fn carries_growing(structure: Structure, multiple: Multiple) -> Bool {
   any thrust: Thrust { structure.is_within_limits(thrust.carrying(multiple)) }
 }
 
-// Just the collapse factor, of a structure that stands today. Similar loads meet the same limits,
-// so `tight` remembers the last call's, which makes the next one much faster.
+// Just the collapse factor, of a structure that stands without its growing loads. Similar loads
+// meet the same limits, so `tight` remembers the last call's, which makes the next one much faster.
 pub fn find_factor(structure: Structure, edit tight: List<Size>) -> Factor {
-  claim can_bear(structure, result.value())
+  claim carries_growing(structure, result.value())
 
   rows = structure.rows()
   (line, found) = match maximize(rows, load_factor(), likely: tight) {
     :best(best) => (best, Factor.carried_by(best))
     :unlimited(safe) => (safe, Factor.unlimited())
-    :impossible(_) => panic("it stands today")
+    :impossible(_) => panic("it stands without the growing loads")
   }
 
   prove every safe: Values {
-    if shows(rows, safe, found.value()) { can_bear(structure, found.value()) }
+    if shows(rows, safe, found.value()) { carries_growing(structure, found.value()) }
   } by {
-    is_borne(structure, rows, safe, found.value())
+    shown_is_carried(structure, rows, safe, found.value())
   }
 
   tight.clear()
@@ -165,7 +166,7 @@ fn hinges(structure: Structure, rows: [Vector], line: Vector) -> List<Failure> {
 
   goal = load_factor()
   prove every other: Values {
-    rivals(rows, goal, line.values(), other) == carries_as_much(structure, other, line.values())
+    rivals(rows, goal, line.values(), other) == is_as_heavy(structure, other, line.values())
   }
 
   reached = unavoidable_limits(rows, goal, line)

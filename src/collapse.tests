@@ -60,7 +60,7 @@ test "an arch that needs the new loads to stand has no collapse load" {
 }
 
 // A hinge, with the moments about it of the weights on its left.
-data Hinge { x: F64, y: F64, opening: F64, permanent: F64, proposed: F64 }
+data Hinge { x: F64, y: F64, opening: F64, permanent: F64, growing: F64 }
 
 fn possible_hinges(structure: Structure) -> List<Hinge> {
   structure.sections.flat_map(section => {
@@ -69,7 +69,7 @@ fn possible_hinges(structure: Structure) -> List<Hinge> {
       y: F64(at.y),
       opening,
       permanent: F64(section.permanent.moment - section.permanent.force * at.x),
-      proposed: F64(section.proposed.moment - section.proposed.force * at.x),
+      growing: F64(section.growing.moment - section.growing.force * at.x),
     })
   })
 }
@@ -85,7 +85,7 @@ fn mechanism_factor(a: Hinge, b: Hinge, c: Hinge, d: Hinge) -> F64? {
   sense = try [1.0, -1.0].first_where(
     way => turns.all(((hinge, turn)) => way * turn * hinge.opening >= 0)
   )
-  driving = turns.sum(((hinge, turn)) => sense * turn * hinge.proposed)
+  driving = turns.sum(((hinge, turn)) => sense * turn * hinge.growing)
   if driving <= 0 { return none }
   -turns.sum(((hinge, turn)) => sense * turn * hinge.permanent) / driving
 }

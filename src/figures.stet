@@ -16,8 +16,8 @@ pub fn push(line: Vector) -> Text { nearest_kilonewtons(line.a, line.scale) }
 pub fn carried_factor(line: Vector) -> Text { with_places(carried(line, 1000, 1), 3) }
 
 // The added load that a line carries, in kN.
-pub fn carried_load(line: Vector, proposed_force: i128) -> Text {
-  with_places(carried(line, proposed_force, specks_per_hundredth_kn), 2)
+pub fn carried_load(line: Vector, growing_force: i128) -> Text {
+  with_places(carried(line, growing_force, specks_per_hundredth_kn), 2)
 }
 
 // The same for a load that's given in thousandths of a kN, or of a kN/m².

@@ -1,7 +1,7 @@
 // Finds the worst place for a movable load.
 part proofs/movable
 
-import ./carrying { stands }
+import ./carrying { carries_proposed }
 import ./collapse { Collapse, Thrust }
 import ./factor { Factor }
 import ./fraction { Multiple }
@@ -89,7 +89,7 @@ pub fn check_ranges(loads: [MovableLoad], skyline: Skyline) {
 }
 
 pub fn Worst.find(trial: Trial) -> Worst {
-  proved require stands(trial.structure)
+  proved require carries_proposed(trial.structure)
   claim result.is_right(trial)
 
   weakest = search(trial)
@@ -113,7 +113,7 @@ pub fn Worst.find(trial: Trial) -> Worst {
 // Keeps splitting the region that may hold the worst place, until that's a single place or can't
 // collapse. No place is ever dropped, and the other regions just wait behind it.
 fn search(trial: Trial) -> Estimate {
-  proved require stands(trial.structure)
+  proved require carries_proposed(trial.structure)
   claim is_place_for(trial.load, result.region.first())
   claim leads(trial, result.region.first(), result.floor.value())
 

@@ -2,8 +2,9 @@
 //
 // A thrust line is a Vector. `a` and `b` are the force with which the ground pushes on the left
 // foot, rightward and upward, and `c` is that force's anticlockwise moment about the origin. `d` is
-// the multiple of the proposed loads that's carried. Balancing the blocks one by one gives the
-// rest.
+// the multiple of the growing loads that's carried. Balancing the blocks one by one gives the rest.
+//
+// In the claims, one line "is safe". An arch "carries" a load if there's some such line for it.
 import big { Integer }
 import ./geometry { Point, Segment }
 import ./linear { Values, Vector, is_solution, mix, product }
@@ -12,28 +13,30 @@ import ./survey { Friction }
 import ./weight { Weight, total_force, total_moment }
 
 // A joint, from its inner end to its outer, and the totals for all the blocks on its left.
-pub data Section { face: Segment, permanent: Weight, proposed: Weight }
+// `growing` is what a line's `d` multiplies. That's the proposed loads, until `built_with` makes
+// them permanent and puts a movable load in their place.
+pub data Section { face: Segment, permanent: Weight, growing: Weight }
 
 pub data Structure { sections: List<Section>, friction: Friction }
 
 // Its totals are those of the first `blocks` blocks, each counted once.
-spec fn Section.bears(self, loading: Loading, blocks: Int) -> Bool {
+spec fn Section.has_totals_of(self, loading: Loading, blocks: Int) -> Bool {
   if not (loading.covers(loading.stone.size) and 0 <= blocks <= loading.stone.size) { return false }
   (stone, fill) = (loading.stone[..blocks], loading.fill[..blocks])
   (existing, proposed) = (loading.existing[..blocks], loading.proposed[..blocks])
   @permanent.force == total_force(stone) + total_force(fill) + total_force(existing)
     and @permanent.moment == total_moment(stone) + total_moment(fill) + total_moment(existing)
-    and @proposed.force == total_force(proposed)
-    and @proposed.moment == total_moment(proposed)
+    and @growing.force == total_force(proposed)
+    and @growing.moment == total_moment(proposed)
 }
 
-// There's a section for each joint, which bears the stone, fill and loads of the blocks on its
-// left.
+// There's a section for each joint, which totals the stone, fill and loads of the blocks on its
+// left. The proposed loads are the ones that grow.
 pub spec fn Structure.is_built_from(self, faces: [Segment], loading: Loading) -> Bool {
   @sections.size == faces.size
     and loading.covers(faces.size - 1)
     and every joint, section in @sections {
-      section.face == faces[joint] and section.bears(loading, joint)
+      section.face == faces[joint] and section.has_totals_of(loading, joint)
     }
 }
 
@@ -41,20 +44,23 @@ pub fn Structure.new(faces: [Segment], loading: Loading, friction: Friction) -> 
   proved require loading.covers(faces.size - 1)
   claim result.is_built_from(faces, loading) and result.friction == friction
 
-  var sections = List<Section>(), permanent = Weight {}, proposed = Weight {}
+  var sections = List<Section>(), permanent = Weight {}, growing = Weight {}
   for joint, face in faces {
     invariant sections.size == joint and every done, section in sections {
-      section.face == faces[done] and section.bears(loading, done)
+      section.face == faces[done] and section.has_totals_of(loading, done)
     }
 
-    invariant Section { face: faces[0], permanent, proposed }.bears(loading, max(joint - 1, 0))
+    invariant Section { face: faces[0], permanent, growing }.has_totals_of(
+      loading,
+      max(joint - 1, 0),
+    )
 
     if joint > 0 {
       permanent = permanent.plus(loading.permanent(joint - 1))
-      proposed = proposed.plus(loading.proposed[joint - 1])
+      growing = growing.plus(loading.proposed[joint - 1])
     }
 
-    sections.push(Section { face, permanent, proposed })
+    sections.push(Section { face, permanent, growing })
   }
 
   Structure { sections, friction }
@@ -71,10 +77,10 @@ pub spec fn Structure.is_built_with(self, arch: Structure, weights: [Piece]) -> 
 
 spec fn Section.is_built_with(self, before: Section, on_left: [Piece]) -> Bool {
   @face == before.face
-    and @permanent.force == before.permanent.force + before.proposed.force
-    and @permanent.moment == before.permanent.moment + before.proposed.moment
-    and @proposed.force == on_left.sum(piece => piece.force)
-    and @proposed.moment == on_left.sum(piece => piece.moment)
+    and @permanent.force == before.permanent.force + before.growing.force
+    and @permanent.moment == before.permanent.moment + before.growing.moment
+    and @growing.force == on_left.sum(piece => piece.force)
+    and @growing.moment == on_left.sum(piece => piece.moment)
 }
 
 pub fn Structure.built_with(self, weights: [Weight]) -> Structure {
@@ -87,8 +93,8 @@ pub fn Structure.built_with(self, weights: [Weight]) -> Structure {
     invariant growing.moment == as_pieces(weights)[..max(joint - 1, 0)].sum(piece => piece.moment)
 
     if joint > 0 { growing = growing.plus(weights[joint - 1]) }
-    permanent = section.permanent.plus(section.proposed)
-    sections.push(Section { face: section.face, permanent, proposed: growing })
+    permanent = section.permanent.plus(section.growing)
+    sections.push(Section { face: section.face, permanent, growing })
   }
 
   Structure { sections, friction: @friction }
@@ -113,14 +119,14 @@ pub spec fn Section.is_safe(self, line: Values, friction: Friction) -> Bool {
 
 // The upward part of the force that crosses this joint from left to right.
 spec fn Section.lift(self, line: Values) -> Int {
-  line.b - @permanent.force * line.scale - @proposed.force * line.d
+  line.b - @permanent.force * line.scale - @growing.force * line.d
 }
 
 // That force's anticlockwise moment about a point, which is zero for a point on its line of action.
 spec fn Section.turning(self, line: Values, about: Point) -> Int {
   line.c
     - @permanent.moment * line.scale
-    - @proposed.moment * line.d
+    - @growing.moment * line.d
     - about.x * @lift(line)
     + about.y * line.a
 }
@@ -410,7 +416,7 @@ fn Section.turning_row(self, about: Point) -> Vector {
     about.y,
     -about.x,
     1,
-    about.x * @proposed.force - @proposed.moment,
+    about.x * @growing.force - @growing.moment,
     about.x * @permanent.force - @permanent.moment,
   )
 }
@@ -440,5 +446,5 @@ fn Section.shearing_row(self) -> Vector {
 fn Section.force_row(self, x: Int, y: Int) -> Vector {
   claim every line: Values { product(result, line) == x * line.a + y * @lift(line) }
 
-  Vector(x, y, 0, -y * @proposed.force, -y * @permanent.force)
+  Vector(x, y, 0, -y * @growing.force, -y * @permanent.force)
 }

@@ -5,7 +5,7 @@
 // heavy enough, show a factor that's safe for every place.
 part proofs/trial
 
-import ./carrying { carries, mix, point_at, stands, with_piece }
+import ./carrying { carries_added, carries_proposed, mix, point_at, with_piece }
 import ./collapse { find_factor }
 import ./factor { Factor }
 import ./fraction { Multiple }
@@ -17,7 +17,7 @@ import ./statics { Structure }
 import ./survey { Load, Metres, MovableLoad, SpreadLoad, Width }
 import ./weight { Weight, specks_per_micronewton, specks_per_newton }
 
-// The structure stands with its proposed loads, and the load's range is over the masonry.
+// The structure carries its proposed loads, and the load's range is over the masonry.
 pub data Trial { structure: read Structure, skyline: read Skyline, width: Width, load: MovableLoad }
 
 pub spec fn Trial.shares(self, placed: Load) -> [Piece] {
@@ -26,7 +26,7 @@ pub spec fn Trial.shares(self, placed: Load) -> [Piece] {
 
 // The arch carries this multiple of an ordinary load, on top of the existing and proposed ones.
 pub spec fn Trial.carries(self, placed: Load, multiple: Multiple) -> Bool {
-  carries(@structure, @shares(placed), multiple)
+  carries_added(@structure, @shares(placed), multiple)
 }
 
 // The arch with its proposed loads built, and the movable load to grow at this place.
@@ -73,7 +73,7 @@ pub spec fn Trial.is_safe(self, region: Region, multiple: Multiple) -> Bool {
 
 // The floor gets closer as the region gets smaller, and is exact for a single place.
 pub fn Trial.estimate(self, region: Region, edit tight: List<Size>) -> Estimate {
-  proved require stands(@structure)
+  proved require carries_proposed(@structure)
   claim result.region == region and @is_safe(region, result.floor.value())
 
   if region.is_one_place() {
@@ -90,13 +90,14 @@ pub fn Trial.estimate(self, region: Region, edit tight: List<Size>) -> Estimate 
 // What every place in a region puts on the blocks, and a factor that's safe for that alone.
 type Core { weights: List<Weight>, factor: Factor }
 
-spec fn Trial.bears(self, core: Core) -> Bool {
-  stands(@structure) and carries(@structure, as_pieces(core.weights), core.factor.value())
+spec fn Trial.carries_core(self, core: Core) -> Bool {
+  carries_proposed(@structure)
+    and carries_added(@structure, as_pieces(core.weights), core.factor.value())
 }
 
 fn Trial.nothing(self) -> Core {
-  proved require stands(@structure)
-  claim @bears(result) and every weight in result.weights { weight == Weight {} }
+  proved require carries_proposed(@structure)
+  claim @carries_core(result) and every weight in result.weights { weight == Weight {} }
 
   core = Core { weights: List.filled(@block_count(), Weight {}), factor: Factor.unlimited() }
   proof carrying.carries_nothing(@structure, as_pieces(core.weights), core.factor.value())
@@ -104,7 +105,7 @@ fn Trial.nothing(self) -> Core {
 }
 
 fn Trial.floor_of_points(self, span: Span, edit tight: List<Size>) -> Factor {
-  proved require stands(@structure)
+  proved require carries_proposed(@structure)
   claim @is_safe(:points(span), result.value())
 
   (nothing, force) = (@nothing(), @unit_force())
@@ -130,7 +131,7 @@ fn Trial.floor_of_points(self, span: Span, edit tight: List<Size>) -> Factor {
 }
 
 fn Trial.floor_of_stretches(self, span: Stretch, edit tight: List<Size>) -> Factor {
-  proved require stands(@structure)
+  proved require carries_proposed(@structure)
   claim @is_safe(:stretches(span), result.value())
 
   nothing = @nothing()
@@ -149,7 +150,7 @@ fn Trial.floor_of_stretches(self, span: Stretch, edit tight: List<Size>) -> Fact
 // Every stretch here covers the part between its ends' ranges, and adds something in each of them.
 // That's an even blend of two loads which each add twice as much, in just one of the ranges.
 fn Trial.estimate_between(self, ends: Ends, edit tight: List<Size>) -> Estimate {
-  proved require stands(@structure)
+  proved require carries_proposed(@structure)
   claim result.region == :between(ends) and @is_safe(result.region, result.floor.value())
 
   region = Region.between(ends)
@@ -179,7 +180,7 @@ fn Trial.floor_with_spread(
   times: Size,
   edit tight: List<Size>,
 ) -> Factor {
-  proved require @bears(core) and times > 0
+  proved require @carries_core(core) and times > 0
   claim @can_grow(as_pieces(core.weights), span, times, result.value())
 
   backs = @skyline.backs_in(span, @block_count())
@@ -212,7 +213,7 @@ fn Trial.probe(
   force: i128,
   edit tight: List<Size>,
 ) -> Factor {
-  proved require @bears(core)
+  proved require @carries_core(core)
   claim @has_room(as_pieces(core.weights), block, back, force, result.value())
 
   left = @factor_for(with_point(core.weights, block, force, back.from), edit tight)
@@ -233,7 +234,7 @@ fn with_point(take weights: List<Weight>, block: Size, force: i128, x: Coordinat
 }
 
 fn Trial.factor_for(self, weights: [Weight], edit tight: List<Size>) -> Factor {
-  claim carries(@structure, as_pieces(weights), result.value())
+  claim carries_added(@structure, as_pieces(weights), result.value())
 
   built = @structure.built_with(weights)
   found = find_factor(built, edit tight)

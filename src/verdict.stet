@@ -4,6 +4,7 @@ import ./linear { Bound, Values, Vector, breaks_row, is_solution, product }
 import ./simplex { maximize }
 import ./statics { Failure, Structure }
 
+// A stage fixes the multiple of the growing loads, at none of them or all.
 pub table Stage | load_factor: Int {
   today         | 0
   proposed      | 1
@@ -14,13 +15,13 @@ pub data Extreme { line: Vector, is_limit: Bool }
 
 pub type Verdict = stands(least: Extreme, greatest: Extreme) | falls(List<Failure>)
 
-pub spec fn carries(line: Values, stage: Stage) -> Bool {
+// The line is for exactly this stage's loads, whether or not it's safe.
+pub spec fn is_at_stage(line: Values, stage: Stage) -> Bool {
   line.scale > 0 and line.d == stage.load_factor * line.scale
 }
 
-// The line is safe, and carries exactly this stage's loads.
-pub spec fn holds_up(structure: Structure, stage: Stage, line: Values) -> Bool {
-  structure.is_safe(line) and carries(line, stage)
+pub spec fn is_safe_at_stage(structure: Structure, stage: Stage, line: Values) -> Bool {
+  structure.is_safe(line) and is_at_stage(line, stage)
 }
 
 spec fn pushes_no_more(line: Values, than: Values) -> Bool {
@@ -29,30 +30,30 @@ spec fn pushes_no_more(line: Values, than: Values) -> Bool {
 
 // No safe line pushes less than this one. If it's not a limit, some push less than any bound.
 spec fn Extreme.is_least(self, structure: Structure, stage: Stage) -> Bool {
-  holds_up(structure, stage, @line.values())
+  is_safe_at_stage(structure, stage, @line.values())
     and if @is_limit {
       every line: Values {
-        if holds_up(structure, stage, line) { pushes_no_more(@line.values(), line) }
+        if is_safe_at_stage(structure, stage, line) { pushes_no_more(@line.values(), line) }
       }
     } else {
       every bound: Bound {
         any line: Values {
-          holds_up(structure, stage, line) and -line.a > bound.value * line.scale
+          is_safe_at_stage(structure, stage, line) and -line.a > bound.value * line.scale
         }
       }
     }
 }
 
 spec fn Extreme.is_greatest(self, structure: Structure, stage: Stage) -> Bool {
-  holds_up(structure, stage, @line.values())
+  is_safe_at_stage(structure, stage, @line.values())
     and if @is_limit {
       every line: Values {
-        if holds_up(structure, stage, line) { pushes_no_more(line, @line.values()) }
+        if is_safe_at_stage(structure, stage, line) { pushes_no_more(line, @line.values()) }
       }
     } else {
       every bound: Bound {
         any line: Values {
-          holds_up(structure, stage, line) and line.a > bound.value * line.scale
+          is_safe_at_stage(structure, stage, line) and line.a > bound.value * line.scale
         }
       }
     }
@@ -61,7 +62,7 @@ spec fn Extreme.is_greatest(self, structure: Structure, stage: Stage) -> Bool {
 // The joints that are listed are enough to bring it down, however strong the others were.
 spec fn are_fatal(structure: Structure, stage: Stage, failures: [Failure]) -> Bool {
   every line: Values {
-    if carries(line, stage) {
+    if is_at_stage(line, stage) {
       any failure in failures { structure.oversteps(line, failure) }
     }
   }
@@ -79,7 +80,7 @@ spec fn is_needed(
   mended: Failure,
 ) -> Bool {
   any line: Values {
-    carries(line, stage)
+    is_at_stage(line, stage)
       and every failure in failures { failure == mended or not structure.oversteps(line, failure) }
   }
 }
@@ -90,7 +91,7 @@ pub spec fn Verdict.is_right(self, structure: Structure, stage: Stage) -> Bool {
       least.is_least(structure, stage) and greatest.is_greatest(structure, stage)
     :falls(failures) => are_fatal(structure, stage, failures)
       and are_needed(structure, stage, failures)
-      and every line: Values { not holds_up(structure, stage, line) }
+      and every line: Values { not is_safe_at_stage(structure, stage, line) }
   }
 }
 
@@ -106,7 +107,7 @@ pub fn judge(structure: Structure, stage: Stage) -> Verdict {
       failures = structure.failures(conflict)
       prove every line: Values {
         every at in conflict {
-          if carries(line, stage) and breaks_row(line, rows, at) {
+          if is_at_stage(line, stage) and breaks_row(line, rows, at) {
             any failure in failures { structure.oversteps(line, failure) }
           }
         }
@@ -127,15 +128,15 @@ pub fn judge(structure: Structure, stage: Stage) -> Verdict {
   :stands(least, greatest)
 }
 
-// The same limits, for lines that carry just this stage's loads.
+// The same limits, for lines with just this stage's loads.
 fn at_stage(limits: [Vector], stage: Stage) -> List<Vector> {
   claim every line: Values {
-    is_solution(result, line) == (is_solution(limits, line) and carries(line, stage))
+    is_solution(result, line) == (is_solution(limits, line) and is_at_stage(line, stage))
   }
 
   claim every line: Values {
     every at in 0..result.size {
-      if carries(line, stage) and breaks_row(line, result, at) { breaks_row(line, limits, at) }
+      if is_at_stage(line, stage) and breaks_row(line, result, at) { breaks_row(line, limits, at) }
     }
   }
 
@@ -147,7 +148,7 @@ fn at_stage(limits: [Vector], stage: Stage) -> List<Vector> {
 // a fall by mixing the ways that the arch gives under other loads.
 fn with_load_fixed(row: Vector, stage: Stage) -> Vector {
   claim every line: Values {
-    if carries(line, stage) { product(result, line) == product(row, line) }
+    if is_at_stage(line, stage) { product(result, line) == product(row, line) }
   }
 
   Vector { ..row, d: Integer.from_int(0), scale: row.scale.add(row.d.mul_int(stage.load_factor)) }

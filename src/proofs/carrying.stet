@@ -4,10 +4,10 @@ part of carrying
 // It's the same as building the proposed loads, and proposing this one instead.
 pub proof fn same_as_built(arch: Structure, load: [Piece], built: Structure, multiple: Multiple) {
   require built.is_built_with(arch, load)
-  claim carries(arch, load, multiple) == can_bear(built, multiple)
+  claim carries_added(arch, load, multiple) == carries_growing(built, multiple)
 
   prove every thrust: Thrust {
-    holds(arch, load, thrust.carrying(multiple))
+    is_within_limits_under(arch, load, thrust.carrying(multiple))
       == built.is_within_limits(thrust.carrying(multiple))
   } by {
     same_limits(arch, load, built, thrust.carrying(multiple))
@@ -16,7 +16,7 @@ pub proof fn same_as_built(arch: Structure, load: [Piece], built: Structure, mul
 
 proof fn same_limits(arch: Structure, load: [Piece], built: Structure, line: Values) {
   require built.is_built_with(arch, load)
-  claim holds(arch, load, line) == built.is_within_limits(line)
+  claim is_within_limits_under(arch, load, line) == built.is_within_limits(line)
 
   prove every joint in 0..arch.sections.size {
     arch.sections[joint].is_safe(beyond(line, total(load, joint)), arch.friction)
@@ -27,13 +27,13 @@ proof fn same_limits(arch: Structure, load: [Piece], built: Structure, line: Val
 // A load, and how many times it's carried.
 spec data Burden { load: [Piece], multiple: Multiple }
 
-spec fn Burden.is_held_by(self, thrust: Thrust, arch: Structure) -> Bool {
-  holds(arch, @load, thrust.carrying(@multiple))
+spec fn Burden.is_shown_by(self, thrust: Thrust, arch: Structure) -> Bool {
+  is_within_limits_under(arch, @load, thrust.carrying(@multiple))
 }
 
 proof fn shown_by(arch: Structure, burden: Burden, thrust: Thrust) {
-  require burden.is_held_by(thrust, arch)
-  claim carries(arch, burden.load, burden.multiple)
+  require burden.is_shown_by(thrust, arch)
+  claim carries_added(arch, burden.load, burden.multiple)
 }
 
 spec fn adds_up(k: Int, sum: Burden, m: Int, u: Burden, n: Int, v: Burden) -> Bool {
@@ -54,14 +54,14 @@ spec fn adds_up(k: Int, sum: Burden, m: Int, u: Burden, n: Int, v: Burden) -> Bo
 // Adding m times one line to n times another adds up both their loads and their shares of the
 // arch's own weight.
 proof fn lines_add(arch: Structure, k: Int, sum: Burden, m: Int, u: Burden, n: Int, v: Burden) {
-  require carries(arch, u.load, u.multiple), carries(arch, v.load, v.multiple)
+  require carries_added(arch, u.load, u.multiple), carries_added(arch, v.load, v.multiple)
   require adds_up(k, sum, m, u, n, v)
-  claim carries(arch, sum.load, sum.multiple)
+  claim carries_added(arch, sum.load, sum.multiple)
 
   prove every one: Thrust {
     every other: Thrust {
-      if u.is_held_by(one, arch) and v.is_held_by(other, arch) {
-        carries(arch, sum.load, sum.multiple)
+      if u.is_shown_by(one, arch) and v.is_shown_by(other, arch) {
+        carries_added(arch, sum.load, sum.multiple)
       }
     }
   } by {
@@ -80,8 +80,8 @@ proof fn these_lines_add(
   one: Thrust,
   other: Thrust,
 ) {
-  require u.is_held_by(one, arch), v.is_held_by(other, arch), adds_up(k, sum, m, u, n, v)
-  claim carries(arch, sum.load, sum.multiple)
+  require u.is_shown_by(one, arch), v.is_shown_by(other, arch), adds_up(k, sum, m, u, n, v)
+  claim carries_added(arch, sum.load, sum.multiple)
 
   (p, q) = (m * other.times, n * one.times)
   both = Thrust {
@@ -123,7 +123,7 @@ proof fn totals_mix(k: Int, sum: [Piece], m: Int, u: [Piece], n: Int, v: [Piece]
 pub proof fn carries_nothing(arch: Structure, load: [Piece], multiple: Multiple) {
   require load.size + 1 == arch.sections.size, multiple.denominator == 0
   require every piece in load { piece.force == 0 and piece.moment == 0 }
-  claim carries(arch, load, multiple)
+  claim carries_added(arch, load, multiple)
 
   prove every joint in 0..=load.size { total(load, joint) == Piece { force: 0, moment: 0 } }
 
@@ -134,7 +134,7 @@ proof fn carries_none(arch: Structure, load: [Piece], line: Values) {
   require arch.is_safe(line), line.d == line.scale, load.size + 1 == arch.sections.size
 
   spec zero = Multiple { numerator: 0, denominator: 1 }
-  claim carries(arch, load, zero)
+  claim carries_added(arch, load, zero)
 
   thrust = Thrust { a: line.a, b: line.b, c: line.c, times: line.scale }
   prove every joint in 0..=load.size { beyond(thrust.carrying(zero), total(load, joint)) == line }
@@ -142,12 +142,12 @@ proof fn carries_none(arch: Structure, load: [Piece], line: Values) {
 }
 
 pub proof fn carries_less(arch: Structure, load: [Piece], more: Multiple, less: Multiple) {
-  require stands(arch), carries(arch, load, more), less.is_at_most(more)
-  claim carries(arch, load, less)
+  require carries_proposed(arch), carries_added(arch, load, more), less.is_at_most(more)
+  claim carries_added(arch, load, less)
 
   zero = Multiple { numerator: 0, denominator: 1 }
   prove every line: Values {
-    if arch.is_safe(line) and line.d == line.scale { carries(arch, load, zero) }
+    if arch.is_safe(line) and line.d == line.scale { carries_added(arch, load, zero) }
   } by {
     carries_none(arch, load, line)
   }
@@ -170,8 +170,8 @@ pub proof fn carries_both(
   v: [Piece],
   of_v: Multiple,
 ) {
-  require carries(arch, u, of_u), carries(arch, v, of_v), is_mix(1, sum, 1, u, 1, v)
-  claim carries(arch, sum, of_u.together(of_v))
+  require carries_added(arch, u, of_u), carries_added(arch, v, of_v), is_mix(1, sum, 1, u, 1, v)
+  claim carries_added(arch, sum, of_u.together(of_v))
 
   (one, other) = (Burden { load: u, multiple: of_u }, Burden { load: v, multiple: of_v })
   both = Burden { load: sum, multiple: of_u.together(of_v) }
@@ -190,8 +190,8 @@ pub proof fn carries_part(
   whole: [Piece],
   multiple: Multiple,
 ) {
-  require carries(arch, whole, multiple), count > 0, is_mix(count, part, 1, whole, 0, whole)
-  claim carries(arch, part, multiple.times(count))
+  require carries_added(arch, whole, multiple), count > 0, is_mix(count, part, 1, whole, 0, whole)
+  claim carries_added(arch, part, multiple.times(count))
 
   known = Burden { load: whole, multiple }
   lines_add(arch, 1, Burden { load: part, multiple: multiple.times(count) }, 1, known, 0, known)
@@ -212,12 +212,12 @@ pub proof fn carries_between(
   spec left = with_piece(core, block, point_at(span.from, force))
   spec right = with_piece(core, block, point_at(span.to, force))
 
-  require carries(arch, core, multiple),
-    carries(arch, left, multiple),
-    carries(arch, right, multiple)
+  require carries_added(arch, core, multiple),
+    carries_added(arch, left, multiple),
+    carries_added(arch, right, multiple)
 
   spec load = with_piece(core, block, piece)
-  claim carries(arch, load, multiple)
+  claim carries_added(arch, load, multiple)
 
   if piece.force == 0 {
     // A piece with no force has no moment either.
@@ -244,14 +244,16 @@ proof fn carries_blend(
   n: Int,
   w: [Piece],
 ) {
-  require carries(arch, u, multiple), carries(arch, v, multiple), carries(arch, w, multiple)
+  require carries_added(arch, u, multiple),
+    carries_added(arch, v, multiple),
+    carries_added(arch, w, multiple)
   require l >= 0, m >= 0, n >= 0, l + m > 0, load.size == u.size == v.size == w.size
   require every i, piece in load {
     (l + m + n) * piece.force == l * u[i].force + m * v[i].force + n * w[i].force
       and (l + m + n) * piece.moment == l * u[i].moment + m * v[i].moment + n * w[i].moment
   }
 
-  claim carries(arch, load, multiple)
+  claim carries_added(arch, load, multiple)
 
   two = Burden {
     load: mix(l, u, m, v),

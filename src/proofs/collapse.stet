@@ -10,7 +10,7 @@ proof fn carries_less(
   factor: Fraction,
 ) {
   require every line: Values { is_solution(rows, line) == structure.is_safe(line) }
-  require holds_up(structure, :today, today), structure.is_safe(heavy)
+  require is_safe_at_stage(structure, :today, today), structure.is_safe(heavy)
   require 0 <= factor.numerator * heavy.scale <= heavy.d * factor.denominator
   claim can_carry(structure, factor)
 
@@ -31,9 +31,9 @@ spec fn shows(rows: [Vector], line: Values, multiple: Multiple) -> Bool {
     }
 }
 
-proof fn is_borne(structure: Structure, rows: [Vector], line: Values, multiple: Multiple) {
+proof fn shown_is_carried(structure: Structure, rows: [Vector], line: Values, multiple: Multiple) {
   require structure.has_rows(rows), shows(rows, line, multiple)
-  claim can_bear(structure, multiple)
+  claim carries_growing(structure, multiple)
 
   prove every joint, section in structure.sections {
     section.is_safe(line, structure.friction)

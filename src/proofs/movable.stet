@@ -66,7 +66,7 @@ proof fn weakest_leads(trial: Trial, estimates: [Estimate], first: Span, least: 
 }
 
 proof fn none_collapses(trial: Trial, first: Span, least: Multiple) {
-  require stands(trial.structure), leads(trial, first, least), least.denominator == 0
+  require carries_proposed(trial.structure), leads(trial, first, least), least.denominator == 0
   claim Worst.out_of_reach.is_right(trial)
 
   prove every placed: Load {
@@ -118,7 +118,7 @@ proof fn place_is_allowed(
 
 // STANDS is true of every place, and FALLS is true of one.
 pub proof fn verdict_is_true_everywhere(worst: Worst, trial: Trial) {
-  require stands(trial.structure), worst.is_right(trial)
+  require carries_proposed(trial.structure), worst.is_right(trial)
   claim worst.stands() == is_carried_everywhere(trial)
 
   :at(place, line, failures) = worst else return

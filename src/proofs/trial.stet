@@ -21,7 +21,7 @@ spec fn Trial.has_room(
 ) -> Bool {
   0 <= block < core.size and every piece: Piece {
     if carrying.is_within(piece, back, force) {
-      carries(@structure, with_piece(core, block, piece), multiple)
+      carries_added(@structure, with_piece(core, block, piece), multiple)
     }
   }
 }
@@ -34,14 +34,22 @@ proof fn probes_show_room(
   force: Int,
   multiple: Multiple,
 ) {
-  require 0 <= block < core.size, carries(trial.structure, core, multiple)
-  require carries(trial.structure, with_piece(core, block, point_at(back.from, force)), multiple)
-  require carries(trial.structure, with_piece(core, block, point_at(back.to, force)), multiple)
+  require 0 <= block < core.size, carries_added(trial.structure, core, multiple)
+  require carries_added(
+    trial.structure,
+    with_piece(core, block, point_at(back.from, force)),
+    multiple,
+  )
+  require carries_added(
+    trial.structure,
+    with_piece(core, block, point_at(back.to, force)),
+    multiple,
+  )
   claim trial.has_room(core, block, back, force, multiple)
 
   prove every piece: Piece {
     if carrying.is_within(piece, back, force) {
-      carries(trial.structure, with_piece(core, block, piece), multiple)
+      carries_added(trial.structure, with_piece(core, block, piece), multiple)
     }
   } by {
     carrying.carries_between(trial.structure, core, multiple, block, back, force, piece)
@@ -49,7 +57,7 @@ proof fn probes_show_room(
 }
 
 proof fn room_for_less(trial: Trial, core: [Piece], force: Int, more: Multiple, less: Multiple) {
-  require stands(trial.structure), less.is_at_most(more)
+  require carries_proposed(trial.structure), less.is_at_most(more)
   claim every block in 0..core.size {
     every back: Span {
       if trial.has_room(core, block, back, force, more) {
@@ -59,7 +67,7 @@ proof fn room_for_less(trial: Trial, core: [Piece], force: Int, more: Multiple, 
   } by {
     prove every piece: Piece {
       if carrying.is_within(piece, back, force) {
-        carries(trial.structure, with_piece(core, block, piece), less)
+        carries_added(trial.structure, with_piece(core, block, piece), less)
       }
     } by {
       carrying.carries_less(trial.structure, with_piece(core, block, piece), more, less)
@@ -129,7 +137,7 @@ spec fn Trial.gain(self, growth: Growth) -> [Piece] {
 spec fn Trial.can_grow(self, core: [Piece], span: Span, times: Int, multiple: Multiple) -> Bool {
   core.size + 1 == @structure.sections.size and every growth: Growth {
     if growth.is_in(span) {
-      carries(@structure, mix(1, core, times, @gain(growth)), multiple)
+      carries_added(@structure, mix(1, core, times, @gain(growth)), multiple)
     }
   }
 }
@@ -154,7 +162,7 @@ spec fn Tally.total(self, gain: [Piece], done: Int) -> [Piece] {
 spec fn Tally.is_carried(self, trial: Trial, done: Int, multiple: Multiple) -> Bool {
   @fits(trial) and 0 <= done <= @backs.size and every growth: Growth {
     if growth.is_in(@span) {
-      carries(trial.structure, @total(trial.gain(growth), done), multiple)
+      carries_added(trial.structure, @total(trial.gain(growth), done), multiple)
     }
   }
 }
@@ -164,7 +172,7 @@ proof fn tally_starts(trial: Trial, tally: Tally, multiple: Multiple) {
   claim tally.is_carried(trial, 0, multiple)
 
   prove every growth: Growth {
-    carries(trial.structure, tally.total(trial.gain(growth), 0), multiple)
+    carries_added(trial.structure, tally.total(trial.gain(growth), 0), multiple)
   } by {
     carrying.carries_nothing(trial.structure, tally.total(trial.gain(growth), 0), multiple)
   }
@@ -207,7 +215,7 @@ proof fn tally_skips(trial: Trial, tally: Tally, block: Int, multiple: Multiple)
   if tally.backs[block] is not none { return }
   prove every growth: Growth {
     if growth.is_in(tally.span) {
-      carries(trial.structure, tally.total(trial.gain(growth), block + 1), multiple)
+      carries_added(trial.structure, tally.total(trial.gain(growth), block + 1), multiple)
     }
   } by {
     gain_fits(trial, tally, block, growth)
@@ -234,7 +242,11 @@ proof fn tally_grows(
 
   prove every growth: Growth {
     if growth.is_in(tally.span) {
-      carries(trial.structure, tally.total(trial.gain(growth), block + 1), so_far.together(probed))
+      carries_added(
+        trial.structure,
+        tally.total(trial.gain(growth), block + 1),
+        so_far.together(probed),
+      )
     }
   } by {
     spec gain = trial.gain(growth)
@@ -262,7 +274,11 @@ proof fn tally_ends(trial: Trial, tally: Tally, times: Int, count: Int, multiple
   if count == 0 { return }
   prove every growth: Growth {
     if growth.is_in(tally.span) {
-      carries(trial.structure, mix(1, tally.core, times, trial.gain(growth)), multiple.times(count))
+      carries_added(
+        trial.structure,
+        mix(1, tally.core, times, trial.gain(growth)),
+        multiple.times(count),
+      )
     }
   } by {
     spec gain = trial.gain(growth)
