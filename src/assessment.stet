@@ -1,7 +1,6 @@
 // Everything that's found from one survey.
-import ./collapse { Collapse, can_carry }
-import ./factor { Factor }
-import ./fraction { Fraction }
+import ./collapse { Collapse, carries_growing }
+import ./factor { Factor, Multiple }
 import ./linear { Values }
 import ./loading { Loading }
 import ./masonry { Masonry }
@@ -101,7 +100,7 @@ pub fn Assessment.stands(self) -> Bool {
 
   prove if @collapse is :out_of_reach
       or (@collapse is :at(line, _) and line.d.value() >= line.scale.value()) {
-    can_carry(@structure, Fraction { numerator: 1, denominator: 1 })
+    carries_growing(@structure, Multiple { numerator: 1, denominator: 1 })
   }
 
   @today is :stands(_, _) and @proposed is :stands(_, _)

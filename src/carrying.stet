@@ -3,9 +3,9 @@
 part proofs/carrying
 
 import ./collapse { Thrust, carries_growing }
-import ./fraction { Fraction, Multiple }
+import ./factor { Multiple }
 import ./geometry { Span }
-import ./linear { Bound, Values, blend }
+import ./linear { Values, blend }
 import ./loading { Piece }
 import ./statics { Section, Structure }
 

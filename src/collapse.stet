@@ -2,8 +2,7 @@
 // the proposed loads, or else one movable load at one place.
 part proofs/collapse
 
-import ./factor { Factor }
-import ./fraction { Fraction, Multiple }
+import ./factor { Factor, Multiple }
 import ./linear { Bound, Values, Vector, is_as_good, is_solution, product, no_better_than }
 import ./simplex { maximize }
 import ./statics { Failure, Limit, Structure, lists, row_of }
@@ -14,11 +13,24 @@ pub type Collapse =
   | at(line: Vector, failures: List<Failure>)
   | out_of_reach  // No multiple of the loads makes it hinge or slide.
 
-// Some safe line carries exactly this multiple of the growing loads.
-pub spec fn can_carry(structure: Structure, factor: Fraction) -> Bool {
-  any line: Values {
-    structure.is_safe(line) and line.d * factor.denominator == factor.numerator * line.scale
+// The force at the left foot, which settles a line once its load is known. `times` lets it be any
+// fraction.
+pub spec data Thrust { a: Int, b: Int, c: Int, times: Int } where times > 0
+
+// If the multiple has no limit, the line's scale is 0, so it has no help from the arch's weight.
+pub spec fn Thrust.carrying(self, multiple: Multiple) -> Values {
+  Values {
+    a: @a,
+    b: @b,
+    c: @c,
+    d: @times * multiple.numerator,
+    scale: @times * multiple.denominator,
   }
+}
+
+// Some line keeps within every joint's limits, under exactly this multiple of the growing loads.
+pub spec fn carries_growing(structure: Structure, multiple: Multiple) -> Bool {
+  any thrust: Thrust { structure.is_within_limits(thrust.carrying(multiple)) }
 }
 
 // The line is safe, under at least as much of the growing loads as the other.
@@ -53,9 +65,9 @@ spec fn is_heaviest(structure: Structure, line: Values) -> Bool {
     and (every other: Values {
       if structure.is_safe(other) { other.d * line.scale <= line.d * other.scale }
     })
-    and every factor: Fraction {
-      if 0 <= factor.numerator * line.scale <= line.d * factor.denominator {
-        can_carry(structure, factor)
+    and every multiple: Multiple {
+      if multiple.numerator * line.scale <= line.d * multiple.denominator {
+        carries_growing(structure, multiple)
       }
     }
 }
@@ -68,8 +80,8 @@ pub spec fn Collapse.is_right(self, structure: Structure) -> Bool {
       and is_heaviest(structure, line.values())
       and are_reached(structure, failures, line.values())
       and are_complete(structure, failures, line.values())
-    :out_of_reach => stands_without and every factor: Fraction {
-      if factor.numerator >= 0 { can_carry(structure, factor) }
+    :out_of_reach => stands_without and every multiple: Multiple {
+      if multiple.denominator > 0 { carries_growing(structure, multiple) }
     }
   }
 }
@@ -80,49 +92,30 @@ pub fn Collapse.find(structure: Structure) -> Collapse {
   :stands(today, _) = judge(structure, :today) else return :already
 
   rows = structure.rows()
-  prove every factor: Fraction {
+  prove every multiple: Multiple {
     every heavy: Values {
       if structure.is_safe(heavy)
-          and 0 <= factor.numerator * heavy.scale <= heavy.d * factor.denominator {
-        can_carry(structure, factor)
+          and multiple.numerator * heavy.scale <= heavy.d * multiple.denominator {
+        carries_growing(structure, multiple)
       }
     }
   } by {
-    carries_less(structure, rows, today.line.values(), heavy, factor)
+    carries_less(structure, rows, today.line.values(), heavy, multiple)
   }
 
   match maximize(rows, load_factor()) {
     :best(line) => :at(line, hinges(structure, rows, line))
     :unlimited(_) => {
-      prove every factor: Fraction {
-        if factor.numerator >= 0 { can_carry(structure, factor) }
+      prove every multiple: Multiple {
+        if multiple.denominator > 0 { carries_growing(structure, multiple) }
       } by {
-        prove linear.can_exceed(rows, load_factor(), Bound { value: factor.numerator })
+        prove linear.can_exceed(rows, load_factor(), Bound { value: multiple.numerator })
       }
 
       :out_of_reach
     }
     :impossible(_) => panic("it stands without the growing loads")
   }
-}
-
-// The force at the left foot, which settles a line once its load is known. `times` lets it be any
-// fraction.
-pub spec data Thrust { a: Int, b: Int, c: Int, times: Int } where times > 0
-
-// If the multiple has no limit, the line's scale is 0, so it has no help from the arch's weight.
-pub spec fn Thrust.carrying(self, multiple: Multiple) -> Values {
-  Values {
-    a: @a,
-    b: @b,
-    c: @c,
-    d: @times * multiple.numerator,
-    scale: @times * multiple.denominator,
-  }
-}
-
-pub spec fn carries_growing(structure: Structure, multiple: Multiple) -> Bool {
-  any thrust: Thrust { structure.is_within_limits(thrust.carrying(multiple)) }
 }
 
 // Just the collapse factor, of a structure that stands without its growing loads. Similar loads

@@ -1,9 +1,33 @@
 // Exact collapse factors, to compare one load's with another's.
 import big { Integer }
-import ./fraction { Multiple }
 import ./linear { Vector }
 
-// A load that never brings a collapse has a denominator of 0, which ranks it above any other.
+// How many times a load is carried, as every claim gives it. With a denominator of 0, there's no
+// limit.
+pub spec data Multiple { numerator: Int, denominator: Int }
+  where numerator >= 0 and denominator >= 0, numerator > 0 or denominator > 0
+
+pub spec fn Multiple.is_at_most(self, other: Multiple) -> Bool {
+  @numerator * other.denominator <= other.numerator * @denominator
+}
+
+// The multiple whose reciprocal is the sum of theirs.
+pub spec fn Multiple.together(self, other: Multiple) -> Multiple {
+  if @numerator == 0 { return self }
+  Multiple {
+    numerator: @numerator * other.numerator,
+    denominator: @numerator * other.denominator + other.numerator * @denominator,
+  }
+}
+
+pub spec fn Multiple.times(self, count: Int) -> Multiple {
+  require count > 0
+
+  Multiple { ..self, numerator: @numerator * count }
+}
+
+// A Multiple as the code holds it. A load that never brings a collapse has a denominator of 0,
+// which ranks it above any other.
 pub data Factor { numerator: Integer, denominator: Integer }
   where numerator.sign() >= 0 and denominator.sign() >= 0,
     numerator.sign() > 0 or denominator.sign() > 0

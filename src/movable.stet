@@ -3,8 +3,7 @@ part proofs/movable
 
 import ./carrying { carries_proposed }
 import ./collapse { Collapse, Thrust }
-import ./factor { Factor }
-import ./fraction { Multiple }
+import ./factor { Factor, Multiple }
 import ./geometry { Span }
 import ./linear { Vector }
 import ./refusal { Refusal }

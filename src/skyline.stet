@@ -2,7 +2,6 @@
 // overhangs, as a horseshoe's does, the blocks beneath it are hidden and carry nothing directly.
 part proofs/skyline
 
-import ./fraction { Fraction }
 import ./geometry { Coordinate, Point, Segment, Span, nearest }
 import ./masonry { Masonry, edge }
 import ./refusal { Refusal }
@@ -29,6 +28,9 @@ spec fn Strip.is_uppermost(self, masonry: Masonry) -> Bool {
     and every i in 0..masonry.outer.size - 1 { @is_clear_of(edge(masonry.outer, i)) }
     and every joint in masonry.joints { @is_clear_of(masonry.face(joint)) }
 }
+
+// How far along a segment a point is.
+spec data Fraction { numerator: Int, denominator: Int } where denominator > 0
 
 // No point of the segment is both inside the strip and above its edge.
 spec fn Strip.is_clear_of(self, segment: Segment) -> Bool {

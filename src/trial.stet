@@ -7,8 +7,7 @@ part proofs/trial
 
 import ./carrying { carries_added, carries_proposed, mix, point_at, with_piece }
 import ./collapse { find_factor }
-import ./factor { Factor }
-import ./fraction { Multiple }
+import ./factor { Factor, Multiple }
 import ./geometry { Coordinate, Span }
 import ./loading { Cover, Piece, as_pieces, has_grown }
 import ./region { End, Ends, Region, Stretch }

@@ -7,17 +7,25 @@ proof fn carries_less(
   rows: [Vector],
   today: Values,
   heavy: Values,
-  factor: Fraction,
+  multiple: Multiple,
 ) {
   require every line: Values { is_solution(rows, line) == structure.is_safe(line) }
   require is_safe_at_stage(structure, :today, today), structure.is_safe(heavy)
-  require 0 <= factor.numerator * heavy.scale <= heavy.d * factor.denominator
-  claim can_carry(structure, factor)
+  require multiple.numerator * heavy.scale <= heavy.d * multiple.denominator
+  claim carries_growing(structure, multiple)
 
-  if factor.numerator != 0 {
-    spare = heavy.d * factor.denominator - factor.numerator * heavy.scale
-    linear.blend_is_solution(rows, spare, today, factor.numerator * today.scale, heavy)
+  (m, n, times) = if multiple.numerator == 0 {
+    (multiple.denominator, 0, today.scale)
+  } else {
+    spare = heavy.d * multiple.denominator - multiple.numerator * heavy.scale
+    (spare, multiple.numerator * today.scale, heavy.d * today.scale)
   }
+
+  linear.blend_is_solution(rows, m, today, n, heavy)
+  line = linear.blend(m, today, n, heavy)
+  thrust = Thrust { a: line.a, b: line.b, c: line.c, times }
+  prove thrust.carrying(multiple) == line
+  prove structure.is_within_limits(thrust.carrying(multiple))
 }
 
 // The line carries just this multiple, or is a way to carry more for ever if that has no limit.
