@@ -3,22 +3,15 @@
 part proofs/masonry
 
 import ./geometry { Places, Point, Segment, find_crossing, measure, path }
+import ./pier { Pier }
 import ./refusal { Line, Refusal }
-import ./survey { Bed, Position, Survey, millimetres, point }
-
-pub table Part | title: Str {
-  left_pier    | "left pier"
-  arch         | "arch"
-  right_pier   | "right pier"
-}
+import ./survey { Bed, Part, Position, Side, Survey, is_at, point }
 
 // `inner` and `outer` are the positions of its ends in the outlines. `number` is its place in the
 // survey's list for that part, counting from 1.
 pub data Joint { inner: Size, outer: Size, part: Part, number: Int }
 
 pub fn Joint.name(self) -> Text { @part.joint_name(@number) }
-
-fn Part.joint_name(self, number: Int) -> Text { "{@title} joint {number}" }
 
 // The outlines run up the left pier, over the arch and down the right pier.
 pub type Masonry {
@@ -56,15 +49,11 @@ pub spec fn Masonry.follows(self, survey: Survey) -> Bool {
     and includes(@outer, survey.outer, @joints[left].outer)
     and every at, joint in @joints {
       @is_surveyed(joint, survey) and match joint.part {
-        :left_pier => at == joint.number - 1
+        :pier(:left) => at == joint.number - 1
         :arch => at == left + joint.number - 1
-        :right_pier => at == @joints.size - joint.number
+        :pier(:right) => at == @joints.size - joint.number
       }
     }
-}
-
-spec fn is_at(corner: Point, x: Position, y: Position) -> Bool {
-  corner.x == x.units and corner.y == y.units
 }
 
 spec fn includes(outline: [Point], surveyed: [(Position, Position)], start: Size) -> Bool {
@@ -84,7 +73,7 @@ spec fn Masonry.is_surveyed(self, joint: Joint, survey: Survey) -> Bool {
       and is_at(outer, survey.outer[o - 1].0, survey.outer[o - 1].1)
   }
 
-  beds = if joint.part is :left_pier { survey.left_pier } else { survey.right_pier }
+  beds = if joint.part is :pier(:left) { survey.left_pier } else { survey.right_pier }
   bed = beds.get(joint.number - 1) else return false
   is_at(inner, bed.inner, bed.level) and is_at(outer, bed.outer, bed.level)
 }
@@ -164,8 +153,8 @@ pub fn Masonry.new(survey: Survey) -> Masonry {
 
   check_joints(survey)
   check_direction(survey)
-  check_beds_rise(:left_pier, survey.left_pier)
-  check_beds_rise(:right_pier, survey.right_pier)
+  check_beds_rise(:left, survey.left_pier)
+  check_beds_rise(:right, survey.right_pier)
 
   masonry = assemble(survey)
   masonry.check_points_differ()
@@ -243,47 +232,8 @@ pub fn Masonry.back_edges(self) -> List<(Size, Segment)> {
 
 // A block takes its number from the joint on its left in the arch, and the one under it in a pier.
 pub fn Masonry.block_name(self, block: Size) -> Text {
-  joint = @joints[if @joints[block + 1].part is :right_pier { block + 1 } else { block }]
-  "{joint.part.title} block {joint.number}"
-}
-
-// The points that a pier adds to each outline, from its foot up.
-type Pier { inner: List<Point>, outer: List<Point> }
-
-// It has both ends of every bed, unless the top one's inner end is the springing's.
-spec fn Pier.has_beds(self, beds: [Bed], springing: Point) -> Bool {
-  beds.size - 1 <= @inner.size <= 2 * beds.size
-    and beds.size <= @outer.size <= 2 * beds.size
-    and every i, bed in beds {
-      is_at(@inner.get(i) else springing, bed.inner, bed.level)
-        and is_at(@outer[i], bed.outer, bed.level)
-    }
-}
-
-fn Pier.new(part: Part, beds: [Bed], springing: Segment) -> Pier {
-  claim if succeeds { result.has_beds(beds, springing.from) }
-
-  var inner = beds.map(bed => point(bed.inner, bed.level))
-  var outer = beds.map(bed => point(bed.outer, bed.level))
-  top = beds.last() else return Pier { inner, outer }
-  if millimetres(top.level) > springing.from.y or millimetres(top.level) >= springing.to.y {
-    fail Refusal.bed_above_springing(part.joint_name(beds.size))
-  }
-
-  // Under a sloping springing, the top bed may share its inner end.
-  if inner.last() == springing.from { inner.truncate(inner.size - 1) }
-
-  // The inner face rises plumb to just under the springing, and only then steps across to it.
-  foot = Point { x: millimetres(top.inner), y: millimetres(top.level) }
-  plumb_to = min(springing.from.y, springing.to.y) - 1
-  if foot.x != springing.from.x and foot.y < plumb_to { inner.push(Point { ..foot, y: plumb_to }) }
-
-  // A pier that's thicker than the arch rises plumb to a level shoulder behind it.
-  shoulder = Point { x: millimetres(top.outer), y: springing.to.y }
-  outward = if part is :left_pier { -1 } else { 1 }
-  if (shoulder.x - springing.to.x) * outward > 0 { outer.push(shoulder) }
-
-  Pier { inner, outer }
+  joint = @joints[if @joints[block + 1].part is :pier(:right) { block + 1 } else { block }]
+  "{joint.part.title()} block {joint.number}"
 }
 
 fn assemble(survey: Survey) -> Masonry {
@@ -298,13 +248,13 @@ fn assemble(survey: Survey) -> Masonry {
     to: arch_outer[arch_outer.size - 1],
   }
 
-  left = Pier(:left_pier, survey.left_pier, left_springing)
-  right = Pier(:right_pier, survey.right_pier, right_springing)
+  left = Pier(:left, survey.left_pier, left_springing)
+  right = Pier(:right, survey.right_pier, right_springing)
   inner = left.inner + arch_inner + right.inner.reversed()
   outer = left.outer + arch_outer + right.outer.reversed()
 
   left_beds = List.filled_by(survey.left_pier.size, i => {
-    Joint { inner: i, outer: i, part: :left_pier, number: i + 1 }
+    Joint { inner: i, outer: i, part: :pier(:left), number: i + 1 }
   })
 
   arch_joints = List.filled_by(survey.joints.size, i => Joint {
@@ -316,7 +266,7 @@ fn assemble(survey: Survey) -> Masonry {
 
   right_beds = List.filled_by(survey.right_pier.size, i => {
     number = survey.right_pier.size - i
-    Joint { inner: inner.size - number, outer: outer.size - number, part: :right_pier, number }
+    Joint { inner: inner.size - number, outer: outer.size - number, part: :pier(:right), number }
   })
 
   joints = left_beds + arch_joints + right_beds
@@ -333,11 +283,13 @@ spec fn rises(beds: [Bed]) -> Bool {
   every i in 1..beds.size { beds[i - 1].level < beds[i].level }
 }
 
-fn check_beds_rise(part: Part, beds: [Bed]) {
+fn check_beds_rise(side: Side, beds: [Bed]) {
   claim succeeds == rises(beds)
 
   for i in 1..beds.size {
-    if beds[i].level <= beds[i - 1].level { fail Refusal.bed_out_of_order(part.joint_name(i + 1)) }
+    if beds[i].level <= beds[i - 1].level {
+      fail Refusal.bed_out_of_order(Part.pier(side).joint_name(i + 1))
+    }
   }
 }
 

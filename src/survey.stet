@@ -48,6 +48,24 @@ pub data Fill { level: Position, unit_weight: UnitWeight }
 // A level joint across a pier. `inner` and `outer` are the x of its two ends.
 pub data Bed { level: Position, inner: Position, outer: Position }
 
+// `outward` is the way in x that leads away from the passage.
+pub table Side | outward: Int {
+  left         | -1
+  right        | 1
+}
+
+// Each part numbers its own joints and blocks, from 1.
+pub type Part = arch | pier(Side)
+
+pub fn Part.title(self) -> Text {
+  match self {
+    :arch => "arch"
+    :pier(side) => "{side.name} pier"
+  }
+}
+
+pub fn Part.joint_name(self, number: Int) -> Text { "{@title()} joint {number}" }
+
 pub type Load = point(PointLoad) | spread(SpreadLoad)
 pub Load is Json { tag = :member("kind") }
 
@@ -137,6 +155,10 @@ pub fn looks_like_one(source: [u8]) -> Bool {
 pub fn millimetres(position: Position) -> Coordinate { position.units }
 
 pub fn point(x: Position, y: Position) -> Point { Point { x: millimetres(x), y: millimetres(y) } }
+
+pub spec fn is_at(corner: Point, x: Position, y: Position) -> Bool {
+  corner.x == x.units and corner.y == y.units
+}
 
 // A point as the surveyor would write it.
 pub fn point_text(at: Point) -> Text { "({Metres.units(at.x)}, {Metres.units(at.y)})" }

@@ -1,35 +1,35 @@
 // The signs that a survey may make the arch look stronger than it is.
 import ./assessment { Assessment }
 import ./geometry { Segment, are_over_30_degrees_apart }
-import ./masonry { Part }
+import ./pier
 import ./skyline { Skyline }
-import ./survey { Bed, Load, Survey, millimetres }
+import ./survey { Bed, Load, Side, Survey, millimetres }
 
 pub type LoadList = existing | proposed
 
 // `number` counts from 1, as the surveyor does. `blocks` are positions in the masonry, left first.
 pub type Warning =
   | sharp_turn(number: Int)
-  | missing_pier(pier: Part)
-  | low_top_bed(pier: Part)
-  | set_back(pier: Part)
+  | missing_pier(Side)
+  | low_top_bed(Side)
+  | set_back(Side)
   | load_between(list: LoadList, number: Int, blocks: (Size, Size))
 
-// The rules, in terms of what the surveyor wrote.
+// The rules, in terms of what the surveyor wrote. They have their own distances and directions, so
+// that a slip in those of the code can't pass.
 spec fn Warning.is_due(self, survey: Survey, skyline: Skyline) -> Bool {
   match self {
     :sharp_turn(number) => surveyed_joint(survey, number) is some(a)
       and surveyed_joint(survey, number + 1) is some(b)
       and are_over_30_degrees_apart(a.run, a.rise, b.run, b.rise)
-    :missing_pier(:left_pier) => survey.left_pier.size == 0 and survey.right_pier.size > 0
-    :missing_pier(:right_pier) => survey.right_pier.size == 0 and survey.left_pier.size > 0
-    :low_top_bed(:left_pier) => stops_short(survey.left_pier, surveyed_joint(survey, 1))
-    :low_top_bed(:right_pier) =>
+    :missing_pier(:left) => survey.left_pier.size == 0 and survey.right_pier.size > 0
+    :missing_pier(:right) => survey.right_pier.size == 0 and survey.left_pier.size > 0
+    :low_top_bed(:left) => stops_short(survey.left_pier, surveyed_joint(survey, 1))
+    :low_top_bed(:right) =>
       stops_short(survey.right_pier, surveyed_joint(survey, survey.joints.size))
-    :set_back(:left_pier) => is_overhung(survey.left_pier, surveyed_joint(survey, 1), :left_pier)
-    :set_back(:right_pier) =>
-      is_overhung(survey.right_pier, surveyed_joint(survey, survey.joints.size), :right_pier)
-    :missing_pier(:arch) | :low_top_bed(:arch) | :set_back(:arch) => false
+    :set_back(:left) => is_overhung(survey.left_pier, surveyed_joint(survey, 1), :left)
+    :set_back(:right) =>
+      is_overhung(survey.right_pier, surveyed_joint(survey, survey.joints.size), :right)
     :load_between(:existing, number, blocks) =>
       stands_between(survey.existing_loads, number, blocks, skyline)
     :load_between(:proposed, number, blocks) =>
@@ -55,8 +55,8 @@ spec fn stops_short(beds: [Bed], springing: SurveyedJoint?) -> Bool {
   beds.last() is some(top) and springing is some(joint) and top.level.units < joint.lower_y - 1000
 }
 
-spec fn is_overhung(beds: [Bed], springing: SurveyedJoint?, pier: Part) -> Bool {
-  outward = if pier is :left_pier { -1 } else { 1 }
+spec fn is_overhung(beds: [Bed], springing: SurveyedJoint?, side: Side) -> Bool {
+  outward = if side is :left { -1 } else { 1 }
   beds.last() is some(top)
     and springing is some(joint)
     and (top.inner.units - joint.inner_x) * outward > 0
@@ -71,8 +71,8 @@ spec fn stands_between(loads: [Load], number: Int, blocks: (Size, Size), skyline
 spec fn Warning.subject(self) -> (Int, Int) {
   match self {
     :sharp_turn(number) => (1, number)
-    :missing_pier(pier) | :low_top_bed(pier) => (if pier is :left_pier { 2 } else { 3 }, 1)
-    :set_back(pier) => (if pier is :left_pier { 2 } else { 3 }, 2)
+    :missing_pier(side) | :low_top_bed(side) => (if side is :left { 2 } else { 3 }, 1)
+    :set_back(side) => (if side is :left { 2 } else { 3 }, 2)
     :load_between(:existing, number, _) => (4, number)
     :load_between(:proposed, number, _) => (5, number)
   }
@@ -99,8 +99,8 @@ pub fn find_all(found: Assessment) -> List<Warning> {
   faces = arch_faces(found)
   (left, right) = (found.survey.left_pier[..], found.survey.right_pier[..])
   sharp_turns(faces)
-    + pier_warnings(:left_pier, left, right, faces[0])
-    + pier_warnings(:right_pier, right, left, faces[faces.size - 1])
+    + pier_warnings(:left, left, right, faces[0])
+    + pier_warnings(:right, right, left, faces[faces.size - 1])
     + loads_between(:existing, found.survey.existing_loads, found.skyline)
     + loads_between(:proposed, found.survey.proposed_loads, found.skyline)
 }
@@ -142,25 +142,23 @@ fn sharp_turns(faces: [Segment]) -> List<Warning> {
   warnings
 }
 
-fn pier_warnings(pier: Part, beds: [Bed], opposite: [Bed], springing: Segment) -> List<Warning> {
+fn pier_warnings(side: Side, beds: [Bed], opposite: [Bed], springing: Segment) -> List<Warning> {
   claim are_in_order(result)
   claim every warning: Warning {
     result.has(warning) == match warning {
-      :missing_pier(its_pier) => its_pier == pier and beds.size == 0 and opposite.size > 0
-      :low_top_bed(its_pier) => its_pier == pier and stops_short(beds, as_surveyed(springing))
-      :set_back(its_pier) => its_pier == pier and is_overhung(beds, as_surveyed(springing), pier)
+      :missing_pier(its_side) => its_side == side and beds.size == 0 and opposite.size > 0
+      :low_top_bed(its_side) => its_side == side and stops_short(beds, as_surveyed(springing))
+      :set_back(its_side) => its_side == side and is_overhung(beds, as_surveyed(springing), side)
       else => false
     }
   }
 
-  top = beds.last() else return if opposite.is_empty() { [] } else { [:missing_pier(pier)] }
-  drop_mm = min(springing.from.y, springing.to.y) - millimetres(top.level)
-  shift_mm = millimetres(top.inner) - springing.from.x
-  is_set_back = if pier is :left_pier { shift_mm < 0 } else { shift_mm > 0 }
+  top = beds.last() else return if opposite.is_empty() { [] } else { [:missing_pier(side)] }
+  drop_mm = pier.lower_end(springing) - millimetres(top.level)
 
   var warnings = List<Warning>()
-  if drop_mm > 1000 { warnings.push(:low_top_bed(pier)) }
-  if drop_mm > 1 and is_set_back { warnings.push(:set_back(pier)) }
+  if drop_mm > 1000 { warnings.push(:low_top_bed(side)) }
+  if pier.is_set_back(side, top, springing) { warnings.push(:set_back(side)) }
   warnings
 }
 
@@ -186,10 +184,11 @@ fn loads_between(list: LoadList, loads: [Load], skyline: Skyline) -> List<Warnin
 pub fn Warning.message(self, found: Assessment) -> Text {
   match self {
     :sharp_turn(number) => "arch block {number} turns by more than 30 degrees. Is a joint missing?"
-    :missing_pier(pier) => "{if pier is :left_pier { "left" } else { "right" }} side springs from "
-      + "solid ground. Is a pier or the centre line missing?"
-    :low_top_bed(pier) => "{pier.title} has no bed within 1 m of the springing. Is one missing?"
-    :set_back(pier) => "{pier.title} is set back. List a bed 1 mm under the springing."
+    :missing_pier(side) =>
+      "{side.name} side springs from solid ground. Is a pier or the centre line missing?"
+    :low_top_bed(side) => "{side.name} pier has no bed within 1 m of the springing. Is one missing?"
+    :set_back(side) =>
+      "{side.name} pier is set back. List a bed {pier.step_mm} mm under the springing."
     :load_between(list, number, (left, right)) => "{list.name} load {number} is between "
       + "{found.masonry.block_name(left)} and {found.masonry.block_name(right)}. "
       + advice(list, number, found)

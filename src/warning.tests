@@ -33,8 +33,8 @@ test "a top bed may be 1 m below the springing's lower end, whichever end that i
   )
 
   expect warnings[0] == []
-  expect warnings[1] == [:low_top_bed(:left_pier)]
-  expect warnings[2] == [:low_top_bed(:right_pier)]
+  expect warnings[1] == [:low_top_bed(:left)]
+  expect warnings[2] == [:low_top_bed(:right)]
 }
 
 test "each pier is measured from its own springing" {
@@ -46,8 +46,8 @@ test "each pier is measured from its own springing" {
     right_pier: [Bed { level: -0.5, inner: 4, outer: 5 }],
   }
 
-  expect warnings_for(ramp) == [:low_top_bed(:right_pier)]
-  expect warnings_for(Survey { ..ramp, right_pier: [] }) == [:missing_pier(:right_pier)]
+  expect warnings_for(ramp) == [:low_top_bed(:right)]
+  expect warnings_for(Survey { ..ramp, right_pier: [] }) == [:missing_pier(:right)]
   expect warnings_for(Survey { ..ramp, left_pier: [], right_pier: [] }) == []
 }
 
@@ -63,20 +63,15 @@ fn pier_warnings_for(outer_y: Metres, level: Metres, inset: Metres) -> List<Warn
 test "a top bed that's set back is warned of, unless it's within 1 mm of the springing's lower end" {
   outer_y = Metres.units(each(-300, 0, 300))
   lower = min(outer_y, 0)
-  expect pier_warnings_for(outer_y, lower - 0.002, 0.001)
-    == [:set_back(:left_pier), :set_back(:right_pier)]
+  expect pier_warnings_for(outer_y, lower - 0.002, 0.001) == [:set_back(:left), :set_back(:right)]
   expect pier_warnings_for(outer_y, lower - 0.001, 0.001) == []
   expect pier_warnings_for(outer_y, lower - 0.002, 0) == []
   expect pier_warnings_for(outer_y, lower - 0.002, -0.001) == []
 }
 
 test "a pier's set-back comes after its other warning" {
-  expect pier_warnings_for(0, -2, 0.1) == [
-    :low_top_bed(:left_pier),
-    :set_back(:left_pier),
-    :low_top_bed(:right_pier),
-    :set_back(:right_pier),
-  ]
+  expect pier_warnings_for(0, -2, 0.1)
+    == [:low_top_bed(:left), :set_back(:left), :low_top_bed(:right), :set_back(:right)]
 }
 
 test "each load over a joint is warned of, by its place in its own list" {
@@ -101,5 +96,5 @@ test "the block on top changes at the tip of an overhang, and not over a joint t
   })
 
   expect warnings.filter(warning => warning is not :sharp_turn(_))
-    == [:missing_pier(:right_pier), :load_between(:proposed, 2, (1, 3))]
+    == [:missing_pier(:right), :load_between(:proposed, 2, (1, 3))]
 }
