@@ -115,6 +115,12 @@ pub fn find_crossing(segments: [Segment]) -> (Size, Size)? {
   none
 }
 
+pub spec fn edge(outline: [Point], at: Int) -> Segment {
+  require 0 <= at < outline.size - 1
+
+  Segment { from: outline[at], to: outline[at + 1] }
+}
+
 // The segments that join each point to the next.
 pub fn path(points: [Point]) -> List<Segment> {
   require points.size >= 1

@@ -2,10 +2,11 @@
 // n + 1.
 part proofs/masonry
 
-import ./geometry { Places, Point, Segment, find_crossing, measure, path }
+import ./geometry { Places, Point, Segment, edge, find_crossing, measure, path }
+import ./ordering { has_ordered_joints, rises }
 import ./pier { Pier }
 import ./refusal { Line, Refusal }
-import ./survey { Bed, Part, Position, Side, Survey, is_at, point }
+import ./survey { Part, Position, Survey, is_at, point }
 
 // `inner` and `outer` are the positions of its ends in the outlines. `number` is its place in the
 // survey's list for that part, counting from 1.
@@ -20,8 +21,8 @@ pub type Masonry {
   pub readonly joints: List<Joint>,
 
   // The stretch of the outer outline that loads can rest on: the arch and the piers' shoulders.
-  back_first: Size,
-  back_last: Size,
+  pub readonly back_first: Size,
+  pub readonly back_last: Size,
 }
 
 // The joints run in order from one end of the outlines to the other. Two may share an inner end.
@@ -89,12 +90,6 @@ pub spec fn Masonry.is_untangled(self) -> Bool {
     }
 }
 
-pub spec fn edge(outline: [Point], at: Int) -> Segment {
-  require 0 <= at < outline.size - 1
-
-  Segment { from: outline[at], to: outline[at + 1] }
-}
-
 // The outlines have no point in common.
 spec fn stay_apart(inner: [Point], outer: [Point]) -> Bool {
   every i in 0..inner.size - 1 {
@@ -151,11 +146,7 @@ pub fn Masonry.new(survey: Survey) -> Masonry {
   // Outlines and joints that cross or touch are refused.
   claim if succeeds { result.is_untangled() }
 
-  check_joints(survey)
-  check_direction(survey)
-  check_beds_rise(:left, survey.left_pier)
-  check_beds_rise(:right, survey.right_pier)
-
+  ordering.check(survey)
   masonry = assemble(survey)
   masonry.check_points_differ()
   masonry.check_nothing_crosses()
@@ -179,55 +170,6 @@ pub fn Masonry.faces(self) -> List<Segment> { @joints.map(joint => @face(joint))
 pub fn Masonry.corners(self, block: Size) -> List<Point> {
   (before, after) = (@joints[block], @joints[block + 1])
   @inner[before.inner..after.inner + 1] + @outer[before.outer..after.outer + 1].reversed()
-}
-
-// The segment is a straight run of the outer outline, between this block's two joints.
-pub spec fn Masonry.is_back_of(self, block: Size, segment: Segment) -> Bool {
-  @is_chain()
-    and block + 1 < @joints.size
-    and any first in @joints[block].outer..@joints[block + 1].outer {
-      any last in first + 1..=@joints[block + 1].outer {
-        runs_straight(@outer, first, last)
-          and segment == Segment { from: @outer[first], to: @outer[last] }
-      }
-    }
-}
-
-spec fn runs_straight(outline: [Point], first: Int, last: Int) -> Bool {
-  0 <= first < last < outline.size
-    and every at in first + 2..last + 1 { edge(outline, first).side(outline[at]) == 0 }
-}
-
-// Where the outline next turns after its point at `first`, or else `limit`.
-fn next_corner(outline: [Point], first: Size, limit: Size) -> Size {
-  require first < limit < outline.size
-  claim result <= limit and runs_straight(outline, first, result)
-
-  start = Segment { from: outline[first], to: outline[first + 1] }
-  var last = first + 1
-  while last < limit and start.side(outline[last + 1]) == 0 { last += 1 }
-
-  last
-}
-
-// Each edge that loads can rest on, after the block that it belongs to. An edge runs on through any
-// points that are in line with it, so that the fill is cut and rounded by the stone's shape alone.
-pub fn Masonry.back_edges(self) -> List<(Size, Segment)> {
-  proved require @is_chain()
-  claim every (block, segment) in result { @is_back_of(block, segment) }
-
-  var edges = List<(Size, Segment)>()
-  for block in 0..@block_count() {
-    var at = max(@joints[block].outer, @back_first)
-    limit = min(@joints[block + 1].outer, @back_last)
-    while at < limit {
-      corner = next_corner(@outer, at, limit)
-      edges.push((block, Segment { from: @outer[at], to: @outer[corner] }))
-      at = corner
-    }
-  }
-
-  edges
 }
 
 // A block takes its number from the joint on its left in the arch, and the one under it in a pier.
@@ -276,67 +218,6 @@ fn assemble(survey: Survey) -> Masonry {
     joints,
     back_first: survey.left_pier.size,
     back_last: outer.size - 1 - survey.right_pier.size,
-  }
-}
-
-spec fn rises(beds: [Bed]) -> Bool {
-  every i in 1..beds.size { beds[i - 1].level < beds[i].level }
-}
-
-fn check_beds_rise(side: Side, beds: [Bed]) {
-  claim succeeds == rises(beds)
-
-  for i in 1..beds.size {
-    if beds[i].level <= beds[i - 1].level {
-      fail Refusal.bed_out_of_order(Part.pier(side).joint_name(i + 1))
-    }
-  }
-}
-
-// The joints name real points, in order from the first of each outline to the last.
-spec fn has_ordered_joints(survey: Survey) -> Bool {
-  joints = survey.joints
-  joints.size >= 2
-    and every (inner, outer) in joints {
-      1 <= inner <= survey.inner.size and 1 <= outer <= survey.outer.size
-    }
-    and every j in 0..joints.size {
-      every i in 0..j { joints[i].0 < joints[j].0 and joints[i].1 < joints[j].1 }
-    }
-    and joints[0] == (1, 1)
-    and joints[joints.size - 1].0 == survey.inner.size
-    and joints[joints.size - 1].1 == survey.outer.size
-}
-
-fn check_joints(survey: Survey) {
-  claim succeeds == has_ordered_joints(survey)
-
-  joints = survey.joints
-  if joints.size < 2 { fail Refusal.too_few_joints }
-  check_joints_name_points(survey)
-
-  for i in 1..joints.size {
-    if joints[i].0 <= joints[i - 1].0 or joints[i].1 <= joints[i - 1].1 {
-      fail Refusal.joint_out_of_order(i + 1)
-    }
-  }
-
-  if joints.first() != (1, 1) or joints.last() != (survey.inner.size, survey.outer.size) {
-    fail Refusal.springing_without_joint
-  }
-}
-
-pub fn check_joints_name_points(survey: Survey) {
-  for i, (inner, outer) in survey.joints {
-    if not (1 <= inner <= survey.inner.size and 1 <= outer <= survey.outer.size) {
-      fail Refusal.no_such_point(i + 1)
-    }
-  }
-}
-
-fn check_direction(survey: Survey) {
-  for outline in [survey.inner[..], survey.outer[..]] {
-    if outline[0].0 >= outline[outline.size - 1].0 { fail Refusal.not_left_to_right }
   }
 }
 

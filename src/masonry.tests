@@ -1,5 +1,5 @@
 import ./samples { gable }
-import ./survey { Metres }
+import ./survey { Bed, Metres }
 
 fn portal() -> Survey {
   Survey {

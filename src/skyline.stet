@@ -2,8 +2,9 @@
 // overhangs, as a horseshoe's does, the blocks beneath it are hidden and carry nothing directly.
 part proofs/skyline
 
-import ./geometry { Coordinate, Point, Segment, Span, nearest }
-import ./masonry { Masonry, edge }
+import ./back { is_back_of }
+import ./geometry { Coordinate, Point, Segment, Span, edge, nearest }
+import ./masonry { Masonry }
 import ./refusal { Refusal }
 
 // A stretch of x where one straight `edge` of one block is on top.
@@ -19,7 +20,7 @@ pub spec fn Skyline.is_top_of(self, masonry: Masonry) -> Bool {
 }
 
 spec fn Strip.lies_on(self, masonry: Masonry) -> Bool {
-  masonry.is_back_of(@block, @edge) and @edge.from.x <= @from and @to <= @edge.to.x
+  is_back_of(masonry, @block, @edge) and @edge.from.x <= @from and @to <= @edge.to.x
 }
 
 spec fn Strip.is_uppermost(self, masonry: Masonry) -> Bool {
@@ -50,7 +51,7 @@ pub fn Skyline.new(masonry: Masonry) -> Skyline {
   proved require masonry.is_chain()
   claim if succeeds { result.is_top_of(masonry) }
 
-  edges = masonry.back_edges()
+  edges = back.edges(masonry)
   var cuts = edges.map(((_, edge)) => edge.from.x) + edges.map(((_, edge)) => edge.to.x)
   cuts.sort()
   cuts.dedup()

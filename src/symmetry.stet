@@ -1,5 +1,5 @@
 // Turns a survey of the left half of a symmetric arch into the whole survey that it stands for.
-import ./masonry
+import ./ordering
 import ./refusal { Refusal }
 import ./survey { Bed, Load, PointLoad, Position, SpreadLoad, Survey }
 
@@ -132,7 +132,7 @@ pub fn whole_survey(entered: Survey) -> Survey {
 
   centre = entered.centre_line else return entered
   if not entered.right_pier.is_empty() { fail Refusal.right_pier_in_half }
-  masonry.check_joints_name_points(entered)
+  ordering.check_joints_name_points(entered)
 
   inner = whole_outline(entered.inner, centre)
   outer = whole_outline(entered.outer, centre)
