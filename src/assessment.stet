@@ -9,6 +9,7 @@ import ./skyline { Skyline }
 import ./statics { Structure }
 import ./survey { MovableLoad, Survey }
 import ./symmetry
+import ./tangling { is_untangled }
 import ./trial { Trial }
 import ./verdict { Verdict, judge }
 
@@ -25,7 +26,7 @@ pub type Assessment {
   pub readonly worst: List<Worst>,  // one for each movable load
 }
   // Each part is right for the ones before it, so the findings are about this very survey.
-  claim @masonry.follows(@survey) and @masonry.is_untangled()
+  claim @masonry.follows(@survey) and is_untangled(@masonry)
   claim @skyline.is_top_of(@masonry)
   claim @loading.has_loads_of(@survey, @skyline)
   claim @structure.is_built_from(@masonry.joints.map(joint => @masonry.face(joint)), @loading)

@@ -1,12 +1,11 @@
 // The stonework as one chain of blocks, from left to right. Block n lies between joints n and
 // n + 1.
-part proofs/masonry
-
-import ./geometry { Places, Point, Segment, edge, find_crossing, measure, path }
+import ./geometry { Point, Segment, edge, measure, path }
 import ./ordering { has_ordered_joints, rises }
 import ./pier { Pier }
 import ./refusal { Line, Refusal }
 import ./survey { Part, Position, Survey, is_at, point }
+import ./tangling { is_untangled }
 
 // `inner` and `outer` are the positions of its ends in the outlines. `number` is its place in the
 // survey's list for that part, counting from 1.
@@ -79,57 +78,6 @@ spec fn Masonry.is_surveyed(self, joint: Joint, survey: Survey) -> Bool {
   is_at(inner, bed.inner, bed.level) and is_at(outer, bed.outer, bed.level)
 }
 
-pub spec fn Masonry.is_untangled(self) -> Bool {
-  @is_chain()
-    and stay_apart(@inner, @outer)
-    and is_simple(@inner)
-    and is_simple(@outer)
-    and @joints_stay_apart()
-    and every joint in @joints {
-      is_clear_of(@face(joint), @inner) and is_clear_of(@face(joint), @outer)
-    }
-}
-
-// The outlines have no point in common.
-spec fn stay_apart(inner: [Point], outer: [Point]) -> Bool {
-  every i in 0..inner.size - 1 {
-    every j in 0..outer.size - 1 {
-      every at: Places { not edge(inner, i).meets(edge(outer, j), at) }
-    }
-  }
-}
-
-// The outline meets itself only where one edge ends and the next begins.
-spec fn is_simple(outline: [Point]) -> Bool {
-  every j in 0..outline.size - 1 {
-    every i in 0..j {
-      every at: Places {
-        if edge(outline, i).meets(edge(outline, j), at) {
-          j == i + 1 and at.first == at.steps and at.second == 0
-        }
-      }
-    }
-  }
-}
-
-// Two joints meet only if they start from the same point of the inner outline, and only there.
-spec fn Masonry.joints_stay_apart(self) -> Bool {
-  @is_chain() and every j, later in @joints {
-    every i in 0..j {
-      every at: Places {
-        if @face(@joints[i]).meets(@face(later), at) {
-          @joints[i].inner == later.inner and at.first == 0 and at.second == 0
-        }
-      }
-    }
-  }
-}
-
-// The joint meets the outline only at one of its own ends.
-spec fn is_clear_of(face: Segment, outline: [Point]) -> Bool {
-  every i in 0..outline.size - 1 { edge(outline, i).meets_only_at_ends(face) }
-}
-
 pub fn Masonry.new(survey: Survey) -> Masonry {
   // Joints given out of order are refused.
   claim if succeeds {
@@ -144,12 +92,11 @@ pub fn Masonry.new(survey: Survey) -> Masonry {
   claim if succeeds { result.is_chain() and result.follows(survey) }
 
   // Outlines and joints that cross or touch are refused.
-  claim if succeeds { result.is_untangled() }
+  claim if succeeds { is_untangled(result) }
 
   ordering.check(survey)
   masonry = assemble(survey)
-  masonry.check_points_differ()
-  masonry.check_nothing_crosses()
+  tangling.check(masonry)
   masonry.check_blocks()
   masonry
 }
@@ -221,31 +168,14 @@ fn assemble(survey: Survey) -> Masonry {
   }
 }
 
-// Outlines that pass through each other at a point of both have no segments that cross.
-fn Masonry.check_points_differ(self) {
-  claim if succeeds { @has_distinct_points() }
-
-  corners = @inner + @outer
-  var seen = Set<Point>()
-  for done, corner in corners {
-    invariant every i in 0..done { seen.has(corners[i]) }
-    invariant every j in 0..done {
-      every i in 0..j { corners[i] != corners[j] }
-    }
-
-    if seen.has(corner) { fail Refusal.repeated_point(corner) }
-    seen.add(corner)
-  }
-}
-
 // The outline's edges are among the segments, from `start` on.
-spec fn has_edges(segments: [Segment], start: Int, outline: [Point]) -> Bool {
+pub spec fn has_edges(segments: [Segment], start: Int, outline: [Point]) -> Bool {
   0 <= start
     and start + outline.size - 1 <= segments.size
     and every i in 0..outline.size - 1 { segments[start + i] == edge(outline, i) }
 }
 
-spec fn Masonry.edge_count(self) -> Int { @inner.size + @outer.size - 2 }
+pub spec fn Masonry.edge_count(self) -> Int { @inner.size + @outer.size - 2 }
 
 pub spec fn Masonry.has_segments(self, segments: [Segment]) -> Bool {
   @is_chain()
@@ -263,17 +193,6 @@ pub fn Masonry.lines(self) -> List<Line> {
   path(@inner).map(segment => Line { feature: :inner_outline, segment })
     + path(@outer).map(segment => Line { feature: :outer_outline, segment })
     + @faces().map(segment => Line { feature: :joint, segment })
-}
-
-fn Masonry.check_nothing_crosses(self) {
-  proved require @is_chain() and @has_distinct_points()
-  claim if succeeds { @is_untangled() }
-
-  lines = @lines()
-  segments = lines.map(line => line.segment)
-  if find_crossing(segments) is some((i, j)) { fail Refusal.crossing(lines[i], lines[j]) }
-
-  proof nothing_meets(self, segments)
 }
 
 // When nothing crosses and every block runs anticlockwise, no two blocks overlap.

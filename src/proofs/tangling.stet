@@ -1,5 +1,5 @@
 // Why distinct points, and segments that don't cross, leave nothing tangled.
-part of masonry
+part of tangling
 
 spec fn all_differ(outline: [Point]) -> Bool {
   every i in 0..outline.size {
@@ -7,9 +7,9 @@ spec fn all_differ(outline: [Point]) -> Bool {
   }
 }
 
-spec fn Masonry.has_distinct_points(self) -> Bool {
-  all_differ(@inner) and all_differ(@outer) and every i in 0..@inner.size {
-    every j in 0..@outer.size { @inner[i] != @outer[j] }
+spec fn has_distinct_points(masonry: Masonry) -> Bool {
+  all_differ(masonry.inner) and all_differ(masonry.outer) and every i in 0..masonry.inner.size {
+    every j in 0..masonry.outer.size { masonry.inner[i] != masonry.outer[j] }
   }
 }
 
@@ -50,7 +50,7 @@ proof fn outline_is_simple(segments: [Segment], start: Int, outline: [Point]) {
 }
 
 proof fn outlines_stay_apart(masonry: Masonry, segments: [Segment]) {
-  require masonry.has_segments(segments), masonry.has_distinct_points(), none_cross(segments)
+  require masonry.has_segments(segments), has_distinct_points(masonry), none_cross(segments)
   claim stay_apart(masonry.inner, masonry.outer)
 
   (inner, outer) = (masonry.inner, masonry.outer)
@@ -63,9 +63,9 @@ proof fn outlines_stay_apart(masonry: Masonry, segments: [Segment]) {
   }
 }
 
-proof fn joints_stay_apart(masonry: Masonry, segments: [Segment]) {
-  require masonry.has_segments(segments), masonry.has_distinct_points(), none_cross(segments)
-  claim masonry.joints_stay_apart()
+proof fn joints_are_apart(masonry: Masonry, segments: [Segment]) {
+  require masonry.has_segments(segments), has_distinct_points(masonry), none_cross(segments)
+  claim joints_stay_apart(masonry)
 
   (joints, start) = (masonry.joints, masonry.edge_count())
   prove every j in 0..joints.size {
@@ -89,7 +89,7 @@ proof fn joints_stay_apart(masonry: Masonry, segments: [Segment]) {
 }
 
 proof fn joint_is_clear(masonry: Masonry, segments: [Segment], joint: Int) {
-  require masonry.has_segments(segments), masonry.has_distinct_points(), none_cross(segments)
+  require masonry.has_segments(segments), has_distinct_points(masonry), none_cross(segments)
   require 0 <= joint < masonry.joints.size
 
   spec face = masonry.face(masonry.joints[joint])
@@ -110,15 +110,15 @@ proof fn joint_is_clear(masonry: Masonry, segments: [Segment], joint: Int) {
 }
 
 proof fn nothing_meets(masonry: Masonry, segments: [Segment]) {
-  require masonry.has_segments(segments), masonry.has_distinct_points(), none_cross(segments)
-  claim masonry.is_untangled()
+  require masonry.has_segments(segments), has_distinct_points(masonry), none_cross(segments)
+  claim is_untangled(masonry)
 
   outlines_stay_apart(masonry, segments)
 
   // The inner outline's edges come first among the segments, and then the outer's.
   outline_is_simple(segments, 0, masonry.inner)
   outline_is_simple(segments, masonry.inner.size - 1, masonry.outer)
-  joints_stay_apart(masonry, segments)
+  joints_are_apart(masonry, segments)
   prove every at, joint in masonry.joints {
     is_clear_of(masonry.face(joint), masonry.inner)
       and is_clear_of(masonry.face(joint), masonry.outer)
