@@ -33,6 +33,16 @@ pub fn horseshoe() -> Survey {
   }
 }
 
+// A level lintel on two upright legs.
+pub fn portal() -> Survey {
+  Survey {
+    ..gable(),
+    inner: [(0, 0), (0, 2), (4, 2), (4, 0)],
+    outer: [(-1, 0), (-1, 3), (5, 3), (5, 0)],
+    joints: [(1, 1), (2, 2), (3, 3), (4, 4)],
+  }
+}
+
 pub fn post(x: Position, force: Force) -> Load { :point(PointLoad { name: "post", x, force }) }
 
 pub fn floor(from: Position, to: Position, pressure: Pressure) -> Load {
