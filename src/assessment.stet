@@ -8,7 +8,7 @@ import ./movable { Worst }
 import ./skyline { Skyline }
 import ./statics { Structure }
 import ./survey { MovableLoad, Survey }
-import ./symmetry
+import ./symmetry { Whole }
 import ./tangling { is_untangled }
 import ./trial { Trial }
 import ./verdict { Verdict, judge }
@@ -49,12 +49,7 @@ pub type Assessment {
 pub fn Assessment.new(entered: Survey) -> Assessment {
   claim if succeeds { symmetry.stands_for(entered, result.survey) }
 
-  assess(symmetry.whole_survey(entered), symmetry.originals(entered))
-}
-
-fn assess(survey: Survey, take originals: Map<Int, Int>) -> Assessment {
-  claim if succeeds { result.survey == survey }
-
+  Whole { survey, originals } = Whole(entered)
   masonry = Masonry(survey)
   skyline = Skyline(masonry)
   loading = Loading(survey, masonry, skyline)

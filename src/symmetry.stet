@@ -112,54 +112,77 @@ spec fn overlap(one: Load, other: Load) -> Bool {
   a == b or (a.from < b.to and b.from < a.to)
 }
 
-pub fn whole_survey(entered: Survey) -> Survey {
-  claim if succeeds { stands_for(entered, result) }
-  claim if entered.centre_line is none { succeeds }
+// No load is counted twice: each one that's added reflects its original, and is clear of it. A load
+// that was entered has no original.
+spec fn are_traced(
+  whole: [Load],
+  originals: Map<Int, Int>,
+  half: [Load],
+  centre: Position,
+) -> Bool {
+  every at, load in whole {
+    if at < half.size {
+      not originals.has(at + 1)
+    } else {
+      originals.get(at + 1) is some(number)
+        and 1 <= number <= half.size
+        and are_opposite_loads(half[number - 1], load, centre)
+        and not overlap(half[number - 1], load)
+    }
+  }
+}
+
+// `originals` goes from the number of each existing load that's a reflection, to the number of the
+// entered one that it reflects. Both count from 1.
+pub data Whole { survey: Survey, originals: Map<Int, Int> }
+
+pub fn Whole.new(entered: Survey) -> Whole {
+  claim if succeeds { stands_for(entered, result.survey) }
+  claim if entered.centre_line is none { succeeds and result.originals.size == 0 }
 
   // A right pier that was measured is never passed over, and the arch is never lopsided.
   claim if succeeds and entered.centre_line is some(centre) {
-    entered.right_pier.is_empty() and has_symmetric_joints(result, centre)
+    entered.right_pier.is_empty() and has_symmetric_joints(result.survey, centre)
   }
 
-  // No load is counted twice: each one that's added reflects an entered load, and is clear of it.
   claim if succeeds and entered.centre_line is some(centre) {
-    every at, added in result.existing_loads {
-      at < entered.existing_loads.size or any load in entered.existing_loads {
-        are_opposite_loads(load, added, centre) and not overlap(load, added)
-      }
-    }
+    are_traced(result.survey.existing_loads, result.originals, entered.existing_loads, centre)
   }
 
-  centre = entered.centre_line else return entered
+  centre = entered.centre_line else return Whole { survey: entered, originals: Map() }
   if not entered.right_pier.is_empty() { fail Refusal.right_pier_in_half }
   ordering.check_joints_name_points(entered)
 
   inner = whole_outline(entered.inner, centre)
   outer = whole_outline(entered.outer, centre)
-  reflected_loads = entered.existing_loads
-    .filter(load => not is_centred(load, centre))
-    .map(load => reflect_load(load, centre))
-  Survey {
+  (existing_loads, originals) = whole_loads(entered.existing_loads, centre)
+  survey = Survey {
     ..entered,
     centre_line: none,
     inner,
     outer,
     joints: whole_joints(entered, centre, inner.size, outer.size),
     right_pier: entered.left_pier.map(bed => reflect_bed(bed, centre)),
-    existing_loads: entered.existing_loads + reflected_loads,
+    existing_loads,
   }
+
+  Whole { survey, originals }
 }
 
-// From the number of each existing load that `whole_survey` adds, to that of the one it reflects.
-pub fn originals(entered: Survey) -> Map<Int, Int> {
-  var numbers = Map<Int, Int>()
-  centre = entered.centre_line else return numbers
-  for i, load in entered.existing_loads {
-    reflection = entered.existing_loads.size + numbers.size + 1
-    if not is_centred(load, centre) { numbers[reflection] = i + 1 }
+// Adds the reflections after the entered loads, and notes each one's original as it does.
+fn whole_loads(half: [Load], centre: Position) -> (List<Load>, Map<Int, Int>) {
+  claim if succeeds {
+    completes_loads(result.0, half, centre) and are_traced(result.0, result.1, half, centre)
   }
 
-  numbers
+  var loads = copy half, originals = Map<Int, Int>()
+  for i, load in half {
+    if is_centred(load, centre) { continue }
+    loads.push(reflect_load(load, centre))
+    originals[loads.size] = i + 1
+  }
+
+  (loads, originals)
 }
 
 fn reflect(x: Position, centre: Position) -> Position {

@@ -6,6 +6,8 @@ import ./samples { bath, floor, gable, guests, post }
 import ./sketch
 import ./survey { Fill, Metres }
 
+fn whole_survey(entered: Survey) -> Survey { Whole(entered).survey }
+
 fn half_gable() -> Survey {
   Survey {
     ..gable(),
