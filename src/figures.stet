@@ -3,7 +3,10 @@ import big { Integer }
 import ./linear { Vector }
 import ./weight { specks_per_newton }
 
-const specks_per_hundredth_kn = 10 * specks_per_newton
+// The survey's numbers are held in thousandths, and forces and pressures are printed in hundredths.
+// A thousandth of a kN is a newton.
+const thousandths_per_hundredth = 10
+const specks_per_hundredth_kn = thousandths_per_hundredth * specks_per_newton
 
 pub fn kilonewtons(specks: i128) -> Text {
   nearest_kilonewtons(Integer.from_i128(specks), Integer.from_int(1))
@@ -22,7 +25,7 @@ pub fn carried_load(line: Vector, growing_force: i128) -> Text {
 
 // The same for a load that's given in thousandths of a kN, or of a kN/m².
 pub fn carried_amount(line: Vector, thousandths: Int) -> Text {
-  with_places(carried(line, thousandths, 10), 2)
+  with_places(carried(line, thousandths, thousandths_per_hundredth), 2)
 }
 
 // The line's load factor times `amount`, as a count of `unit`.

@@ -6,7 +6,9 @@ import ./masonry { Masonry }
 import ./refusal { Refusal }
 import ./skyline { Skyline, Strip, strips_are_in_order }
 import ./survey { Load, MovableLoad, PointLoad, SpreadLoad, Survey, Width, millimetres }
-import ./weight { Weight, specks_per_micronewton, specks_per_newton, total_force }
+import ./weight {
+  Weight, point_force, specks_per_micronewton, specks_per_newton, spread_force_per_mm, total_force,
+}
 
 // Each list has a weight for every block.
 pub data Loading {
@@ -71,7 +73,8 @@ fn weigh_fill(survey: Survey, skyline: Skyline, block_count: Size) -> List<Weigh
   weights
 }
 
-// A load's force as the surveyor gave it, in specks.
+// A load's force as the surveyor gave it, in specks. The claims convert it for themselves, so that
+// they check the conversions in weight.stet.
 spec fn whole_force(load: Load, width: Width) -> Int {
   match load {
     :point(point) => point.force.units * specks_per_newton
@@ -219,7 +222,7 @@ fn assign_point(load: PointLoad, skyline: Skyline, edit weights: List<Weight>) -
     only_one_strip_bears(load, width, skyline, at, block)
   }
 
-  force = i128(load.force.units) * specks_per_newton
+  force = point_force(load.force)
   weights[strip.block] = weights[strip.block].plus(Weight { force, moment: force * x })
   true
 }
@@ -245,7 +248,7 @@ fn assign_spread(
   (from, to) = (millimetres(load.from), millimetres(load.to))
   if from < skyline.left() or to > skyline.right() { return false }
 
-  force_per_mm = i128(load.pressure.units) * width.units * specks_per_micronewton
+  force_per_mm = spread_force_per_mm(load.pressure, width)
   var start = from
   for at, strip in skyline.strips {
     invariant start == if at == 0 { from } else { skyline.strips[at - 1].to.clamp(from, to) }

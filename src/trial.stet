@@ -14,7 +14,7 @@ import ./region { End, Ends, Region, Stretch }
 import ./skyline { Skyline }
 import ./statics { Structure }
 import ./survey { Load, Metres, MovableLoad, SpreadLoad, Width }
-import ./weight { Weight, specks_per_micronewton, specks_per_newton }
+import ./weight { Weight, point_force, specks_per_newton, spread_force_per_mm }
 
 // The structure carries its proposed loads, and the load's range is over the masonry.
 pub data Trial { structure: read Structure, skyline: read Skyline, width: Width, load: MovableLoad }
@@ -246,7 +246,7 @@ fn Trial.unit_force(self) -> i128 {
   claim result == @exact_unit_force()
 
   match @load {
-    :point(point) => i128(point.force.units) * specks_per_newton
-    :spread(spread) => i128(spread.pressure.units) * @width.units * specks_per_micronewton
+    :point(point) => point_force(point.force)
+    :spread(spread) => spread_force_per_mm(spread.pressure, @width)
   }
 }
