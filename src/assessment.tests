@@ -1,7 +1,7 @@
 import random
 import ./figures
 import ./mirrors { Mirror }
-import ./samples { floor, gable, post, semicircle }
+import ./samples { floor, gable, passage, post, semicircle }
 import ./sites { crossings, plain_blocks }
 import ./statics { Failure }
 import ./survey { Bed, Fill, Metres, Position, Ratio, Stone }
@@ -71,16 +71,9 @@ test "the findings are the same from either end of the passage" (arch: Rough) {
   expect findings(arch.survey()) == findings(from_behind(arch.survey()))
 }
 
-const six_hinges: [u8] = embed "cases/six_hinges.json"
-
-// The example in README.md, with just its floor proposed.
-fn passage() -> Survey {
-  Survey {
-    ..survey.parse(six_hinges),
-    width: 1,
-    stone: Stone { unit_weight: 22, friction: 0.6 },
-    movable_loads: [],
-  }
+// The example's partition is all that makes it lopsided.
+fn symmetric_passage() -> Survey {
+  Survey { ..passage(), proposed_loads: [floor(-0.7, 3.7, 3)] }
 }
 
 fn collapses_symmetrically(found: Assessment) -> Bool {
@@ -95,7 +88,7 @@ test "a floor whose pieces weigh an odd number of micronewtons loses no hinge" {
 }
 
 test "fill that runs out at a half millimetre loses no hinge, with the axis at another" {
-  var arch = passage()
+  var arch = symmetric_passage()
   arch.fill = Fill { level: 2.74, unit_weight: 18 }
   arch.proposed_loads = [floor(-0.7, 3.701, 3)]
   for edit (x, _) in arch.inner[6..] { x += 0.001 }
@@ -106,7 +99,7 @@ test "fill that runs out at a half millimetre loses no hinge, with the axis at a
 }
 
 test "an extra point on one straight edge, where the fill runs out, loses no hinge" {
-  var arch = passage()
+  var arch = symmetric_passage()
   arch.fill = Fill { level: 2.4, unit_weight: 18 }
   arch.outer[1] = (-0.228, 2.508)
   arch.outer[10] = (3.228, 2.508)

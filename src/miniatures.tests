@@ -3,10 +3,9 @@
 import ./collapse { Collapse }
 import ./factor { Factor }
 import ./geometry { Span }
-import ./samples { bath, floor, guests, post, semicircle, structure_of }
+import ./samples { bath, floor, guests, metres, post, semicircle, structure_of }
 import ./survey {
-  Bed, Fill, Kilopascals, Load, Metres, MovableLoad, PointLoad, Position, Ratio, SpreadLoad, Stone,
-  Survey,
+  Bed, Fill, Kilopascals, Load, MovableLoad, PointLoad, Ratio, SpreadLoad, Stone, Survey,
 }
 
 pub type Shape = round | on_piers | horseshoe | flat | gable
@@ -26,8 +25,6 @@ pub data Miniature {
   is_faint: Bool,  // One micronewton on each millimetre, which is the least that can be entered.
   range: (Percent, Percent)?,
 }
-
-fn metres(mm: Int) -> Position { Position(Metres.units(mm)) }
 
 // Each metre becomes 4 mm.
 pub fn shrunk(survey: Survey) -> Survey {

@@ -1,5 +1,5 @@
 // Generated arches whose masonry and loads are symmetric, though they aren't entered that way.
-import ./samples { floor, gable, guests }
+import ./samples { floor, gable, guests, metres, nearest_mm }
 import ./survey {
   Bed, Fill, KilonewtonsPerCubicMetre, Kilopascals, Metres, Position, Stone, Survey,
 }
@@ -33,11 +33,8 @@ pub fn Mirror.twice_axis(self) -> Int {
   2 * @x + if @is_widened { 1 } else { 0 }
 }
 
-fn metres(mm: Int) -> Position { Position(Metres.units(mm)) }
-
-fn even_mm(length: F64) -> Int {
-  2 * ((length / 2).round().to_int() else panic("it's finite"))
-}
+// The corners are at even offsets, so that the middle of an edge is at a whole millimetre.
+fn even_mm(mm: F64) -> Int { 2 * nearest_mm(mm / 2) }
 
 fn Mirror.opposite(self, x: Position) -> Position { metres(@twice_axis() - x.units) }
 

@@ -1,4 +1,4 @@
-// Surveys that the tests share.
+// Surveys that the tests share, and helpers for making more.
 import math { pi }
 import ./loading { Loading }
 import ./masonry { Masonry }
@@ -9,8 +9,14 @@ import ./survey {
   Survey,
 }
 
+pub fn metres(mm: Int) -> Position { Position(Metres.units(mm)) }
+
+pub fn nearest_mm(mm: F64) -> Int { mm.round().to_int() else panic("it's finite") }
+
 // The example in README.md.
 pub const passage_json: Str = embed "../examples/passage.json"
+
+pub fn passage() -> Survey { survey.parse(passage_json) }
 
 // Two blocks that lean together over a 4 m span, simple enough to work by hand.
 pub fn gable() -> Survey {
@@ -70,14 +76,11 @@ pub fn semicircle(radius: F64, thickness: F64, blocks: Size) -> Survey {
 }
 
 fn arc(radius: F64, steps: Size) -> List<(Position, Position)> {
+  radius_mm = 1000 * radius
   List.filled_by(steps + 1, step => {
     angle = pi * F64(step) / F64(steps)
-    (position(-radius * angle.cos()), position(radius * angle.sin()))
+    (metres(nearest_mm(-radius_mm * angle.cos())), metres(nearest_mm(radius_mm * angle.sin())))
   })
-}
-
-fn position(metres: F64) -> Position {
-  Metres.from_float(metres, :half_even) else panic("it's finite")
 }
 
 pub fn bath(from: Position, to: Position, force: Force) -> MovableLoad {

@@ -1,9 +1,9 @@
 // Generated surveys of sound arches, and a plain account of their stones that's worked out from the
 // survey alone.
 import math { pi }
-import ./samples { floor, post }
+import ./samples { floor, metres, nearest_mm, post }
 import ./statics { Failure, Mode }
-import ./survey { Bed, Fill, Load, Metres, Position, Ratio, Stone, Survey }
+import ./survey { Bed, Fill, Load, Position, Ratio, Stone, Survey }
 
 type Blocks = Int where 2 <= it <= 7
 type Thickness = Int where 150 <= it <= 700
@@ -67,8 +67,6 @@ pub fn Site.survey(self) -> Survey {
   }
 }
 
-fn metres(mm: Int) -> Position { Position(Metres.units(mm)) }
-
 fn floor_between(a: Place, b: Place) -> Load { floor(metres(min(a, b)), metres(max(a, b) + 1), 5) }
 
 fn Site.outline(self, radius: Int) -> List<(Position, Position)> {
@@ -76,11 +74,9 @@ fn Site.outline(self, radius: Int) -> List<(Position, Position)> {
   List.filled_by(2 * @blocks + 1, i => {
     angle = start + (pi - 2 * start) * F64(i) / F64(2 * @blocks)
     reach = F64(radius + @bumps[i])
-    (metres(whole(-reach * angle.cos())), metres(whole(reach * angle.sin())))
+    (metres(nearest_mm(-reach * angle.cos())), metres(nearest_mm(reach * angle.sin())))
   })
 }
-
-fn whole(mm: F64) -> Int { mm.round().to_int() else panic("it's finite") }
 
 fn PierPlan.beds_under(
   self,

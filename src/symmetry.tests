@@ -2,7 +2,7 @@ import ./assessment { Assessment }
 import ./details
 import ./drawing
 import ./report
-import ./samples { bath, floor, gable, guests, post }
+import ./samples { bath, floor, gable, guests, metres, nearest_mm, post }
 import ./sketch
 import ./survey { Fill, Metres }
 
@@ -205,21 +205,17 @@ data Symmetric {
   offsets: [Offset; 3],
 }
 
-fn metres(mm: Int) -> Position { Position(Metres.units(mm)) }
-
-fn whole_mm(length: F64) -> Int { length.round().to_int() else panic("it's finite") }
-
 fn Symmetric.x(self, offset: Int) -> Position { metres(@centre + offset) }
 
 fn Symmetric.arc(self, radius: Int, edges: Size) -> List<(Position, Position)> {
   List.filled_by(edges + 1, i => {
     angle = F64(@springing).to_radians() * F64(2 * i - edges) / F64(edges)
-    (@x(whole_mm(F64(radius) * angle.sin())), metres(whole_mm(F64(radius) * angle.cos())))
+    (@x(nearest_mm(F64(radius) * angle.sin())), metres(nearest_mm(F64(radius) * angle.cos())))
   })
 }
 
 fn Symmetric.pier(self, outward: Int) -> List<Bed> {
-  inner = whole_mm(2000 * F64(@springing).to_radians().sin())
+  inner = nearest_mm(2000 * F64(@springing).to_radians().sin())
   List.filled_by(@beds, i => Bed {
     level: metres(500 * i - 2000),
     inner: @x(outward * inner),
