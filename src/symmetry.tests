@@ -1,8 +1,9 @@
 import ./assessment { Assessment }
 import ./details
 import ./drawing
+import ./mirrors { Halvable }
 import ./report
-import ./samples { bath, floor, gable, guests, metres, nearest_mm, post }
+import ./samples { bath, floor, gable, guests, metres, post }
 import ./sketch
 import ./survey { Fill, Metres }
 
@@ -184,89 +185,13 @@ test "a reflection may reach the limit of a coordinate, but not pass it" {
   expect whole_survey(on_pier) fails :reflection_out_of_range(_)
 }
 
-type Centre = Int where -9_990_000 <= it <= 9_990_000
-type Blocks = Int where 1 <= it <= 8
-type Edges = Int where 2 <= it <= 5
-type Thickness = Int where 200 <= it <= 700
-type Degrees = Int where 45 <= it <= 110
-type BedCount = Int where 0 <= it <= 3
-type Offset = Int where -1400 <= it <= 1400
-
-// A round arch of 2 m inner radius, which is laid out whole and then cut in half. Lengths are in
-// millimetres, and angles are from the crown.
-data Symmetric {
-  centre: Centre,
-  blocks: Blocks,
-  inner_edges: Edges,  // to each block
-  outer_edges: Edges,
-  thickness: Thickness,
-  springing: Degrees,
-  beds: BedCount,
-  offsets: [Offset; 3],
-}
-
-fn Symmetric.x(self, offset: Int) -> Position { metres(@centre + offset) }
-
-fn Symmetric.arc(self, radius: Int, edges: Size) -> List<(Position, Position)> {
-  List.filled_by(edges + 1, i => {
-    angle = F64(@springing).to_radians() * F64(2 * i - edges) / F64(edges)
-    (@x(nearest_mm(F64(radius) * angle.sin())), metres(nearest_mm(F64(radius) * angle.cos())))
-  })
-}
-
-fn Symmetric.pier(self, outward: Int) -> List<Bed> {
-  inner = nearest_mm(2000 * F64(@springing).to_radians().sin())
-  List.filled_by(@beds, i => Bed {
-    level: metres(500 * i - 2000),
-    inner: @x(outward * inner),
-    outer: @x(outward * (inner + 1500 - 100 * i)),
-  })
-}
-
-// The existing loads that a half lists, and then those on the other side.
-fn Symmetric.loads(self) -> (List<Load>, List<Load>) {
-  [a, b, _] = @offsets
-  var others = List<Load>()
-  if a != 0 { others.push(post(@x(-a), 2)) }
-  if b <= 0 { others.push(floor(@x(-b), @x(1500), 1)) }
-  ([post(@x(a), 2), floor(@x(if b <= 0 { -1500 } else { -b }), @x(b), 1)], others)
-}
-
-fn Symmetric.whole(self) -> Survey {
-  (listed, others) = @loads()
-  Survey {
-    ..gable(),
-    inner: @arc(2000, @blocks * @inner_edges),
-    outer: @arc(2000 + @thickness, @blocks * @outer_edges),
-    joints: List.filled_by(@blocks + 1, i => (i * @inner_edges + 1, i * @outer_edges + 1)),
-    left_pier: @pier(-1),
-    right_pier: @pier(1),
-    fill: Fill { level: 2.5, unit_weight: 18 },
-    existing_loads: listed + others,
-    proposed_loads: [post(@x(@offsets[2]), 30)],
-  }
-}
-
-fn Symmetric.half(self) -> Survey {
-  (whole, centre) = (@whole(), @x(0))
-  Survey {
-    ..whole,
-    centre_line: centre,
-    inner: whole.inner.filter(((x, _)) => x <= centre),
-    outer: whole.outer.filter(((x, _)) => x <= centre),
-    joints: whole.joints.filter(((inner, _)) => whole.inner[inner - 1].0 <= centre),
-    right_pier: [],
-    existing_loads: whole.existing_loads[..2],
-  }
-}
-
 // Coarse outlines may cross, and then the answer is a refusal.
 fn answer(survey: Survey) -> List<Text> {
   found = Assessment(survey) catch refusal { return [refusal.message()] }
   [report.text(found), sketch.text(found), details.text(found), drawing.svg(found)]
 }
 
-test "half of a symmetric arch gets the answer of the whole" (arch: Symmetric) {
+test "half of a symmetric arch gets the answer of the whole" (arch: Halvable) {
   expect whole_survey(arch.half()) == arch.whole()
 
   // Only the advice on the post's reflection may differ.
@@ -290,7 +215,7 @@ fn post_x(load: Load) -> Position {
   point.x
 }
 
-test "following a half's advice moves the load that it warns of to the left" (arch: Symmetric) {
+test "following a half's advice moves the load that it warns of to the left" (arch: Halvable) {
   var half = arch.half()
   corners = arch.whole().outer.map(((x, _)) => post(x, 0.1))
   half.existing_loads = [post(arch.x(0), 1)] + half.existing_loads + corners + corners[..3]
