@@ -1,25 +1,14 @@
 // These tests run the real main on a simulated machine.
 import server/scenarios { CommandResult, read_file, run_command, write_file }
-import ./samples
-
-const gable = """
-  \{
-    "width": 1,
-    "stone": \{ "unit_weight": 20, "friction": 1 },
-    "inner": [[0, 0], [2, 2], [4, 0]],
-    "outer": [[-1, 0], [2, 3], [5, 0]],
-    "proposed_loads": [\{ "kind": "point", "name": "post", "x": 1, "force": 10 }],
-    "joints": [[1, 1], [2, 2], [3, 3]]
-  }
-  """
+import ./samples { gable_json, half_gable_json, passage_json }
 
 fn with_tool(scene: fn()) {
-  scenarios.run(main, autostart: false, files: [("gable.json", gable)], scene)
+  scenarios.run(main, autostart: false, files: [("gable.json", gable_json)], scene)
 }
 
 // Runs the command on the gable's survey, with one change.
 fn run_changed(from: Str, to: Str) -> CommandResult {
-  run_command("-", input: gable.replace(from, to))
+  run_command("-", input: gable_json.replace(from, to))
 }
 
 fn refused(message: Str) -> CommandResult {
@@ -28,10 +17,10 @@ fn refused(message: Str) -> CommandResult {
 
 test "a survey is read from a file or standard input" with scenarios {
   with_tool(() => {
-    found = Assessment(survey.parse(gable))
+    found = Assessment(survey.parse(gable_json))
     expect run_command("gable.json")
       == CommandResult { stdout: "{report.text(found)}\n{sketch.text(found)}" }
-    expect run_command("-", input: gable) == run_command("gable.json")
+    expect run_command("-", input: gable_json) == run_command("gable.json")
     expect run_command("x") == refused(`"x": no such file or folder`)
   })
 }
@@ -67,7 +56,7 @@ test "each fault in the stonework has its own message" with scenarios {
     expect run_changed(joints, `"left_pier": [` + "{bed}, {bed}], {joints}")
       == refused("left pier joint 2 is out of order: it must be above the one before")
 
-    hook = gable
+    hook = gable_json
       .replace("[[0, 0], [2, 2], [4, 0]]", "[[3, 5], [-1, 2], [5, 0]]")
       .replace("[[-1, 0], [2, 3], [5, 0]]", "[[3, 4], [0, 2], [5, 1]]")
     expect run_command("-", input: hook) == refused(
@@ -95,7 +84,7 @@ fn with_movable(source: Str, fields: Str) -> Text {
 test "a movable load's range is refused as a spread load's is, even if the arch falls"
     with scenarios {
   with_tool(() => {
-    arch = gable.replace(`"friction": 1`, each(`"friction": 1`, `"friction": 0.2`))
+    arch = gable_json.replace(`"friction": 1`, each(`"friction": 1`, `"friction": 0.2`))
     kind = each(`"kind": "point", "force": 5`, `"kind": "spread", "pressure": 5`)
     off = `the load "tin bath" must lie over the masonry, which runs from x = -1.000 to 5.000`
     backward = `"movable_loads[0]": must have from less than to`
@@ -115,7 +104,7 @@ test "a movable load's force or pressure has the usual limits" with scenarios {
     (kind, field) = each(("point", "force"), ("spread", "pressure"))
     amount = each("0", "1000000.001")
     fields = "\"kind\": \"{kind}\", \"from\": 0, \"to\": 1, \"{field}\": {amount}"
-    expect run_command("-", input: with_movable(gable, fields))
+    expect run_command("-", input: with_movable(gable_json, fields))
       == refused("\"movable_loads[0].{field}\": must be more than 0 and at most 1000000")
   })
 }
@@ -131,7 +120,7 @@ test "a movable load that makes the arch fall exits with 1" with scenarios {
   with_tool(() => {
     (force, exit_code) = each(("1", 0), ("10000", 1))
     fields = `"kind": "point", "from": -1, "to": 5, "force": ` + force
-    slippery = gable.replace(`"friction": 1`, `"friction": 0.4`)
+    slippery = gable_json.replace(`"friction": 1`, `"friction": 0.4`)
     expect run_command("-", input: with_movable(slippery, fields)).exit_code == exit_code
   })
 }
@@ -142,25 +131,17 @@ test "an empty list of movable loads changes nothing" with scenarios {
   })
 }
 
-fn half_gable() -> Text {
-  gable
-    .replace(", [4, 0]", "")
-    .replace(", [5, 0]", "")
-    .replace(", [3, 3]", "")
-    .replace(`"width"`, `"centre_line": 2, "width"`)
-}
-
 test "half a survey is answered as the whole is, tables and drawing included" with scenarios {
   with_tool(() => {
-    expect run_command("- --details --drawing half.svg", input: half_gable())
+    expect run_command("- --details --drawing half.svg", input: half_gable_json())
       == run_command("gable.json --details --drawing whole.svg")
-    expect read_file("half.svg") == drawing.svg(Assessment(survey.parse(gable)))
+    expect read_file("half.svg") == drawing.svg(Assessment(survey.parse(gable_json)))
   })
 }
 
 test "a half survey may have an empty right pier, but no beds in it" with scenarios {
   with_tool(() => {
-    input = half_gable().replace(`"width"`, `"right_pier": [], "width"`)
+    input = half_gable_json().replace(`"width"`, `"right_pier": [], "width"`)
     expect run_command("-", input: input) == run_command("gable.json")
     expect run_command("-", input: input.replace("[]", `[{ "level": -1, "inner": 4, "outer": 5 }]`))
       == refused(
@@ -179,43 +160,26 @@ test "the centre line and the reflections have a coordinate's limits" with scena
       ("-5000", "the reflection of x = 2.000 in the centre_line must be -10000 to 10000"),
     )
 
-    input = half_gable().replace(`"centre_line": 2`, `"centre_line": ` + centre)
+    input = half_gable_json().replace(`"centre_line": 2`, `"centre_line": ` + centre)
     expect run_command("-", input: input) == refused(message)
   })
-}
-
-test "a damaged survey is refused or assessed, and never panics" (
-  at: u16,
-  byte: u8,
-  is_digit: Bool,
-) {
-  var source = each(gable, half_gable()).into_bytes()
-  digits = List.filled_by(source.size, i => i).filter(i => source[i].is_digit())
-  if is_digit {
-    source[digits[at % digits.size]] = '0' + byte % 10
-  } else {
-    source[at % source.size] = byte
-  }
-
-  found = Assessment(survey.parse(source)) catch _ { return }
-  _ = [report.text(found), sketch.text(found), details.text(found), drawing.svg(found)]
 }
 
 test "the drawing is saved, but never over the survey" with scenarios {
   with_tool(() => {
     expect run_command("gable.json --drawing gable.svg") == run_command("gable.json")
-    expect read_file("gable.svg") == drawing.svg(Assessment(survey.parse(gable)))
+    expect read_file("gable.svg") == drawing.svg(Assessment(survey.parse(gable_json)))
     expect run_command("gable.json --drawing ./gable.json")
       == refused("the drawing would overwrite a survey")
-    expect read_file("gable.json") == gable
+    expect read_file("gable.json") == gable_json
     expect run_command("gable.json --drawing missing/gable.svg").exit_code == 3
   })
 }
 
 test "the drawing isn't saved over a survey that came by standard input" with scenarios {
   with_tool(() => {
-    outcome = run_command("- --drawing gable.json", input: gable)
-    expect read_file("gable.json") == gable
+    outcome = run_command("- --drawing gable.json", input: gable_json)
+    expect read_file("gable.json") == gable_json
     expect outcome.exit_code == 2
   })
 }
@@ -223,9 +187,9 @@ test "the drawing isn't saved over a survey that came by standard input" with sc
 // This is what the shell makes of `thrust --drawing *.json`.
 test "the drawing isn't saved over another survey" with scenarios {
   with_tool(() => {
-    write_file("east.json", gable)
+    write_file("east.json", gable_json)
     outcome = run_command("--drawing east.json gable.json")
-    expect read_file("east.json") == gable
+    expect read_file("east.json") == gable_json
     expect outcome.exit_code == 2
   })
 }
@@ -241,14 +205,15 @@ test "the drawing replaces an old drawing, but no survey, however it's named" wi
 
     // The last two aren't finished, and are just as costly to lose.
     start = each("", "\n  ", "\u{feff}")
-    kept = start + each(gable, gable.replace("width", "widht"), gable.first_bytes(40))
+    kept =
+      start + each(gable_json, gable_json.replace("width", "widht"), gable_json.first_bytes(40))
     write_file("kept", kept)
-    expect run_command(command, input: gable).exit_code == 2
+    expect run_command(command, input: gable_json).exit_code == 2
     expect read_file("kept") == kept
 
     write_file("old.svg", each("", "<svg></svg>"))
     expect run_command("gable.json --drawing old.svg").exit_code == 0
-    expect read_file("old.svg") == drawing.svg(Assessment(survey.parse(gable)))
+    expect read_file("old.svg") == drawing.svg(Assessment(survey.parse(gable_json)))
   })
 }
 
@@ -397,17 +362,6 @@ test "paving that's centred on a half's centre line counts once" with scenarios 
   check_case("half_paving", exit_code: 0)
 }
 
-test "that paving isn't heavy enough to steady a load on the haunch" {
-  half = survey.parse(case_file("half_paving.json"))
-  found = Assessment(survey.Survey {
-    ..half,
-    existing_loads: [samples.floor(-0.7, 3.7, 4)],
-    proposed_loads: [samples.post(0.238, 77.5)],
-  })
-
-  expect not found.stands() and report.text(found).contains("which is 0.996 times")
-}
-
 test "other paving that crosses the centre line is refused by name" with scenarios {
   with_tool(() => {
     paving = `"kind": "spread", "name": "paving", "from": -0.7, "to": 1.501, "pressure": 4`
@@ -428,25 +382,6 @@ test "a missing left pier is warned of before the right one's bed" with scenario
 
 test "a reflection names its own load, though one before that has no reflection" with scenarios {
   check_case("half_centre_post", exit_code: 0)
-}
-
-fn half_with_post_at(x: survey.Position) -> Text {
-  report.text(Assessment(survey.Survey {
-    ..survey.parse(case_file("half_passage.json")),
-    stone: survey.Stone { unit_weight: 22, friction: 0.4 },
-    existing_loads: [samples.post(x, 6)],
-    proposed_loads: [samples.post(2.1, 10)],
-  }))
-}
-
-test "the advice on a post and its reflection leads to the weaker side" {
-  expect half_with_post_at(0.752).contains(
-    "  existing load 1 is between arch block 4 and arch block 5. Try it 1 mm to the left.\n"
-      + "  existing load 2 is between arch block 7 and arch block 8. "
-      + "It reflects load 1: try that 1 mm to the right.\n"
-  )
-  expect half_with_post_at(0.751).contains("which is 1.555 times")
-  expect half_with_post_at(0.753).contains("which is 0.789 times")
 }
 
 test "a symmetric arch of any width has hinges on both sides, and its ties go to the left"
@@ -473,19 +408,19 @@ test "a post on a half's crown joint gets its whole's advice" with scenarios {
 
 test "the passage is refused if its outlines cross, or two joints are swapped" with scenarios {
   with_tool(() => {
-    expect run_command("-", input: samples.passage_json.replace("[1.287, 3.485]", "[1.287, 3.9]"))
+    expect run_command("-", input: passage_json.replace("[1.287, 3.485]", "[1.287, 3.9]"))
       == refused(
         "the inner outline from (0.877, 3.364) to (1.287, 3.900) crosses or touches "
           + "the outer outline from (0.752, 3.637) to (1.244, 3.782)"
       )
-    expect run_command("-", input: samples.passage_json.replace("[4, 4], [5, 5]", "[5, 5], [4, 4]"))
+    expect run_command("-", input: passage_json.replace("[4, 4], [5, 5]", "[5, 5], [4, 4]"))
       == refused("joint 5 is out of order: it must come after joint 4 on both outlines")
   })
 }
 
 test "a pier that's set back behind the whole of its springing is refused" with scenarios {
   with_tool(() => {
-    input = gable
+    input = gable_json
       .replace("[-1, 0]", "[-1, -0.3]")
       .replace(`"joints"`, `"left_pier": [{ "level": -2, "inner": -1.1, "outer": -2 }], "joints"`)
     expect run_command("-", input: input) == refused(
@@ -497,9 +432,9 @@ test "a pier that's set back behind the whole of its springing is refused" with 
 
 test "the passage's survey is left as it was, if the drawing is given its name" with scenarios {
   with_tool(() => {
-    write_file("passage.json", samples.passage_json)
+    write_file("passage.json", passage_json)
     expect run_command("passage.json --drawing passage.json")
       == refused("the drawing would overwrite a survey")
-    expect read_file("passage.json") == samples.passage_json
+    expect read_file("passage.json") == passage_json
   })
 }

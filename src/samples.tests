@@ -29,6 +29,26 @@ pub fn gable() -> Survey {
   }
 }
 
+// The gable as a surveyor would write it, with a post proposed.
+pub const gable_json = """
+  \{
+    "width": 1,
+    "stone": \{ "unit_weight": 20, "friction": 1 },
+    "inner": [[0, 0], [2, 2], [4, 0]],
+    "outer": [[-1, 0], [2, 3], [5, 0]],
+    "proposed_loads": [\{ "kind": "point", "name": "post", "x": 1, "force": 10 }],
+    "joints": [[1, 1], [2, 2], [3, 3]]
+  }
+  """
+
+pub fn half_gable_json() -> Text {
+  gable_json
+    .replace(", [4, 0]", "")
+    .replace(", [5, 0]", "")
+    .replace(", [3, 3]", "")
+    .replace(`"width"`, `"centre_line": 2, "width"`)
+}
+
 // An arch that bulges out beyond its springings.
 pub fn horseshoe() -> Survey {
   Survey {

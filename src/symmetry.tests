@@ -5,7 +5,7 @@ import ./mirrors { Halvable }
 import ./report
 import ./samples { bath, floor, gable, guests, metres, post }
 import ./sketch
-import ./survey { Fill, Metres }
+import ./survey { Fill, Metres, Stone }
 
 fn whole_survey(entered: Survey) -> Survey { Whole(entered).survey }
 
@@ -183,6 +183,39 @@ test "a reflection may reach the limit of a coordinate, but not pass it" {
 
   on_pier = Survey { ..far, left_pier: [Bed { level: -1, inner: 0, outer: -1.001 }] }
   expect whole_survey(on_pier) fails :reflection_out_of_range(_)
+}
+
+const half_passage_json: Str = embed "cases/half_passage.json"
+
+fn half_passage() -> Survey { survey.parse(half_passage_json) }
+
+test "centred paving counts once, so it's too light to steady a load on the haunch" {
+  found = Assessment(Survey {
+    ..half_passage(),
+    existing_loads: [floor(-0.7, 3.7, 4)],
+    proposed_loads: [post(0.238, 77.5)],
+  })
+
+  expect not found.stands() and report.text(found).contains("which is 0.996 times")
+}
+
+fn half_with_post_at(x: Position) -> Text {
+  report.text(Assessment(Survey {
+    ..half_passage(),
+    stone: Stone { unit_weight: 22, friction: 0.4 },
+    existing_loads: [post(x, 6)],
+    proposed_loads: [post(2.1, 10)],
+  }))
+}
+
+test "the advice on a post and its reflection leads to the weaker side" {
+  expect half_with_post_at(0.752).contains(
+    "  existing load 1 is between arch block 4 and arch block 5. Try it 1 mm to the left.\n"
+      + "  existing load 2 is between arch block 7 and arch block 8. "
+      + "It reflects load 1: try that 1 mm to the right.\n"
+  )
+  expect half_with_post_at(0.751).contains("which is 1.555 times")
+  expect half_with_post_at(0.753).contains("which is 0.789 times")
 }
 
 // Coarse outlines may cross, and then the answer is a refusal.
