@@ -273,26 +273,20 @@ test "half of a pointed arch has a movable load on its right" with scenarios {
 
 test "a half survey may have an empty right pier, but no beds in it" with scenarios {
   with_tool(() => {
-    input = half_gable_json().replace(`"width"`, `"right_pier": [], "width"`)
-    expect run_command("-", input: input) == run_command("gable.json")
-    expect run_command("-", input: input.replace("[]", `[{ "level": -1, "inner": 4, "outer": 5 }]`))
-      == refused(
-        "a survey with a centre_line can't list beds in right_pier: "
-          + "it's the reflection of left_pier"
-      )
+    half = case_file("half_passage.json").replace(`"fill"`, `"right_pier": [], "fill"`)
+    expect run_command("-", input: half) == CommandResult { stdout: case_file("half_passage.txt") }
+
+    foot = `{"level": 0, "inner": 3, "outer": 3.7}`
+    beds = each(foot, foot + `, {"level": 1, "inner": 3, "outer": 3.7}`)
+    expect run_command("-", input: half.replace("[]", "[{beds}]")) == refused(
+      "a survey with a centre_line can't list beds in right_pier: it's the reflection of left_pier"
+    )
   })
 }
 
-test "half of the passage can't have its own right pier, or a load past that shoulder"
-    with scenarios {
+test "a half's proposed load can't reach past the reflected shoulder" with scenarios {
   with_tool(() => {
     half = case_file("half_passage.json")
-    beds = `{"level": 0, "inner": 3, "outer": 3.7}, {"level": 1, "inner": 3, "outer": 3.7}`
-    expect run_command("-", input: half.replace(`"fill"`, `"right_pier": [` + beds + `], "fill"`))
-      == refused(
-        "a survey with a centre_line can't list beds in right_pier: "
-          + "it's the reflection of left_pier"
-      )
     expect run_command("-", input: half.replace(`"to": 3.7`, `"to": 3.701`)) == refused(
       `the load "guest room floor" must lie over the masonry, which runs from x = -0.700 to 3.700`
     )
@@ -341,8 +335,28 @@ test "other paving that crosses the centre line is refused by name" with scenari
 
 // --- Warnings ---
 
-test "an arch that falls has every kind of warning, in order" with scenarios {
-  check_case("every_warning", exit_code: 1)
+test "all five kinds of warning come in one paragraph, in order" with scenarios {
+  with_tool(() => {
+    input = gable_json
+      .replace(`"x": 1`, `"x": 2`)
+      .replace(`"joints"`, `"right_pier": [{ "level": -2, "inner": 4.1, "outer": 6 }], "joints"`)
+    expect run_command("-", input: input).stdout.contains("""
+      Check the survey:
+        arch block 1 turns by more than 30 degrees. Is a joint missing?
+        arch block 2 turns by more than 30 degrees. Is a joint missing?
+        left side springs from solid ground. Is a pier or the centre line missing?
+        right pier has no bed within 1 m of the springing. Is one missing?
+        right pier is set back. List a bed 1 mm under the springing.
+        proposed load 1 is between arch block 1 and arch block 2. Try it 1 mm to the left.
+
+      Forces are for
+      """)
+  })
+}
+
+test "an arch that falls is warned of too, by a block, a pier and both lists of loads"
+    with scenarios {
+  check_case("falls_with_warnings", exit_code: 1)
 }
 
 test "the passage with only four joints has a warning for each block" with scenarios {
