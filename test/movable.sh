@@ -1,27 +1,11 @@
 #!/bin/sh
 # Runs arches of 50 blocks, with a movable load of each kind ranging over the whole back.
 set -eu
+. "$(dirname "$0")/arches.sh"
 
 # Takes the inner and outer radii, the width, the unit weight, the friction and each load's amount.
 survey() {
-  awk -v inner="$1" -v outer="$2" '
-    function arc(name, radius,  i, angle) {
-      printf "\"%s\": [", name
-      for (i = 0; i <= 200; i++) {
-        angle = atan2(0, -1) * i / 200
-        printf "%s[%.3f, %.3f]", i ? ", " : "", -radius * cos(angle), radius * sin(angle)
-      }
-      print "],"
-    }
-    BEGIN {
-      print "{"
-      arc("inner", inner)
-      arc("outer", outer)
-      printf "\"joints\": [[1, 1]"
-      for (i = 5; i <= 201; i += 4) printf ", [%d, %d]", i, i
-      print "],"
-    }'
-
+  semicircle "$1" "$2" 50 4
   cat <<END
 "width": $3,
 "stone": { "unit_weight": $4, "friction": $5 },
