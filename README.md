@@ -1,12 +1,18 @@
 # Abbey Arch Thrust Lines
 
-`thrust` finds whether a line of compression fits inside a stone arch and its piers. It reports the least and greatest outward push, today and under proposed loads, and the load at which the arch would collapse, with a drawing of the hinges. It can also find the worst place for a load that moves.
+`thrust` tells a surveyor whether an old stone arch can take new loads, such as guest rooms that are built over a passage.
+
+An arch stands if its weight can pass down to the ground along a *thrust line*, a path of compression that stays within every joint and makes none of them slide. The program searches for such lines through the arch and its piers. It reports how hard the arch pushes outward, today and under the proposed loads, and the load at which it would collapse, with a picture of where it would hinge. It can also find the worst place for a load that moves.
+
+Read [Limits](#limits) before you rely on an answer.
+
+## Running it
+From the project's folder, build the program and give it a survey:
 
     stet build -o tmp/thrust
     tmp/thrust examples/passage.json
-    tmp/thrust examples/passage.json --details --drawing tmp/passage.svg
 
-It prints this, and then a sketch of the arch:
+That survey is of a passage 3 m across, with a floor and a partition proposed above it. The program prints:
 
     Today, the arch STANDS.
       Least outward push:    9.00 kN
@@ -22,31 +28,81 @@ It prints this, and then a sketch of the arch:
       arch joint 10       hinges on its inner edge, at (2.762, 2.811)
       right pier joint 1  hinges on its outer edge, at (3.700, 0.000)
 
-`--details` adds each block's loads and each line's path, and `--drawing` saves a scale drawing, though never over a survey. The exit code is 0 if the arch stands today, with the proposed loads, and with each movable load at its worst place, 1 if it doesn't, 2 if the survey is refused, and 3 if the output can't be written.
+    Forces are for a width of 1.000 m. No margin of safety is applied,
+    and neither crushing nor the ground is checked.
 
-The blocks are rigid, and their joints take no tension. Stone never crushes, the ground never gives, and **no margin of safety is applied**. The proposed loads all grow together where they were entered, and a floor that's full on one side can be worse, so try it as a movable load. If a collapse involves sliding, the real one may come sooner, and the report says so.
+    At collapse: 2.616 times the proposed loads
 
-A pier's inner face rises plumb from its top bed to 1 mm below the springing's lower end, and then goes straight to the springing's inner end. **The whole springing still bears, which flatters one that overhangs its pier.** Listing a bed 1 mm under the springing keeps the line within the pier there.
+                                  :**O*****..::::
+                            .:*****::......*****:::::..
+                          ...*:::::::.......::::****.....
+                      .....**.:::::::         :::::***......:
+                    :::..**....                     ..**..::::
+                   :::::**..                           .**::::::
+                 ::::::*:                                **::::::.
+                ..::::*:                                   **:.....
+                ....*O                                       O*....
+              .....*                                          **.....
+              .....*                                           .*.:::
+             ::::.*                                             :*::::
+             :::**:                                             :**:::
+             :::*:                                              :::*::
+      ......:::*::                                               ...*........
+      ........*...                                               ...*........
+      ........*...                                               ....*.......
+      .......*....                                               ....*.......
+      .......*....                                               .....*......
+      ......*.....                                               ......*.....
+      .....*......                                               .......*....
+      ....*.......                                               .......*....
+      ....*.......                                               ::::::::*:::
+      ::::*:::::::                                               ::::::::*:::
+      :::*::::::::                                               :::::::::*::
+      :::*::::::::                                               :::::::::*::
+      ::**::::::::                                               :::::::::**:
+      ::*:::::::::                                               ::::::::::*:
+      ::*:::::::::                                               ::::::::::*:
+      :*::::::::::                                               ::::::::::*:
+      :*::::::::::                                               :::::::::::O
 
-Rubble only weighs: it doesn't push sideways or spread a load. None is counted on a pier's battered back or under an overhang. A spread load is cut at the blocks, and each piece goes to one block.
+      * thrust line   O hinge   S slides   X comes apart   & more than one
 
-If the loads total more than 2.8 × 10¹⁸ kN, the program may stop with exit code 101 and no verdict.
+Many thrust lines may fit, so the outward push is given as a range. The collapse load is what the proposed loads would come to, if they all grew in proportion until the arch gave way. Here the arch would hinge at the four joints that are marked `O`.
+
+To list each block's loads and each line's path as well, and to save a scale drawing, run:
+
+    tmp/thrust examples/passage.json --details --drawing tmp/passage.svg
+
+The drawing is never saved over a survey. To read the survey from standard input, give `-` as its name.
+
+| Exit code | What it means |
+|-|-|
+| 0 | The arch stands today, with the proposed loads, and with each movable load at its worst place. |
+| 1 | The arch falls in at least one of those cases. |
+| 2 | The survey was refused, and a message says why. |
+| 3 | The output couldn't be written. |
 
 ## The survey
 A survey is a JSON file, like [examples/passage.json](examples/passage.json). Lengths are in metres, with x to the right and y up. A number has at most three decimal places. The first five fields are required.
 
+A *springing* is the joint at either end of the arch, and a *bed* is a level joint in a pier. A *shoulder* is the top of a pier, where that reaches out behind the arch.
+
 | Field | What it holds |
 |-|-|
-| `width` | How much of the passage's length is analysed. Every force is for this width. |
-| `stone` | Its `unit_weight` in kN/m³, and the joints' coefficient of `friction`. |
-| `inner`, `outer` | The arch's outlines, as `[x, y]` points from the left springing to the right. |
-| `joints` | From left to right, including both springings. `[2, 3]` joins the inner outline's second point to the outer's third. List every real joint, since only those listed can give way. |
-| `left_pier`, `right_pier` | The pier's bed joints from its foot up, each with its `level`, and the x of its `inner` and `outer` ends. A pier rises plumb from its top bed, so if it tapers, list a bed just under the springing. With no pier, that side springs from solid ground. |
-| `fill` | The `level` of the rubble's top, and its `unit_weight`. |
-| `proposed_loads` | Loads, each with a `name` and a `kind`. A `"point"` has an `x` and a `force` in kN. A `"spread"` runs `from` one x `to` another, with a `pressure` in kN/m². |
-| `existing_loads` | The same, for what's there today. These don't grow toward collapse. |
-| `movable_loads` | Loads, each with a `name`, a `kind` and a range, `from` one x `to` a greater one, over the masonry. A `"point"` has a `force`, and a `"spread"` has a `pressure`. |
-| `centre_line` | The x of a symmetric arch's upright axis. With it, the survey gives only the left half. |
+| `width` | This is how much of the passage's length is analysed. Every force is for this width. |
+| `stone` | This gives the stone's `unit_weight` in kN/m³, and the joints' coefficient of `friction`. |
+| `inner`, `outer` | These are the arch's outlines, as `[x, y]` points from the left springing to the right. |
+| `joints` | These run from left to right, and include both springings. `[2, 3]` joins the inner outline's second point to the outer's third. List every real joint, since only those listed can give way. |
+| `left_pier`, `right_pier` | These list a pier's beds from its foot up, each with its `level`, and the x of its `inner` and `outer` ends. With no pier, that side springs from solid ground. |
+| `fill` | This gives the `level` of the rubble's top, and its `unit_weight`. |
+| `proposed_loads` | Each load has a `name` and a `kind`. A `"point"` has an `x` and a `force` in kN. A `"spread"` runs `from` one x `to` another, with a `pressure` in kN/m². |
+| `existing_loads` | These are written the same way, for what's there today. They don't grow toward collapse. |
+| `movable_loads` | Each load has a `name`, a `kind` and a range, `from` one x `to` a greater one, over the masonry. A `"point"` has a `force`, and a `"spread"` has a `pressure`. |
+| `centre_line` | This is the x of a symmetric arch's upright axis. With it, the survey gives only the left half. |
+
+A pier's inner face rises plumb from its top bed to 1 mm below the springing's lower end, and then goes straight to the springing's inner end.
+
+Each load rests on the block that's on top where it stands. A spread load is cut at the blocks, and each piece goes to one block.
 
 ## Half a symmetric arch
 If an arch was measured on one side, give its `centre_line` and its left half. This gets the same answer as the example:
@@ -75,16 +131,14 @@ If an arch was measured on one side, give its `centre_line` and its left half. T
 
 **Existing loads are reflected. Proposed and movable loads are not,** and may be anywhere over the whole arch. The fill covers both sides, as usual.
 
-An existing load is also put on the other side, with the same name and force or pressure. The reflections are numbered after the entered loads, in the same order. **A load that's its own reflection counts once,** and adds no number. That's a point on the centre line, or a spread that's centred on it. Any other existing spread may end at the line, but is refused by name if it crosses it. If today's loads aren't symmetric, survey the whole arch.
+An existing load is also put on the other side, with the same name and force or pressure. The reflections are numbered after the entered loads, in the same order. **A load that's its own reflection counts once,** and adds no number. That's a point on the centre line, or a spread that's centred on it. Any other existing spread may end at the line, but is refused by name if it crosses it.
 
 The report, warnings, tables and pictures show the whole arch. The limits and refusals of any survey apply to that whole, so a message may name a reflected point or joint. The report differs from the whole's only in that a reflection's warning names the load that you entered:
 
     existing load 2 is between arch block 7 and arch block 8. It reflects load 1: try that 1 mm to the right.
 
-An existing point that's moved off the centre line gains a reflection. So if one is warned of on a crown joint, try moving it in a whole survey.
-
 ## Movable loads
-Guests and furniture move. Add this to the example's survey:
+Guests and furniture move. Add this field to the example's survey, with a comma after the one before it:
 
     "movable_loads": [
       { "kind": "spread", "name": "guests", "from": -0.7, "to": 3.7, "pressure": 2 },
@@ -101,9 +155,7 @@ Each gets a paragraph, which goes on to list the joints that give way:
 
 A point may stand at any whole millimetre of its range, and a spread may cover any stretch of it, from one whole millimetre to a later one. It goes on top of the existing and proposed loads, and only it grows. The worst place has the least collapse factor, and the arch FALLS if that's below 1. A tie goes to the leftmost point, or to the shortest stretch and then the leftmost. There's no worst place if the arch falls without the load, or if no multiple of it makes the arch hinge or slide.
 
-The load with the least factor is shown in the sketch, and in a last panel of the drawing. Movable loads get no warnings, and aren't in `--details`. One load of each kind takes a second or two on a typical arch of 50 blocks, and about a minute on 500.
-
-**Only one movable load is tried at a time, on one unbroken stretch.** The guests and the bath together, or guests in two separate places, can be worse than anything that's reported.
+The load with the least factor is shown in the sketch, and in a last panel of the drawing. Movable loads get no warnings, and aren't in `--details`.
 
 ## Warnings
 A survey can make the arch look stronger than it is. The report warns of five signs of that, whether the arch stands or falls:
@@ -115,20 +167,51 @@ A survey can make the arch look stronger than it is. The report warns of five si
       right side springs from solid ground. Is a pier or the centre line missing?
       proposed load 1 is between arch block 7 and arch block 8. Try it 1 mm to the left.
 
-1. **An arch block whose two joints differ in direction by more than 30 degrees,** either way. Each joint is taken from its inner end to its outer. Only listed joints can give way, so a missing one can hide a collapse.
-2. **A pier whose top bed is more than 1 m below the lower end of its springing.** A pier rises plumb from that bed, which flatters one that tapers.
-3. **A pier whose top bed's inner end is set back from the springing's,** if that bed is more than 1 mm below the springing's lower end. The springing bears even where it overhangs.
-4. **A side with no beds, when the other side has some.** It's taken for solid ground, which flatters the arch if a pier or the `centre_line` was forgotten.
-5. **A point load, existing or proposed, that stands exactly where the block on top changes,** shoulders included. It goes to the block on its right, which may be the stronger. Loads are numbered from 1 in their own list, counting spread loads too, and blocks are named as in `--details`.
+1. **An arch block's two joints differ in direction by more than 30 degrees,** either way. Each joint is taken from its inner end to its outer. Only listed joints can give way, so a missing one can hide a collapse.
+2. **A pier's top bed is more than 1 m below the lower end of its springing.** A pier rises plumb from that bed, which flatters one that tapers.
+3. **The inner end of a pier's top bed is set back from the springing's,** and that bed is more than 1 mm below the springing's lower end. The springing bears even where it overhangs.
+4. **One side has no beds, and the other side has some.** It's taken for solid ground, which flatters the arch if a pier or the `centre_line` was forgotten.
+5. **A point load, existing or proposed, stands exactly where the block on top changes,** shoulders included. It goes to the block on its right, which may be the stronger. Loads are numbered from 1 in their own list, counting spread loads too, and blocks are named as in `--details`.
 
-A warning changes no verdict, figure or exit code. The program can't see what wasn't measured, so **a survey with no warning may still lack a joint.** Nothing warns when both piers are left out, or a pier's foot. Nor does anything warn of a forgotten `centre_line` on a half with no pier.
+A warning changes no verdict, figure or exit code.
+
+## Limits
+### What the program assumes
+- **No margin of safety is applied.**
+- The blocks are rigid, and their joints take no tension. Stone never crushes, and the ground never gives.
+- **STANDS can rest on a push that only the ground supplies.** A level row of blocks is said to stand, but friction holds it up only so long as the ground squeezes it.
+- If a collapse involves sliding, the real one may come sooner, and the report says so.
+- A pier rises plumb from its top bed, which flatters one that tapers. If yours does, list a bed just under the springing.
+- **The whole springing bears, which flatters one that overhangs its pier.** Listing a bed 1 mm under the springing keeps the line within the pier there.
+- Rubble only weighs: it doesn't push sideways or spread a load. None is counted on a pier's battered back or under an overhang.
+
+### Which loads are tried
+- **A point load is shared by the whole `width`, so a long width flatters a bath or a post.** A movable 10 kN brings the example down, but is said to stand if the width is 10 m.
+- **Proposed loads may stand only if they're built together.** The example carries 40 kN at each of x = 0.6 and 2.4, but falls under the first alone. So try each stage of the work as its own survey.
+- The proposed loads all grow together where they were entered. A floor that's full on one side can be worse, so try it as a movable load.
+- **Only one movable load is tried at a time, on one unbroken stretch.** The guests and the bath together, or guests in two separate places, can be worse than anything that's reported.
+
+### What the report leaves out
+- The printed pushes leave out the movable loads, so the arch may push harder than the greatest that's printed.
+- The sketch shows a movable load's collapse even when the proposed loads' is nearer. Compare the factors in the text.
+- **The report doesn't say that a survey was a half, so a one-sided existing load is reflected in silence.** If today's loads aren't symmetric, survey the whole arch.
+- A post on a half's crown joint is told to go 1 mm to the left, as it is in a whole survey. But an existing point that's moved off the centre line gains a reflection, so try moving it in a whole survey.
+- The program can't see what wasn't measured, so **a survey with no warning may still lack a joint.** Nothing warns when both piers are left out, or a pier's foot. Nor does anything warn of a forgotten `centre_line` on a half with no pier.
+
+### Sizes and time
+- Coordinates must be within 10,000 m of the origin, and that includes the centre line and every reflection.
+- The width, unit weights and friction must be above 0 and at most 1,000. Forces and pressures must be above 0 and at most 1,000,000.
+- If the loads total more than 2.8 × 10¹⁸ kN, the survey isn't refused, but the program may stop with exit code 101 and no verdict.
+- One movable load of each kind takes a second or two on a typical arch of 50 blocks, and about a minute on 500.
 
 ## What's proved, and what's tested
+What's *proved* has been shown by the compiler to hold for every survey. What's *only tested* has been tried on examples and on generated arches. To check it all, run `stet prove --thorough`, and then `stet test --thorough --scripts`.
+
 A *safe line* passes within every joint in the survey, and exceeds no joint's friction limit. Between joints, it may leave the stone. For a half survey, "the survey" means the whole one that it stands for.
 
 All of this rests on the shapes that the program gives the piers, and the weights that it works out for the stone and the fill. Those are only tested, and so are reading the survey and printing the answers.
 
-**Checked on every run.** The search offers evidence with each answer, and the program panics if the evidence is wrong. The check uses exact arithmetic, and it's proved that answers which pass mean that:
+**Checked on every run.** The search offers evidence with each answer, and the program stops with no verdict if the evidence is wrong. The check uses exact arithmetic, and it's proved that answers which pass mean that:
 - If the arch is found to stand, there's a safe line, and it pulls on no joint. If it's found to fall, there's none.
 - No safe line pushes less than the least push found, or more than the greatest. A push has "no limit" only if safe lines go beyond any bound.
 - Safe lines carry the collapse load and every smaller multiple of the proposed loads, and none carries more. If no multiple is said to make the arch hinge or slide, safe lines carry every multiple.
@@ -140,17 +223,17 @@ All of this rests on the shapes that the program gives the piers, and the weight
 
 The program also checks that no stone is above the surface that it rests loads on, and refuses the survey if any is. That check is proved to miss nothing, and each part of that surface is proved to belong to the block that gets the loads there.
 
-**Proved.**
-- A half survey that's accepted is analysed as its whole: what was entered, and the exact reflections of its outlines, joints, pier and existing loads, with nothing else changed. A load that's its own reflection counts once, and no reflection overlaps its own load. Its joints are symmetric about the centre line. A half that lists beds in `right_pier` is refused. A survey with no `centre_line` is analysed as it was entered.
+**Proved.** These things hold for every survey:
+- A half survey that's accepted is analysed as its whole: what was entered, and the exact reflections of its outlines, joints, pier and existing loads, with nothing else changed. A load that's its own reflection counts once, and each reflection is traced to an entered load that it reflects and doesn't overlap. Its joints are symmetric about the centre line. A half that lists beds in `right_pier` is refused. A survey with no `centre_line` is analysed as it was entered.
 - The joints that are analysed are exactly those in the survey, on the arch and the piers, in order and with their own numbers.
 - On any thrust line, the forces at a block's two joints balance its stone, fill and loads, each counted once.
 - The blocks' shares of the existing and proposed loads add up to exactly what was entered. A point load goes whole to one block, and acts at its own x. Each piece of a spread load goes to the block on top there, and acts at exactly the piece's middle.
 - Joints out of order along the arch, or up a pier, are refused.
 - In an accepted survey, piers included, the inner and outer outlines have no point in common, and neither crosses or touches itself. A joint meets the outlines only at its own ends, and another joint only at a shared inner end.
 - The collapse load and its factor are rounded down. Putting them in the printed units is only tested.
-- Exactly one warning is found for each rule under Warnings that a block, side or load meets, and there are no others. They're in order: arch blocks from left to right, the left side, the right side, existing loads, and then proposed loads. A pier's set-back comes after its other warning. Finding them never panics.
+- Exactly one warning is found for each rule under Warnings that a block, side or load meets, and there are no others. They're in order: arch blocks from left to right, the left side, the right side, existing loads, and then proposed loads. A pier's set-back comes after its other warning. Finding them never crashes the program.
 
-**Only tested.**
+**Only tested.** These things have tests, but no proof:
 - That a sound survey is accepted, that the search always finds an answer, and the other refusals.
 - That a half survey is accepted or refused as its whole would be. On generated symmetric arches, the two give the same report, tables and pictures, or the same refusal, but for the advice on a reflection.
 - Telling a survey from a file that the drawing may replace.
