@@ -62,8 +62,9 @@ proof fn rise_is_seen(
   require from * (m + n) < left * m + right * n < to * (m + n)
   claim rises_within(from, to, left, left_gap, right, right_gap)
 
-  // The point is between the ends, so the segment reaches into the strip.
   x = left * m + right * n
+
+  // The point is between the ends, so the segment reaches into the strip.
   prove left * (m + n) <= x <= right * (m + n)
   if left < right {
     // The gap is greatest at whichever end it's rising toward.
